@@ -1,0 +1,93 @@
+// The ground under one cell of the map: the volcano's floor, the beds of rock that have been laid
+// on it, and the loose rubble and sand on top. Heights and amounts are in whole millimeters, and
+// heights are measured on the island, so they stay the same as it sinks.
+
+pub type Material = basalt | reef | rubble | sand
+pub type Sediment = rubble | sand
+
+// A bed is closed after this many centuries, so that a slice can tell the ages apart.
+const longest_bed = 120
+
+// `began` and `ended` are the centuries in which the bed's bottom and its top were laid.
+pub data Bed { material: Material, thickness: Size, began: Size, ended: Size }
+
+pub type Column {
+  pub readonly floor: Int,
+  pub readonly beds: List<Bed> = [],
+  pub readonly rock_top: Int,
+  pub readonly rubble: Size = 0,
+  pub readonly sand: Size = 0,
+}
+  claim @rock_top == @floor + @beds.sum(bed => bed.thickness)
+
+pub fn Column.new(floor: Int) -> Column { Column { floor, rock_top: floor } }
+
+pub fn Column.top(self) -> Int { @rock_top + @rubble + @sand }
+
+pub fn Column.loose(self, sediment: Sediment) -> Size {
+  if sediment == :sand { @sand } else { @rubble }
+}
+
+// The kind of rock that lies under the loose rubble and sand.
+pub fn Column.bedrock(self) -> Material { @beds.last()?.material else :basalt }
+
+// How much of a material the column holds, whether it's loose or buried.
+pub spec fn Column.holds(self, material: Material) -> Int {
+  @beds.sum(bed => if bed.material == material { bed.thickness } else { 0 })
+    + (if material == :rubble { @rubble } else { 0 })
+    + (if material == :sand { @sand } else { 0 })
+}
+
+pub fn Column.add_loose(edit self, sediment: Sediment, amount: Size) {
+  if sediment == :sand { @sand += amount } else { @rubble += amount }
+}
+
+// Returns how much was taken, which is less than `wanted` if the sediment runs out.
+pub fn Column.take_loose(edit self, sediment: Sediment, wanted: Size) -> Size {
+  amount = min(wanted, @loose(sediment))
+  if sediment == :sand { @sand -= amount } else { @rubble -= amount }
+  amount
+}
+
+// Adds rock on top of the beds, underneath whatever is loose.
+pub fn Column.lay(edit self, material: Material, amount: Size, century: Size) {
+  claim every kind: Material {
+    @holds(kind) == (old self).holds(kind) + (if kind == material { amount } else { 0 })
+  }
+
+  claim @top() == old @top() + amount
+
+  if amount == 0 { return }
+  @rock_top += amount
+  last = @beds.size - 1
+  if last >= 0 and @beds[last].material == material and century - @beds[last].began < longest_bed {
+    @beds[last].thickness += amount
+    @beds[last].ended = century
+  } else {
+    @beds.push(Bed { material, thickness: amount, began: century, ended: century })
+  }
+}
+
+// Takes rock off the highest bed alone, and returns how much.
+pub fn Column.chip(edit self, wanted: Size) -> Size {
+  claim every kind: Material {
+    @holds(kind) == (old self).holds(kind) - (if kind == old @bedrock() { result } else { 0 })
+  }
+
+  claim result <= wanted and @top() == old @top() - result
+
+  last = @beds.size - 1
+  if last < 0 { return 0 }
+  amount = min(wanted, @beds[last].thickness)
+  @rock_top -= amount
+  if amount == @beds[last].thickness { _ = @beds.pop() } else { @beds[last].thickness -= amount }
+  amount
+}
+
+// Raises or lowers the volcano itself, which can only be reached where no bed covers it.
+pub fn Column.move_floor(edit self, rise: Int) {
+  require @beds.is_empty()
+
+  @floor += rise
+  @rock_top += rise
+}
