@@ -1,0 +1,39 @@
+// The map's square grid. A place is measured in cells from its top left corner, with y running
+// down.
+import shading { Vec2, sqrt, vec2 }
+
+pub const side = 160
+pub const cell_count = side * side
+pub const cell_meters = 60
+pub const center: Vec2 = vec2(80, 80)
+
+// The island lies within this circle, and all that's outside is the deep. The margin means that
+// every cell inside has neighbors on all sides.
+pub const radius = 78
+
+pub type Cell = Int where 0 <= it < cell_count
+
+// A number for each cell.
+pub type Field = List<F32>
+
+pub fn empty_field() -> Field { List.filled(cell_count, F32(0)) }
+
+pub fn cell_at(place: Vec2) -> Cell {
+  place.y.to_int_clamped(0, side - 1) * side + place.x.to_int_clamped(0, side - 1)
+}
+
+pub fn place_of(cell: Cell) -> Vec2 { vec2(F32(cell % side) + 0.5, F32(cell / side) + 0.5) }
+
+pub fn is_in_the_deep(cell: Cell) -> Bool {
+  (place_of(cell) - center).length_squared() >= radius * radius
+}
+
+// Visits every cell that isn't in the deep.
+pub inline fn each_cell(visit: fn(Cell)) {
+  for row in side / 2 - radius..side / 2 + radius {
+    rise = F32(row) + 0.5 - center.y
+    reach = (sqrt(radius * radius - rise * rise) + 0.5).to_int_clamped(0, radius)
+    middle = row * side + side / 2
+    for cell in middle - reach..middle + reach { visit(cell) }
+  }
+}
