@@ -31,11 +31,12 @@ task find_gpu {
 
 task play {
   var world = World(1), survey: Survey? = none
-  var last_frame = await Window.next_frame(), centuries_due = 0.0
+  var last_frame = await Window.next_frame(), centuries_due = 0.0, time = 0.0
   loop {
     now = await Window.next_frame()
     seconds = min(now - last_frame, 250.0) / 1000.0
     last_frame = now
+    time += seconds
 
     // The world waits for a lost GPU, and is surveyed again when there's a new one.
     if @has_gpu != true {
@@ -52,7 +53,7 @@ task play {
     if survey is none { survey = Survey(world) }
     if edit survey is some(seen) and @map_canvas is some(canvas) {
       seen.follow(world, 1 - exp(F32(seconds) * -9))
-      map.draw(canvas, seen.maps)
+      map.draw(canvas, seen.maps, world.swell, F32(time))
     }
   }
 }

@@ -1,14 +1,9 @@
 // The color of the ground from above, whether it's dry or under water.
 import shading { Rgb, Vec2, noise, rgb, saturate, srgb, vec2, vec3 }
+import ./scene { mottle }
 import ./survey { Spot }
 
 const basalt = srgb(0x5a4c48)
-
-// Noise with detail at three sizes. Each is turned, so that their lattices don't line up.
-pub fn mottle(at: Vec2) -> F32 {
-  turn = vec2(0.8, 0.6)
-  noise(at.rotate(turn)) * 0.5 + noise(at * 2.1) * 0.3 + noise(at.rotate(turn) * -4.3) * 0.2
-}
 
 pub fn color(spot: Spot, place: Vec2) -> Rgb {
   basalt * (0.6 + mottle(place * 0.9) * 0.8) * daylight(spot)

@@ -1,26 +1,39 @@
 // The GPU's copy of the world. It follows the real one with a short lag, which hides the jumps from
 // one century to the next, and shaders read it as smooth textures.
-import gpu
+
 import graphics as g
 import shading { Rgba, Vec2, abs, exp, floor, ln, rgba, sign, smoothstep, vec2 }
 import ../grid
 import ../world { World }
+import ./crests { Crests }
+import ./gpu_field { GpuField }
 
-// What there is at one place. `height` is in meters above the sea, and `slope` is its rise over its
-// run. The rest go from 0 to 1.
-pub data Spot { height: F32 = 0, slope_x: F32 = 0, slope_y: F32 = 0, sunlight: F32 = 0 }
+// What there is at one place. `height` is in meters above the sea, a slope is a rise over a run,
+// and `lag` is as in Crests. The rest go from 0 to about 1.
+pub data Spot {
+  height: F32 = 0,
+  slope_x: F32 = 0,
+  slope_y: F32 = 0,
+  sunlight: F32 = 0,
+  waves: F32 = 0,
+  lag: F32 = 0,
+}
+
 pub Spot is vector
 
-pub type Survey { spots: g.Grid<Spot>, pub readonly maps: Maps }
+pub type Survey { spots: g.Grid<Spot>, crests: Crests, pub readonly maps: Maps }
 
-pub type Maps { relief: g.Texture }
+// Each texture holds four of a Spot's numbers.
+pub type Maps { relief: g.Texture, water: g.Texture }
 
 pub fn Survey.new(world: World) -> Survey {
   var survey = Survey {
     spots: g.Grid.filled(grid.side, grid.side, Spot {}),
-    maps: Maps { relief: blank_map() },
+    crests: Crests(),
+    maps: Maps { relief: blank_map(), water: blank_map() },
   }
 
+  survey.crests.bend(world.swell.heading(), GpuField(world.depths), grid.side)
   survey.follow(world, 1)
   survey
 }
@@ -29,14 +42,17 @@ fn blank_map() -> g.Texture { g.create_writable_texture(grid.side, grid.side) }
 
 // Moves this share of the way to how the world is now.
 pub fn Survey.follow(edit self, world: World, share: F32) {
-  depths = gpu.Buffer.of(world.depths)
+  (depths, energy) = (GpuField(world.depths), GpuField(world.waves.energy))
+  @crests.bend(world.swell.heading(), depths, 2)
   @spots.update((x, y, edit spot) => {
     across = F32(grid.cell_meters * 2)
     now = Spot {
-      height: -at(depths, x, y),
-      slope_x: (at(depths, x -% 1, y) - at(depths, x +% 1, y)) / across,
-      slope_y: (at(depths, x, y -% 1) - at(depths, x, y +% 1)) / across,
+      height: -depths.at(x, y),
+      slope_x: (depths.at(x -% 1, y) - depths.at(x +% 1, y)) / across,
+      slope_y: (depths.at(x, y -% 1) - depths.at(x, y +% 1)) / across,
       sunlight: sunlight(depths, x, y),
+      waves: energy.at(x, y),
+      lag: @crests.lags.at(x, y),
     }
 
     spot += (now - spot) * share
@@ -45,16 +61,12 @@ pub fn Survey.follow(edit self, world: World, share: F32) {
   @maps.fill(@spots)
 }
 
-inline fn at(field: gpu.Buffer<F32>, x: Int, y: Int) -> F32 {
-  field.items()[y.clamp(0, grid.side - 1) * grid.side + x.clamp(0, grid.side - 1)]
-}
-
 // The sun is low in the northwest, and high ground that way casts a shadow.
-fn sunlight(depths: gpu.Buffer<F32>, x: Int, y: Int) -> F32 {
-  eye = min(at(depths, x, y), 0)
+fn sunlight(depths: GpuField, x: Int, y: Int) -> F32 {
+  eye = min(depths.at(x, y), 0)
   var steepest: F32 = 0
   for k in 1..12 {
-    steepest = max(steepest, (eye - at(depths, x -% k, y -% k)) / F32(k))
+    steepest = max(steepest, (eye - depths.at(x -% k, y -% k)) / F32(k))
   }
 
   smoothstep(16, 5, steepest)
@@ -65,11 +77,23 @@ fn Maps.fill(self, spots: g.Grid<Spot>) {
     spot = spots.at(x, y)
     rgba(squeeze(spot.height), spot.slope_x, spot.slope_y, spot.sunlight)
   })
+
+  @water.fill((x, y) => {
+    spot = spots.at(x, y)
+    rgba(spot.waves, spot.lag, 0, 0)
+  })
 }
 
 pub fn Maps.spot(self, place: Vec2) -> Spot {
-  relief = sample_smoothly(@relief, place)
-  Spot { height: unsqueeze(relief.r), slope_x: relief.g, slope_y: relief.b, sunlight: relief.a }
+  (relief, water) = (sample_smoothly(@relief, place), sample_smoothly(@water, place))
+  Spot {
+    height: unsqueeze(relief.r),
+    slope_x: relief.g,
+    slope_y: relief.b,
+    sunlight: relief.a,
+    waves: water.r,
+    lag: water.g,
+  }
 }
 
 // Heights are blended as logarithms, or a drop of a hundred meters would swallow the reef beside
