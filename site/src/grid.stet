@@ -18,6 +18,17 @@ pub type Field = List<F32>
 
 pub fn empty_field() -> Field { List.filled(cell_count, F32(0)) }
 
+// The mean of a cell's four neighbors.
+pub fn mean_around(field: Field, cell: Cell) -> F32 {
+  (field[cell - 1] + field[cell + 1] + field[cell - side] + field[cell + side]) / 4
+}
+
+// The seabed counts in whole millimeters, and everything else in meters.
+pub fn meters(length: Int) -> F32 { F32(length) / 1000 }
+
+// An amount to ask of the seabed. Less than nothing is nothing.
+pub fn millimeters(length: F32) -> Size { (length * 1000).to_int_clamped(0, 1_000_000_000) }
+
 pub fn cell_at(place: Vec2) -> Cell {
   place.y.to_int_clamped(0, side - 1) * side + place.x.to_int_clamped(0, side - 1)
 }

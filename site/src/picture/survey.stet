@@ -33,7 +33,7 @@ pub fn Survey.new(world: World) -> Survey {
     maps: Maps { relief: blank_map(), water: blank_map() },
   }
 
-  survey.crests.bend(world.swell.heading(), GpuField(world.depths), grid.side)
+  survey.crests.bend(world.swell.heading(), GpuField(world.sea.depths), grid.side)
   survey.follow(world, 1)
   survey
 }
@@ -42,7 +42,7 @@ fn blank_map() -> g.Texture { g.create_writable_texture(grid.side, grid.side) }
 
 // Moves this share of the way to how the world is now.
 pub fn Survey.follow(edit self, world: World, share: F32) {
-  (depths, energy) = (GpuField(world.depths), GpuField(world.waves.energy))
+  (depths, energy) = (GpuField(world.sea.depths), GpuField(world.sea.waves.energy))
   @crests.bend(world.swell.heading(), depths, 2)
   @spots.update((x, y, edit spot) => {
     across = F32(grid.cell_meters * 2)

@@ -1,0 +1,22 @@
+// The water round the island: how deep it is, how rough, and how it flows.
+import ../grid { Field, meters }
+import ../rules/seabed { Seabed }
+import ./ebb { Ebb }
+import ./waves { Swell, Waves }
+
+// `depths` are in meters, as they were last sounded, and are negative on land.
+pub type Sea { pub readonly depths: Field, pub readonly waves: Waves, pub ebb: Ebb }
+
+pub fn Sea.new(bed: Seabed, swell: Swell) -> Sea {
+  depths = List.filled_by(grid.cell_count, cell => meters(bed.depth(cell)))
+  Sea { depths, waves: Waves(swell, depths), ebb: Ebb() }
+}
+
+pub fn Sea.step(edit self, swell: Swell) {
+  @waves.step(swell, @depths)
+  @ebb.step(@depths, @waves.energy)
+}
+
+pub fn Sea.sound(edit self, bed: Seabed) {
+  for cell in 0..grid.cell_count { @depths[cell] = meters(bed.depth(cell)) }
+}
