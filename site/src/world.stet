@@ -1,4 +1,5 @@
 // The island and the sea around it, a century at a time. Nothing here draws.
+import ./nature/coral { Coral }
 import ./nature/sea { Sea }
 import ./nature/volcano
 import ./nature/waves { Swell }
@@ -7,16 +8,22 @@ import ./rules/seabed { Seabed }
 // The island sinks by this many millimeters in a century.
 const sinking = 80
 
-pub type World { pub readonly seabed: Seabed, pub readonly sea: Sea, pub swell: Swell = Swell {} }
+pub type World {
+  pub readonly seabed: Seabed,
+  pub readonly sea: Sea,
+  pub readonly coral: Coral,
+  pub swell: Swell = Swell {},
+}
 
 pub fn World.new(seed: u16) -> World {
   bare = Seabed(volcano.floors(seed))
-  World { sea: Sea(bare, Swell {}), seabed: bare }
+  World { sea: Sea(bare, Swell {}), seabed: bare, coral: Coral(seed) }
 }
 
 pub fn World.step(edit self) {
   @seabed.pass_century()
   @seabed.set_waterline(@seabed.century * sinking)
   @sea.step(@swell)
+  @coral.step(edit @seabed, @sea)
   @sea.sound(@seabed)
 }
