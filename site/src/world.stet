@@ -1,6 +1,7 @@
 // The island and the sea around it, a century at a time. Nothing here draws.
 import ./nature/coral { Coral }
 import ./nature/sea { Sea }
+import ./nature/surf { Surf }
 import ./nature/volcano
 import ./nature/waves { Swell }
 import ./rules/seabed { Seabed }
@@ -12,12 +13,13 @@ pub type World {
   pub readonly seabed: Seabed,
   pub readonly sea: Sea,
   pub readonly coral: Coral,
+  surf: Surf,
   pub swell: Swell = Swell {},
 }
 
 pub fn World.new(seed: u16) -> World {
   bare = Seabed(volcano.floors(seed))
-  World { sea: Sea(bare, Swell {}), seabed: bare, coral: Coral(seed) }
+  World { sea: Sea(bare, Swell {}), seabed: bare, coral: Coral(seed), surf: Surf(seed) }
 }
 
 pub fn World.step(edit self) {
@@ -25,5 +27,6 @@ pub fn World.step(edit self) {
   @seabed.set_waterline(@seabed.century * sinking)
   @sea.step(@swell)
   @coral.step(edit @seabed, @sea)
+  @surf.step(edit @seabed, @sea, @coral.cover)
   @sea.sound(@seabed)
 }
