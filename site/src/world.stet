@@ -1,6 +1,7 @@
 // The island and the sea around it, a century at a time. Nothing here draws.
 import ./nature/coral { Coral }
 import ./nature/sea { Sea }
+import ./nature/slopes
 import ./nature/surf { Surf }
 import ./nature/volcano
 import ./nature/waves { Swell }
@@ -28,5 +29,6 @@ pub fn World.step(edit self) {
   @sea.step(@swell)
   @coral.step(edit @seabed, @sea)
   @surf.step(edit @seabed, @sea, @coral.cover)
+  slopes.step(edit @seabed, @sea.depths)
   @sea.sound(@seabed)
 }
