@@ -1,5 +1,6 @@
 // The island and the sea around it, a century at a time. Nothing here draws.
 import ./nature/coral { Coral }
+import ./nature/land { Land }
 import ./nature/sea { Sea }
 import ./nature/slopes
 import ./nature/surf { Surf }
@@ -14,13 +15,15 @@ pub type World {
   pub readonly seabed: Seabed,
   pub readonly sea: Sea,
   pub readonly coral: Coral,
+  pub readonly land: Land,
   surf: Surf,
   pub swell: Swell = Swell {},
 }
 
 pub fn World.new(seed: u16) -> World {
   bare = Seabed(volcano.floors(seed))
-  World { sea: Sea(bare, Swell {}), seabed: bare, coral: Coral(seed), surf: Surf(seed) }
+  water = Sea(bare, Swell {})
+  World { land: Land(water.depths), sea: water, seabed: bare, coral: Coral(seed), surf: Surf(seed) }
 }
 
 pub fn World.step(edit self) {
@@ -30,5 +33,6 @@ pub fn World.step(edit self) {
   @coral.step(edit @seabed, @sea)
   @surf.step(edit @seabed, @sea, @coral.cover)
   slopes.step(edit @seabed, @sea.depths)
+  @land.step(edit @seabed, edit @sea)
   @sea.sound(@seabed)
 }
