@@ -53,7 +53,7 @@ task play {
     if survey is none { survey = Survey(world) }
     if edit survey is some(seen) and @map_canvas is some(canvas) {
       seen.follow(world, 1 - exp(F32(seconds) * -9))
-      map.draw(canvas, seen.maps, world.swell, F32(time))
+      map.draw(canvas, seen.maps(), world.swell, F32(time))
     }
   }
 }

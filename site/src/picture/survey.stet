@@ -2,11 +2,13 @@
 // one century to the next, and shaders read it as smooth textures.
 
 import graphics as g
-import shading { Rgba, Vec2, abs, exp, floor, ln, rgba, sign, smoothstep, vec2 }
+import shading { Rgba, Vec2, abs, exp, ln, rgba, saturate, sign, smoothstep, sqrt }
 import ../grid
+import ../rules/seabed { Seabed }
 import ../world { World }
 import ./crests { Crests }
 import ./gpu_field { GpuField }
+import ./layer { Layer, sample_smoothly }
 
 // What there is at one place. `height` is in meters above the sea, a slope is a rise over a run,
 // and `lag` is as in Crests. The rest go from 0 to about 1.
@@ -17,20 +19,26 @@ pub data Spot {
   sunlight: F32 = 0,
   waves: F32 = 0,
   lag: F32 = 0,
+  murk: F32 = 0,
+  scour: F32 = 0,
+  sand: F32 = 0,
+  rubble: F32 = 0,
+  basalt: F32 = 0,
+  coral: F32 = 0,
+  plants: F32 = 0,
+  stream: F32 = 0,
 }
 
-pub Spot is vector
-
-pub type Survey { spots: g.Grid<Spot>, crests: Crests, pub readonly maps: Maps }
-
-// Each texture holds four of a Spot's numbers.
-pub type Maps { relief: g.Texture, water: g.Texture }
+// Each layer holds four of a Spot's numbers.
+pub type Survey { relief: Layer, water: Layer, floor: Layer, land: Layer, crests: Crests }
 
 pub fn Survey.new(world: World) -> Survey {
   var survey = Survey {
-    spots: g.Grid.filled(grid.side, grid.side, Spot {}),
+    relief: Layer(),
+    water: Layer(),
+    floor: Layer(),
+    land: Layer(),
     crests: Crests(),
-    maps: Maps { relief: blank_map(), water: blank_map() },
   }
 
   survey.crests.bend(world.swell.heading(), GpuField(world.sea.depths), grid.side)
@@ -38,27 +46,45 @@ pub fn Survey.new(world: World) -> Survey {
   survey
 }
 
-fn blank_map() -> g.Texture { g.create_writable_texture(grid.side, grid.side) }
-
 // Moves this share of the way to how the world is now.
 pub fn Survey.follow(edit self, world: World, share: F32) {
-  (depths, energy) = (GpuField(world.sea.depths), GpuField(world.sea.waves.energy))
+  depths = GpuField(world.sea.depths)
   @crests.bend(world.swell.heading(), depths, 2)
-  @spots.update((x, y, edit spot) => {
-    across = F32(grid.cell_meters * 2)
-    now = Spot {
-      height: -depths.at(x, y),
-      slope_x: (depths.at(x -% 1, y) - depths.at(x +% 1, y)) / across,
-      slope_y: (depths.at(x, y -% 1) - depths.at(x, y +% 1)) / across,
-      sunlight: sunlight(depths, x, y),
-      waves: energy.at(x, y),
-      lag: @crests.lags.at(x, y),
-    }
-
-    spot += (now - spot) * share
+  @relief.follow(share, (x, y) => {
+    slope_x = (depths.at(x -% 1, y) - depths.at(x +% 1, y)) / (2 * grid.cell_meters)
+    slope_y = (depths.at(x, y -% 1) - depths.at(x, y +% 1)) / (2 * grid.cell_meters)
+    rgba(squeeze(-depths.at(x, y)), slope_x, slope_y, sunlight(depths, x, y))
   })
 
-  @maps.fill(@spots)
+  (energy, murk, scour) =
+    (GpuField(world.sea.waves.energy), GpuField(world.sea.ebb.murk), GpuField(world.sea.ebb.scour))
+  lags = @crests.lags
+  @water.follow(
+    share,
+    (x, y) => rgba(energy.at(x, y), lags.at(x, y), murk.at(x, y), scour.at(x, y)),
+  )
+
+  (sand, rubble, basalt) = surface_of(world.seabed)
+  coral = GpuField(world.coral.cover)
+  @floor.follow(
+    share,
+    (x, y) => rgba(sand.at(x, y), rubble.at(x, y), basalt.at(x, y), coral.at(x, y)),
+  )
+
+  (plants, streams) = (GpuField(world.land.plants), GpuField(world.land.streams))
+  @land.follow(share, (x, y) => rgba(plants.at(x, y), saturate(sqrt(streams.at(x, y) / 150)), 0, 0))
+}
+
+// How much of each cell looks sandy, stony and volcanic.
+fn surface_of(bed: Seabed) -> (GpuField, GpuField, GpuField) {
+  var sand = grid.empty_field(), rubble = grid.empty_field(), basalt = grid.empty_field()
+  for cell, column in bed.columns {
+    sand[cell] = saturate(F32(column.sand) / seabed.smothering_sand)
+    rubble[cell] = saturate(grid.meters(column.rubble))
+    if column.bedrock() == :basalt { basalt[cell] = 1 }
+  }
+
+  (GpuField(sand), GpuField(rubble), GpuField(basalt))
 }
 
 // The sun is low in the northwest, and high ground that way casts a shadow.
@@ -72,20 +98,21 @@ fn sunlight(depths: GpuField, x: Int, y: Int) -> F32 {
   smoothstep(16, 5, steepest)
 }
 
-fn Maps.fill(self, spots: g.Grid<Spot>) {
-  @relief.fill((x, y) => {
-    spot = spots.at(x, y)
-    rgba(squeeze(spot.height), spot.slope_x, spot.slope_y, spot.sunlight)
-  })
+// The part of a Survey that shaders read.
+pub type Maps { relief: g.Texture, water: g.Texture, floor: g.Texture, land: g.Texture }
 
-  @water.fill((x, y) => {
-    spot = spots.at(x, y)
-    rgba(spot.waves, spot.lag, 0, 0)
-  })
+pub fn Survey.maps(self) -> Maps {
+  Maps {
+    relief: @relief.texture,
+    water: @water.texture,
+    floor: @floor.texture,
+    land: @land.texture,
+  }
 }
 
 pub fn Maps.spot(self, place: Vec2) -> Spot {
   (relief, water) = (sample_smoothly(@relief, place), sample_smoothly(@water, place))
+  (floor, land) = (sample_smoothly(@floor, place), sample_smoothly(@land, place))
   Spot {
     height: unsqueeze(relief.r),
     slope_x: relief.g,
@@ -93,6 +120,14 @@ pub fn Maps.spot(self, place: Vec2) -> Spot {
     sunlight: relief.a,
     waves: water.r,
     lag: water.g,
+    murk: water.b,
+    scour: water.a,
+    sand: floor.r,
+    rubble: floor.g,
+    basalt: floor.b,
+    coral: floor.a,
+    plants: land.r,
+    stream: land.g,
   }
 }
 
@@ -101,26 +136,3 @@ pub fn Maps.spot(self, place: Vec2) -> Spot {
 fn squeeze(height: F32) -> F32 { sign(height) * ln(1 + abs(height) / 3) }
 
 fn unsqueeze(level: F32) -> F32 { sign(level) * (exp(abs(level)) - 1) * 3 }
-
-// A cubic B-spline through sixteen cells, made of four linear samples. It leaves no trace of the
-// grid.
-fn sample_smoothly(map: g.Texture, place: Vec2) -> Rgba {
-  (x, y) = (taps(place.x), taps(place.y))
-  above = map.sample(vec2(x.low, y.low)).mix(map.sample(vec2(x.high, y.low)), x.blend)
-  below = map.sample(vec2(x.low, y.high)).mix(map.sample(vec2(x.high, y.high)), x.blend)
-  above.mix(below, y.blend)
-}
-
-data Taps { low: F32, high: F32, blend: F32 }
-
-fn taps(position: F32) -> Taps {
-  cell = floor(position - 0.5)
-  t = position - 0.5 - cell
-  (first, second, last) = ((1 - t).powi(3) / 6, (4 - 6 * t * t + 3 * t.powi(3)) / 6, t.powi(3) / 6)
-  blend = 1 - first - second
-  Taps {
-    low: (cell - 0.5 + second / (1 - blend)) / grid.side,
-    high: (cell + 1.5 + last / blend) / grid.side,
-    blend,
-  }
-}

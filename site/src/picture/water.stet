@@ -7,15 +7,17 @@ import ./survey { Spot }
 
 pub const ocean = srgb(0x0a3572)
 pub const foam = rgb(0.95, 0.98, 1)
+const mud = srgb(0x6f9a70)
+const plume = srgb(0x1a86ad)
 const sky = rgb(0.25, 0.55, 0.9)
 
 // Each meter of water takes this much of each color. Red goes first, which makes shallows
 // turquoise.
-const absorption = rgb(0.42, 0.058, 0.026)
+const absorption = rgb(0.42, 0.052, 0.024)
 
 // How a floor of this color looks through the water.
 pub fn tint(floor: Rgb, depth: F32) -> Rgb {
-  clarity = (absorption * -depth).map(exp) * smoothstep(130, 20, depth)
+  clarity = (absorption * -depth).map(exp) * smoothstep(190, 20, depth)
   floor * clarity + ocean * (1 - clarity.b)
 }
 
@@ -25,7 +27,13 @@ pub fn color(floor: Rgb, spot: Spot, place: Vec2, scene: Scene) -> Rgb {
   wander = noise(place * 0.06) * 1.1 + noise(place * 0.23 + scene.time * 0.05) * 0.3
   phase = crests.distance(place, scene.heading, spot.lag) / 5.5 - scene.time * 0.3 + wander
   body = tint(floor * (1 + dapple(place, scene) * smoothstep(12, 1, depth)), depth)
-  surface = body + sky * sheen(spot, place, phase, scene)
+  clouded = body
+    .mix(mud, smoothstep(0.5, 1, spot.murk) * 0.5 * smoothstep(0, 3, depth))
+    .mix(
+      plume,
+      saturate(spot.murk * 2.5) * smoothstep(20, 55, depth) * smoothstep(0.1, 0.4, spot.waves),
+    )
+  surface = clouded + sky * sheen(spot, place, phase, scene)
   surface.mix(foam, max(surf(spot, place, phase, scene), lapping(depth, place, scene)))
 }
 
@@ -48,11 +56,12 @@ fn sheen(spot: Spot, place: Vec2, phase: F32, scene: Scene) -> F32 {
 
 // A crest turns white as it trips on the reef, and leaves lace behind it.
 fn surf(spot: Spot, place: Vec2, phase: F32, scene: Scene) -> F32 {
-  breaking = smoothstep(-22, -6, spot.height) * smoothstep(0.33, 0.85, spot.waves)
+  breaking = smoothstep(-50, -9, spot.height) * smoothstep(0.13, 0.5, spot.waves)
+    * smoothstep(0.5, 0.2, spot.scour)
   if breaking <= 0 { return 0 }
   wake = fract(phase).powi(3) * smoothstep(1, 0.92, fract(phase))
   lace = mottle(place * 1.5 - scene.heading * (scene.time * 0.5))
-  smoothstep(0.15, 0.75, breaking * (0.4 + wake * 1.5) * (0.25 + lace * 1.3)) * 0.92
+  smoothstep(0.15, 0.75, breaking * (0.55 + wake * 1.2) * lace * 1.7) * 0.92
 }
 
 // The thin line of foam where ripples run up a beach.
