@@ -1,0 +1,40 @@
+import shading { abs }
+
+// The west half has two meters of reef, under one of sand and one of lava from a century later.
+fn layered_seabed() -> Seabed {
+  var bed = Seabed(List.filled(grid.cell_count, -20_000))
+  west = List.filled_by(grid.cell_count, cell => cell).filter(cell => cell % grid.side < 80)
+  for cell in west { _ = bed.grow(cell, 3000) }
+  bed.pass_century()
+  for cell in west {
+    bed.shatter(cell, 1000)
+    bed.grind(cell, 1000)
+    bed.pour_lava(cell, 1000)
+  }
+
+  bed
+}
+
+fn is_near(a: Sample, b: Sample) -> Bool {
+  abs(a.reef - b.reef)
+      + abs(a.rubble - b.rubble)
+      + abs(a.sand - b.sand)
+      + abs(a.century - b.century)
+    < 0.001
+}
+
+test "a core shows each bed in its place, with its age" {
+  section = Section(layered_seabed(), Cut { from: vec2(10, 30), to: vec2(150, 120) })
+  expect abs(section.floors[0] + 20) < 0.001
+  expect section.samples[..64].all(sample => is_near(sample, Sample { reef: 1 }))
+  expect section.samples[64..96].all(sample => is_near(sample, Sample { sand: 1, century: 1 }))
+  expect section.samples[96..128].all(sample => is_near(sample, Sample { century: 1 }))
+  expect section.samples[90 * samples_in_core..].all(sample => sample == Sample {})
+}
+
+test "a cut may have no length, or run off the map" {
+  cut = Cut { from: vec2(-500, 900), to: each(vec2(-500, 900), vec2(700, -40)) }
+  expect Section(layered_seabed(), cut).floors.all(height => abs(height + 20) < 0.001)
+}
+
+expect Cut {}.through(vec2(33, 50)) == Cut { from: vec2(6, 50), to: vec2(154, 50) }
