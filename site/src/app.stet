@@ -1,17 +1,18 @@
 // The page.
-import browser
-import ./page/stage
+import extra/panes { Pane, Panes }
+import ./page/map_view { MapView }
+import ./page/slice_view { SliceView }
+
+const pictures = [Pane { label: "Map", least: 160 }, Pane { label: "Slice", size: 210, least: 90 }]
 
 view Page() {
   <main class="dark">
-    <canvas
-      id="map"
-      role="img"
-      aria-label="The island from above"
-      on.mount={stage.show_map_on(element)}
-    ></canvas>
-    if stage.has_gpu == false {
-      <p class="alert no-gpu">"This page needs a browser that has WebGPU."</p>
-    }
+    <div class="pictures">
+      <Panes panes={pictures} is_stacked={true}>
+        view pane(index) {
+          if index == 0 { <MapView/> } else { <SliceView/> }
+        }
+      </Panes>
+    </div>
   </main>
 }

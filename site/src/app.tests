@@ -1,48 +1,30 @@
-import test_tabs { BrowserTab, TestColor, css, open_blank_tab, open_tab, wait }
+import test_tabs { TestColor, css, open_tab, wait }
+import ./looking { across_map, down_slice, drag_on_map, is_hue, look, map_color, open_world }
 
 with test_tabs
 
-fn open_world() -> BrowserTab {
-  tab = open_blank_tab()
-  tab.add_gpu()
-  tab.resize(960, 600)
-  tab.set_frame_rate(10)
-  tab.visit("/")
-  tab.set_gpu_drawing(false)
-  wait(200ms)
-  tab
-}
-
-// Drawing is slow in software, so it's only turned on for the frames that a test looks at.
-fn look(tab: BrowserTab) {
-  tab.set_gpu_drawing(true)
-  wait(200ms)
-  tab.set_gpu_drawing(false)
-}
-
-fn is_ocean(color: TestColor) -> Bool { color.r < 60 and color.g < 100 and color.b > color.g + 30 }
-fn is_green(color: TestColor) -> Bool { color.g > color.r + 10 and color.g > color.b + 30 }
-fn is_coral(color: TestColor) -> Bool { color.r > 150 and color.r > color.g + 30 and color.b > 70 }
-fn is_sand(color: TestColor) -> Bool { color.r > 225 and color.g > 215 and color.b < color.r - 15 }
-fn is_shallows(color: TestColor) -> Bool { color.r < 150 and color.g > 185 and color.b > 170 }
-fn is_foam(color: TestColor) -> Bool { color.r > 215 and color.b >= color.r }
-
-// The colors at even steps along a line of a canvas's pixels.
-fn colors_along(tab: BrowserTab, canvas: Str, from: (F64, F64), to: (F64, F64)) -> List<TestColor> {
-  List.filled_by(40, k => {
-    share = F64(k) / 39.0
-    tab.color_at(css(canvas), from.0 + (to.0 - from.0) * share, from.1 + (to.1 - from.1) * share)
-  })
-}
-
 test "a green volcano is soon fringed by shallows, sand, coral and surf" {
+  set_time_limit(3m)
   tab = open_world()
-  wait(5s)
+  wait(6s)
   look(tab)
-  colors = colors_along(tab, "#map", (620.0, 270.0), (730.0, 270.0))
-    + colors_along(tab, "#map", (620.0, 320.0), (730.0, 320.0))
-  expect colors.any(is_green) and colors.any(is_shallows) and colors.any(is_sand)
-  expect colors.any(is_coral) and colors.any(is_foam) and colors.any(is_ocean)
+  expect across_map(tab, (35, -8), (58, -8)).lacks([:green, :sand, :coral, :foam, :ocean]) == []
+  expect across_map(tab, (20, 20), (40, 40)).lacks([:green, :shallows, :ocean]) == []
+}
+
+test "the slice shows sky, trees, volcano and sea, and follows the cut" {
+  set_time_limit(3m)
+  tab = open_world()
+  look(tab)
+  expect down_slice(tab, 0.3).lacks([:sky, :green, :basalt]) == []
+  expect tab.is_visible("8.9 km across, with a line every 50,000 years")
+
+  drag_on_map(tab, (70, 30), (0, 30))
+  look(tab)
+  expect tab.is_visible("4.2 km across, with a line every 50,000 years")
+  expect down_slice(tab, 0.05).lacks([:sky, :ocean]) == []
+  expect down_slice(tab, 0.95).lacks([:sky, :green, :basalt]) == []
+  expect map_color(tab, (70, 30)) == TestColor { r: 255, g: 200, b: 60, a: 255 }
 }
 
 test "a browser with no GPU is told so" {

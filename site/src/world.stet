@@ -1,4 +1,5 @@
 // The island and the sea around it, a century at a time. Nothing here draws.
+import ./grid
 import ./nature/coral { Coral }
 import ./nature/land { Land }
 import ./nature/sea { Sea }
@@ -36,3 +37,5 @@ pub fn World.step(edit self) {
   @land.step(edit @seabed, edit @sea)
   @sea.sound(@seabed)
 }
+
+pub fn World.meters_sunk(self) -> F32 { grid.meters(@seabed.century * sinking) }

@@ -1,10 +1,11 @@
 // Runs the world and draws it. The world is too large to be a var, so it lives in the task here.
 import browser
 import gpu
-import shading { exp }
-import ../picture/map
-import ../picture/survey { Survey }
+import ../picture/gauge { Gauge }
+import ../picture/map { Framing }
+import ../picture/painter { Painter }
 import ../world { World }
+import ./hand
 
 const centuries_a_second = 25.0
 
@@ -12,9 +13,12 @@ const centuries_a_second = 25.0
 const most_centuries_a_frame = 4.0
 
 pub var has_gpu: Bool? = none
+pub var gauge = Gauge {}
+var slice_canvas: HTMLCanvasElement? = none
 var map_canvas: HTMLCanvasElement? = none
 
 pub fn show_map_on(canvas: HTMLCanvasElement) { @map_canvas = canvas }
+pub fn show_slice_on(canvas: HTMLCanvasElement) { @slice_canvas = canvas }
 
 // A browser may take its GPU away, as after a long sleep, and then have none for a while.
 task find_gpu {
@@ -30,17 +34,16 @@ task find_gpu {
 }
 
 task play {
-  var world = World(1), survey: Survey? = none
-  var last_frame = await Window.next_frame(), centuries_due = 0.0, time = 0.0
+  var world = World(1), painter: Painter? = none
+  var last_frame = await Window.next_frame(), centuries_due = 0.0
   loop {
     now = await Window.next_frame()
     seconds = min(now - last_frame, 250.0) / 1000.0
     last_frame = now
-    time += seconds
 
-    // The world waits for a lost GPU, and is surveyed again when there's a new one.
+    // The world waits for a lost GPU, and is painted again when there's a new one.
     if @has_gpu != true {
-      survey = none
+      painter = none
       continue
     }
 
@@ -50,10 +53,18 @@ task play {
       centuries_due -= 1.0
     }
 
-    if survey is none { survey = Survey(world) }
-    if edit survey is some(seen) and @map_canvas is some(canvas) {
-      seen.follow(world, 1 - exp(F32(seconds) * -9))
-      map.draw(canvas, seen.maps(), world.swell, F32(time))
-    }
+    paint(edit painter, world, seconds)
   }
+}
+
+fn paint(edit kept: Painter?, world: World, seconds: F64) {
+  framing = Framing { viewpoint: hand.viewpoint, cut: hand.cut }
+  if kept is none { kept = Painter(world, framing) }
+  if edit kept is some(painter) {
+    painter.follow(world, framing, seconds)
+    if @map_canvas is some(canvas) { painter.draw_map(canvas, world, framing) }
+    if @slice_canvas is some(canvas) { painter.draw_slice(canvas, world) }
+  }
+
+  @gauge = Gauge.of(world)
 }

@@ -1,32 +1,36 @@
 // The island from above.
 import browser
 import graphics as g
-import shading { Camera2d, Rgb, Vec2, vec2 }
-import ../grid
-import ../nature/waves { Swell }
+import shading { Rgb, Vec2, vec2 }
+import ../section { Cut }
+import ../world { World }
 import ./ground
+import ./marks
 import ./scene { Scene }
 import ./survey { Maps }
+import ./viewpoint { Viewpoint }
 import ./water
 
-// This many cells fit across the picture's shorter side.
-const cells_in_view = 140
+// What the viewer has chosen to look at.
+pub data Framing { viewpoint: Viewpoint, cut: Cut }
 
-pub fn draw(canvas: HTMLCanvasElement, maps: Maps, swell: Swell, time: F32) {
-  g.resize_to_display(canvas, most_pixels: 2_500_000)
+pub fn draw(canvas: HTMLCanvasElement, world: World, maps: Maps, framing: Framing, time: F32) {
+  g.resize_to_display(canvas, most_pixels: 2_000_000)
   frame = g.Frame.new(canvas)
-  size = vec2(F32(frame.width), F32(frame.height))
-    * (cells_in_view / F32(min(frame.width, frame.height)))
+  camera = framing.viewpoint.camera(vec2(F32(frame.width), F32(frame.height)))
   scene = Scene {
     time,
-    heading: swell.heading(),
-    swell: swell.strength,
-    pixel: size.x / F32(frame.width),
+    heading: world.swell.heading(),
+    swell: world.swell.strength,
+    pixel: camera.size.x / F32(max(canvas.client_width, 1)),
   }
 
   frame.render_to_screen(water.ocean, (edit pass) => {
-    pass.camera = Camera2d { top_left: grid.center - size / 2, size }
-    pass.fill(pixel => color_at(maps, pixel.position_2d(), scene))
+    pass.camera = camera
+    pass.fill(pixel => {
+      place = pixel.position_2d()
+      marks.with_cut(color_at(maps, place, scene), framing.cut, place, scene.pixel)
+    })
   })
 }
 

@@ -1,0 +1,91 @@
+// Helpers for the tests that open the page and look at its pictures.
+import test_tabs { BrowserTab, TestColor, css, open_blank_tab, wait }
+
+pub fn open_world() -> BrowserTab {
+  tab = open_blank_tab()
+  tab.add_gpu()
+  tab.resize(960, 640)
+  tab.set_frame_rate(10)
+  tab.visit("/")
+  tab.set_gpu_drawing(false)
+  wait(300ms)
+  tab
+}
+
+// Drawing is slow in software, so it's only turned on for the frames that a test looks at.
+pub fn look(tab: BrowserTab) {
+  wait(300ms)
+  tab.set_gpu_drawing(true)
+  wait(200ms)
+  tab.set_gpu_drawing(false)
+}
+
+pub type Hue = ocean | lagoon | shallows | foam | green | coral | sand | sky | basalt
+
+pub fn is_hue(color: TestColor, hue: Hue) -> Bool {
+  (r, g, b) = (color.r, color.g, color.b)
+  match hue {
+    :ocean => r < 60 and g < 100 and b > g + 25
+    :lagoon => r < 60 and 100 <= g < 170 and b > 140
+    :shallows => r < 150 and g > 185 and b > 170
+    :foam => r > 205 and b >= r
+    :green => g > r + 10 and g > b + 25
+    :coral => r > 150 and r > g + 30 and b > 70
+    :sand => r > 225 and g > 210 and b < r - 15
+    :sky => 100 < r < g < b and b > 220
+    :basalt => g < r < 120 and b < 110
+  }
+}
+
+// A line of a canvas's pixels.
+pub data Line { tab: BrowserTab, canvas: Text, from: (F64, F64), to: (F64, F64) }
+
+// The pixel of the unzoomed map that's this many cells east and south of its middle.
+pub fn map_pixel(tab: BrowserTab, place: (Int, Int)) -> (F64, F64) {
+  box = tab.bounding_box(css("#map"))
+  scale = min(box.width, box.height) / 140.0
+  (box.width / 2.0 + F64(place.0) * scale, box.height / 2.0 + F64(place.1) * scale)
+}
+
+pub fn map_color(tab: BrowserTab, place: (Int, Int)) -> TestColor {
+  (x, y) = map_pixel(tab, place)
+  tab.color_at(css("#map"), x, y)
+}
+
+pub fn across_map(tab: BrowserTab, from: (Int, Int), to: (Int, Int)) -> Line {
+  Line { tab, canvas: css("#map"), from: map_pixel(tab, from), to: map_pixel(tab, to) }
+}
+
+// From the slice's top to its bottom, this share of the way along it.
+pub fn down_slice(tab: BrowserTab, along: F64) -> Line {
+  box = tab.bounding_box(css("#slice"))
+  x = box.width * along
+  Line { tab, canvas: css("#slice"), from: (x, 1.0), to: (x, box.height - 2.0) }
+}
+
+// Walks the line, and returns those of the hues that it didn't meet in this order.
+pub fn Line.lacks(self, hues: [Hue]) -> List<Hue> {
+  (across, down) = (@to.0 - @from.0, @to.1 - @from.1)
+  steps = max(across.abs(), down.abs()).to_int_clamped(1, 1000)
+  var met = 0
+  for step in 0..=steps {
+    if met == hues.size { break }
+    share = F64(step) / F64(steps)
+    color = @tab.color_at(@canvas, @from.0 + across * share, @from.1 + down * share)
+    if is_hue(color, hues[met]) { met += 1 }
+  }
+
+  hues[met..]
+}
+
+pub fn point_on_map(tab: BrowserTab, place: (Int, Int)) {
+  (x, y) = map_pixel(tab, place)
+  tab.point_at(css("#map"), x, y)
+}
+
+pub fn drag_on_map(tab: BrowserTab, from: (Int, Int), to: (Int, Int)) {
+  point_on_map(tab, from)
+  tab.pointer_down()
+  point_on_map(tab, to)
+  tab.pointer_up()
+}

@@ -1,0 +1,23 @@
+// The marks that the viewer's tools leave on the map.
+import shading { Rgb, Vec2, black, saturate, sin, smoothstep, srgb, white }
+import ../section { Cut }
+
+// The slice has a dot of the same color at each end, in style.css.
+const start_color = srgb(0xffc83c)
+const end_color = srgb(0xc58cff)
+
+// A dashed line with a dot at each end. `pixel` is a CSS pixel's width in cells.
+pub fn with_cut(behind: Rgb, cut: Cut, place: Vec2, pixel: F32) -> Rgb {
+  (span, offset) = ((cut.to - cut.from) / pixel, (place - cut.from) / pixel)
+  along = saturate(offset.dot(span) / max(span.length_squared(), 1))
+  distance = (offset - span * along).length()
+  dashes = smoothstep(-0.4, 0, sin(along * span.length() * 0.6))
+  lined = behind
+    .mix(black, smoothstep(2.5, 0, distance) * dashes * 0.3)
+    .mix(white, smoothstep(1.1, 0.2, distance) * dashes * 0.7)
+  with_dot(with_dot(lined, start_color, offset.length()), end_color, (offset - span).length())
+}
+
+fn with_dot(behind: Rgb, color: Rgb, distance: F32) -> Rgb {
+  behind.mix(black, smoothstep(8, 5, distance) * 0.5).mix(color, smoothstep(5.5, 4.5, distance))
+}
