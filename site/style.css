@@ -16,3 +16,31 @@ html, body { margin: 0; }
 .slice::before, .slice::after { content: ""; position: absolute; z-index: 1; bottom: 0.45rem; padding: 5px; border-radius: 50%; }
 .slice::before { left: 0.5rem; background: #ffc83c; }
 .slice::after { right: 0.5rem; background: #c58cff; }
+
+/* The panel. */
+main { display: grid; grid-template-columns: 1fr 19.5rem; color: var(--foreground); background: #081426; }
+aside { display: flex; flex-direction: column; gap: 0.9rem; box-sizing: border-box; height: 100dvh; padding: 1rem; overflow-y: auto; font-size: 0.85rem; }
+aside > * { flex: none; }
+aside section { display: grid; gap: 0.5rem; padding-top: 0.9rem; border-top: 1px solid #ffffff1c; }
+aside footer { display: flex; gap: 0.5rem; margin-top: auto; }
+aside .segmented { display: flex; width: 100%; }
+aside button { flex: 1; }
+h1 { margin: 0; font: italic 1.35rem Georgia, "Liberation Serif", serif; color: #f6e7bd; }
+
+.reading { display: grid; grid-template-columns: auto 1fr 3rem; align-items: center; gap: 0.5rem; }
+.reading input { width: 100%; min-width: 0; }
+.reading :last-child { text-align: end; font-variant-numeric: tabular-nums; white-space: nowrap; }
+
+#sea-chart { width: 100%; border-radius: 0.5rem; background: #11233f; cursor: ns-resize; touch-action: none; user-select: none; }
+#sea-chart .water { fill: #13688f; }
+#sea-chart .past { fill: #08142688; }
+#sea-chart polyline { fill: none; stroke: #7fe6e6; stroke-width: 1.5; }
+#sea-chart line { stroke: #ffffff44; stroke-dasharray: 3; }
+#sea-chart circle { fill: white; stroke: #13688f; stroke-width: 2; }
+#sea-chart text { fill: #a9bdd6; font-size: 10.5px; }
+
+@media (max-width: 46rem) {
+  main { grid-template-columns: 1fr; }
+  .pictures { height: 86dvh; }
+  aside { height: auto; }
+}

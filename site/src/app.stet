@@ -1,6 +1,7 @@
 // The page.
 import extra/panes { Pane, Panes }
 import ./page/map_view { MapView }
+import ./page/panel { Panel }
 import ./page/slice_view { SliceView }
 
 const pictures = [Pane { label: "Map", least: 160 }, Pane { label: "Slice", size: 210, least: 90 }]
@@ -14,5 +15,6 @@ view Page() {
         }
       </Panes>
     </div>
+    <Panel/>
   </main>
 }

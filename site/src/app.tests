@@ -6,7 +6,8 @@ with test_tabs
 test "a green volcano is soon fringed by shallows, sand, coral and surf" {
   set_time_limit(3m)
   tab = open_world()
-  wait(6s)
+  tab.click("Fast")
+  wait(2s)
   look(tab)
   expect across_map(tab, (35, -8), (58, -8)).lacks([:green, :sand, :coral, :foam, :ocean]) == []
   expect across_map(tab, (20, 20), (40, 40)).lacks([:green, :shallows, :ocean]) == []
@@ -29,4 +30,25 @@ test "the slice shows sky, trees, volcano and sea, and follows the cut" {
 
 test "a browser with no GPU is told so" {
   expect open_tab("/").is_visible("This page needs a browser that has WebGPU.")
+}
+
+test "dragging the sea up drowns the coast, and dragging it down lays the seabed bare" {
+  set_time_limit(3m)
+  tab = open_world()
+  tab.click("Pause")
+  look(tab)
+  expect is_hue(map_color(tab, (36, -8)), :green)
+
+  tab.point_at(css("#sea-chart"), 70.0, 39.0)
+  tab.pointer_down()
+  tab.point_at(css("#sea-chart"), 60.0, 1.0)
+  tab.pointer_up()
+  look(tab)
+  expect tab.texts(css("#sea-level")) == ["50 m"]
+  expect across_map(tab, (30, -8), (40, -8)).lacks([:lagoon]) == []
+
+  tab.type("Sea level", "-100")
+  look(tab)
+  expect tab.texts(css("#sea-level")) == ["-100 m"]
+  expect is_hue(map_color(tab, (52, -8)), :basalt)
 }

@@ -7,6 +7,7 @@ import ./nature/slopes
 import ./nature/surf { Surf }
 import ./nature/volcano
 import ./nature/waves { Swell }
+import ./rules/climate { Century, Level, last_century }
 import ./rules/seabed { Seabed }
 
 // The island sinks by this many millimeters in a century.
@@ -19,6 +20,7 @@ pub type World {
   pub readonly land: Land,
   surf: Surf,
   pub swell: Swell = Swell {},
+  pub sea_level: Level = 0,
 }
 
 pub fn World.new(seed: u16) -> World {
@@ -27,15 +29,25 @@ pub fn World.new(seed: u16) -> World {
   World { land: Land(water.depths), sea: water, seabed: bare, coral: Coral(seed), surf: Surf(seed) }
 }
 
+pub fn World.century(self) -> Century { @seabed.century }
+
+// Lets a century pass, unless the last one has.
 pub fn World.step(edit self) {
+  if @century() == last_century { return }
   @seabed.pass_century()
-  @seabed.set_waterline(@seabed.century * sinking)
-  @sea.step(@swell)
+  @settle_water()
+  @sea.drain()
   @coral.step(edit @seabed, @sea)
   @surf.step(edit @seabed, @sea, @coral.cover)
   slopes.step(edit @seabed, @sea.depths)
   @land.step(edit @seabed, edit @sea)
-  @sea.sound(@seabed)
 }
 
 pub fn World.meters_sunk(self) -> F32 { grid.meters(@seabed.century * sinking) }
+
+// Brings the water up to date with the sea's level, the swell and the ground, while no time passes.
+pub fn World.settle_water(edit self) {
+  @seabed.set_waterline(@seabed.century * sinking + @sea_level)
+  @sea.sound(@seabed)
+  @sea.roll(@swell)
+}

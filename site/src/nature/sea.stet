@@ -12,10 +12,9 @@ pub fn Sea.new(bed: Seabed, swell: Swell) -> Sea {
   Sea { depths, waves: Waves(swell, depths), ebb: Ebb() }
 }
 
-pub fn Sea.step(edit self, swell: Swell) {
-  @waves.step(swell, @depths)
-  @ebb.step(@depths, @waves.energy)
-}
+pub fn Sea.roll(edit self, swell: Swell) { @waves.step(swell, @depths) }
+
+pub fn Sea.drain(edit self) { @ebb.step(@depths, @waves.energy) }
 
 pub fn Sea.sound(edit self, bed: Seabed) {
   for cell in 0..grid.cell_count { @depths[cell] = meters(bed.depth(cell)) }

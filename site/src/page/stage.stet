@@ -4,15 +4,16 @@ import gpu
 import ../picture/gauge { Gauge }
 import ../picture/map { Framing }
 import ../picture/painter { Painter }
+import ../rules/climate { Century, last_century }
 import ../world { World }
 import ./hand
-
-const centuries_a_second = 25.0
+import ./settings
 
 // A slow machine lets the ages pass more slowly, so that the page still answers.
-const most_centuries_a_frame = 4.0
+const most_centuries_a_frame = 6.0
 
 pub var has_gpu: Bool? = none
+pub var century: Century = 0
 pub var gauge = Gauge {}
 var slice_canvas: HTMLCanvasElement? = none
 var map_canvas: HTMLCanvasElement? = none
@@ -34,7 +35,10 @@ task find_gpu {
 }
 
 task play {
-  var world = World(1), painter: Painter? = none
+  restart on settings.island
+
+  var world = World(settings.island), painter: Painter? = none
+  @century = 0
   var last_frame = await Window.next_frame(), centuries_due = 0.0
   loop {
     now = await Window.next_frame()
@@ -47,14 +51,32 @@ task play {
       continue
     }
 
-    centuries_due += min(seconds * centuries_a_second, most_centuries_a_frame)
-    while centuries_due >= 1.0 {
-      world.step()
-      centuries_due -= 1.0
-    }
-
+    centuries_due += min(seconds * centuries_a_second(), most_centuries_a_frame)
+    advance(edit world, edit centuries_due)
     paint(edit painter, world, seconds)
   }
+}
+
+// The first centuries go slowly, so that there's time to see the reef take hold.
+fn centuries_a_second() -> F64 {
+  full = settings.pace.centuries_a_second
+  if settings.pace == :steady { min(full, 2.5 + F64(@century) / 12.0) } else { full }
+}
+
+fn advance(edit world: World, edit centuries_due: F64) {
+  while centuries_due >= 1.0 {
+    world.sea_level = settings.sea_levels.levels[min(world.century() + 1, last_century)]
+    world.step()
+    centuries_due -= 1.0
+  }
+
+  // The water answers the viewer even while no time passes.
+  if world.century() == @century {
+    world.sea_level = settings.sea_levels.levels[@century]
+    world.settle_water()
+  }
+
+  @century = world.century()
 }
 
 fn paint(edit kept: Painter?, world: World, seconds: F64) {

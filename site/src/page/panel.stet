@@ -1,0 +1,36 @@
+// The column of controls beside the pictures.
+import icons { Icon }
+import ./sea_chart { SeaChart }
+import ./settings { Pace }
+
+pub view Panel() {
+  <aside>
+    <h1>"Keeping Up With the Sea"</h1>
+    <TimeControls/>
+    <SeaChart/>
+    <footer>
+      <button class="small" on.click={settings.raise_new_island()}>
+        <Icon name={icons.mountain}/>"New volcano"
+      </button>
+    </footer>
+  </aside>
+}
+
+view TimeControls() {
+  <div class="segmented" role="group" aria-label="Time">
+    for choice in Pace.all {
+      <button
+        class="small"
+        aria-pressed={settings.pace == choice}
+        on.click={settings.set_pace(choice)}
+      >
+        match choice {
+          :paused => <Icon name={icons.pause}/>
+          :steady => <Icon name={icons.play}/>
+          :fast => <Icon name={icons.fast_forward}/>
+        }
+        {choice.label}
+      </button>
+    }
+  </div>
+}

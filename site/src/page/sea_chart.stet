@@ -1,0 +1,95 @@
+// A chart of the sea's level, whose present and future can be dragged.
+import ../rules/climate { Century, Forecast, highest_meters, last_century, lowest_meters }
+import ./settings
+import ./stage
+
+// The chart's own units. The present stays at `now_x`, and the ages slide past it.
+const width = 280.0
+const height = 110.0
+const now_x = 70.0
+const centuries_a_unit = 8.0
+const margin = 7.0
+const units_a_meter = (height - 2.0 * margin) / F64(highest_meters - lowest_meters)
+
+fn y_of(meters: F64) -> F64 { margin + (F64(highest_meters) - meters) * units_a_meter }
+fn meters_at(y: F64) -> F64 { F64(highest_meters) - (y - margin) / units_a_meter }
+
+fn century_at(x: F64) -> Century {
+  (F64(stage.century) + (x - now_x) * centuries_a_unit).to_int_clamped(0, last_century)
+}
+
+fn level_at(x: F64) -> F64 { F64(settings.sea_levels.levels[century_at(x)]) / 1000.0 }
+
+fn pull(x: F64, meters: F64) {
+  settings.pull_sea(stage.century, century_at(x), climate.to_level(meters))
+}
+
+fn curve() -> Text {
+  List
+    .filled_by(141, k => F64(k) * width / 140.0)
+    .map(x => "{x},{y_of(level_at(x)).to_fixed(1)}")
+    .join(" ")
+}
+
+pub view SeaChart() {
+  var grip: (F64, F64)? = none
+  live today = level_at(now_x).round().to_int_clamped(lowest_meters, highest_meters)
+  live points = curve()
+
+  fn hold(event: PointerEvent) {
+    (x, meters) = (event.x * width / event.width, meters_at(event.y * height / event.height))
+    @grip = (x, meters)
+    pull(x, meters)
+  }
+
+  // A pointer that's held still keeps the sea where it is, as the centuries pass under it.
+  task keep_holding {
+    restart on stage.century
+
+    if @grip is some((x, meters)) { pull(x, meters) }
+  }
+
+  <section aria-label="The sea">
+    <label class="reading">
+      <span>"Sea level"</span>
+      <input
+        type="range"
+        aria-label="Sea level"
+        min={lowest_meters}
+        max={highest_meters}
+        value={Int(@today)}
+        on.input={pull(now_x, F64(value))}
+      />
+      <span id="sea-level">"{@today} m"</span>
+    </label>
+    <svg
+      id="sea-chart"
+      viewBox="0 0 {width} {height}"
+      role="img"
+      aria-label="Sea level through the ages"
+      on.pointerdown={hold(event)}
+      on.pointermove={if @grip is not none { hold(event) }}
+      on.pointerup={@grip = none}
+      on.pointercancel={@grip = none}
+    >
+      <polygon class="water" points="0,{height} {@points} {width},{height}"/>
+      <line x1="0" x2={width} y1={y_of(0.0)} y2={y_of(0.0)}/>
+      <polyline points={@points}/>
+      <rect class="past" width={now_x} height={height}/>
+      <circle cx={now_x} cy={y_of(level_at(now_x))} r="6"/>
+      <text x="6" y="13">"past"</text>
+      <text x={now_x + 10.0} y="13">"drag the sea, now or in ages to come"</text>
+    </svg>
+    <div class="segmented" role="group" aria-label="Ages to come">
+      for choice in Forecast.all {
+        <button
+          class="small"
+          aria-pressed={settings.forecast == choice}
+          on.click={settings.set_forecast(stage.century, choice)}
+        >
+          {choice.label}
+        </button>
+      }
+    </div>
+  </section>
+}

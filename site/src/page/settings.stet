@@ -1,0 +1,36 @@
+// What the viewer has chosen for the world.
+import ../rules/climate { Century, Climate, Forecast, Level }
+
+pub table Pace | label: Str | centuries_a_second: F64 {
+  paused       | "Pause"    | 0.0
+  steady       | "Play"     | 20.0
+  fast         | "Fast"     | 60.0
+}
+
+pub var pace = Pace.steady
+pub var sea_levels = Climate(:gentle)
+
+// This is none once the viewer has bent the curve by hand.
+pub var forecast: Forecast? = :gentle
+
+// The seed of the island that's wanted.
+pub var island: u16 = 1
+
+pub fn set_pace(chosen: Pace) { @pace = chosen }
+
+pub fn pull_sea(now: Century, century: Century, level: Level) {
+  @sea_levels.pull(now, century, level)
+  @forecast = none
+}
+
+pub fn set_forecast(now: Century, chosen: Forecast) {
+  @sea_levels.follow(now, chosen)
+  @forecast = chosen
+}
+
+pub fn raise_new_island() {
+  kept = @forecast else Forecast.gentle
+  @island = @island +% 1
+  @sea_levels = Climate(kept)
+  @forecast = kept
+}
