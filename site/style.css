@@ -24,10 +24,14 @@ aside > * { flex: none; }
 aside section { display: grid; gap: 0.5rem; padding-top: 0.9rem; border-top: 1px solid #ffffff1c; }
 aside footer { display: flex; gap: 0.5rem; margin-top: auto; }
 aside .segmented { display: flex; width: 100%; }
+.segmented { background: #11233f; }
+.segmented [aria-pressed="true"] { background: #13688f; }
+aside footer button { background: #1a3358; }
 aside button { flex: 1; }
 h1 { margin: 0; font: italic 1.35rem Georgia, "Liberation Serif", serif; color: #f6e7bd; }
 
 .reading { display: grid; grid-template-columns: auto 1fr 3rem; align-items: center; gap: 0.5rem; }
+.reading > * { grid-column: auto; }
 .reading input { width: 100%; min-width: 0; }
 .reading :last-child { text-align: end; font-variant-numeric: tabular-nums; white-space: nowrap; }
 
@@ -38,6 +42,14 @@ h1 { margin: 0; font: italic 1.35rem Georgia, "Liberation Serif", serif; color: 
 #sea-chart line { stroke: #ffffff44; stroke-dasharray: 3; }
 #sea-chart circle { fill: white; stroke: #13688f; stroke-width: 2; }
 #sea-chart text { fill: #a9bdd6; font-size: 10.5px; }
+
+aside .swell { grid-template-columns: 5rem 1fr; gap: 0 0.6rem; }
+.swell .reading { grid-template-columns: 2.2rem 1fr 2.2rem; }
+#swell-dial { grid-row: span 2; cursor: grab; touch-action: none; }
+#swell-dial .face { fill: #11335f; stroke: #ffffff33; }
+#swell-dial .atoll { fill: #35c8d4; stroke: #f6e7bd; stroke-width: 2.5; }
+#swell-dial .knob { fill: white; }
+#swell-dial path { fill: none; stroke: #7fe6e6; stroke-linecap: round; }
 
 @media (max-width: 46rem) {
   main { grid-template-columns: 1fr; }

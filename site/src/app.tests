@@ -52,3 +52,32 @@ test "dragging the sea up drowns the coast, and dragging it down lays the seabed
   expect tab.texts(css("#sea-level")) == ["-100 m"]
   expect is_hue(map_color(tab, (52, -8)), :basalt)
 }
+
+test "the surf moves to the shore that the swell is turned against" {
+  set_time_limit(3m)
+  tab = open_world()
+  tab.click("Fast")
+  wait(2s)
+  tab.click("Pause")
+  tab.type("Force of the swell", "60")
+  tab.type("Swell from", "270")
+  wait(1s)
+  look(tab)
+  expect tab.texts(css("#swell-from, #swell-force")) == ["W", "60%"]
+  east_shore = across_map(tab, (47, -8), (56, -8))
+  in_the_lee = east_shore.brightness()
+  expect east_shore.lacks([:foam]) == [:foam]
+
+  tab.point_at(css("#swell-dial"), 40.0, 0.0)
+  tab.pointer_down()
+  tab.pointer_up()
+  wait(1s)
+  look(tab)
+  expect tab.texts(css("#swell-from")) == ["E"]
+  expect east_shore.brightness() > in_the_lee + 100
+
+  tab.type("Force of the swell", "160")
+  wait(1s)
+  look(tab)
+  expect east_shore.lacks([:foam]) == []
+}

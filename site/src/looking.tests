@@ -63,20 +63,25 @@ pub fn down_slice(tab: BrowserTab, along: F64) -> Line {
   Line { tab, canvas: css("#slice"), from: (x, 1.0), to: (x, box.height - 2.0) }
 }
 
-// Walks the line, and returns those of the hues that it didn't meet in this order.
-pub fn Line.lacks(self, hues: [Hue]) -> List<Hue> {
+fn Line.pixels(self) -> List<(F64, F64)> {
   (across, down) = (@to.0 - @from.0, @to.1 - @from.1)
   steps = max(across.abs(), down.abs()).to_int_clamped(1, 1000)
+  List
+    .filled_by(steps + 1, step => F64(step) / F64(steps))
+    .map(share => (@from.0 + across * share, @from.1 + down * share))
+}
+
+// Walks the line, and returns those of the hues that it didn't meet in this order.
+pub fn Line.lacks(self, hues: [Hue]) -> List<Hue> {
   var met = 0
-  for step in 0..=steps {
-    if met == hues.size { break }
-    share = F64(step) / F64(steps)
-    color = @tab.color_at(@canvas, @from.0 + across * share, @from.1 + down * share)
-    if is_hue(color, hues[met]) { met += 1 }
+  for (x, y) in @pixels() {
+    if met < hues.size and is_hue(@tab.color_at(@canvas, x, y), hues[met]) { met += 1 }
   }
 
   hues[met..]
 }
+
+pub fn Line.brightness(self) -> Int { @pixels().sum(((x, y)) => @tab.color_at(@canvas, x, y).g) }
 
 pub fn point_on_map(tab: BrowserTab, place: (Int, Int)) {
   (x, y) = map_pixel(tab, place)

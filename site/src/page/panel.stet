@@ -2,12 +2,14 @@
 import icons { Icon }
 import ./sea_chart { SeaChart }
 import ./settings { Pace }
+import ./swell_dial { SwellDial }
 
 pub view Panel() {
   <aside>
     <h1>"Keeping Up With the Sea"</h1>
     <TimeControls/>
     <SeaChart/>
+    <SwellDial/>
     <footer>
       <button class="small" on.click={settings.raise_new_island()}>
         <Icon name={icons.mountain}/>"New volcano"

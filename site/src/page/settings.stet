@@ -1,4 +1,5 @@
 // What the viewer has chosen for the world.
+import ../nature/waves { Swell }
 import ../rules/climate { Century, Climate, Forecast, Level }
 
 pub table Pace | label: Str | centuries_a_second: F64 {
@@ -8,6 +9,9 @@ pub table Pace | label: Str | centuries_a_second: F64 {
 }
 
 pub var pace = Pace.steady
+pub var swell_bearing = 60
+pub var swell_percent = 100
+pub live swell = Swell { from: F32(@swell_bearing), strength: F32(@swell_percent) / 100 }
 pub var sea_levels = Climate(:gentle)
 
 // This is none once the viewer has bent the curve by hand.
@@ -17,6 +21,8 @@ pub var forecast: Forecast? = :gentle
 pub var island: u16 = 1
 
 pub fn set_pace(chosen: Pace) { @pace = chosen }
+pub fn set_swell_bearing(degrees: Int) { @swell_bearing = degrees }
+pub fn set_swell_percent(percent: Int) { @swell_percent = percent }
 
 pub fn pull_sea(now: Century, century: Century, level: Level) {
   @sea_levels.pull(now, century, level)

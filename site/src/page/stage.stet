@@ -64,6 +64,7 @@ fn centuries_a_second() -> F64 {
 }
 
 fn advance(edit world: World, edit centuries_due: F64) {
+  world.swell = settings.swell
   while centuries_due >= 1.0 {
     world.sea_level = settings.sea_levels.levels[min(world.century() + 1, last_century)]
     world.step()

@@ -56,8 +56,8 @@ fn sheen(spot: Spot, place: Vec2, phase: F32, scene: Scene) -> F32 {
 
 // A crest turns white as it trips on the reef, and leaves lace behind it.
 fn surf(spot: Spot, place: Vec2, phase: F32, scene: Scene) -> F32 {
-  breaking = smoothstep(-50, -9, spot.height) * smoothstep(0.13, 0.5, spot.waves)
-    * smoothstep(0.5, 0.2, spot.scour)
+  breaking = smoothstep(-50, -9, spot.height)
+    * smoothstep(0.13, 0.5, spot.waves / scene.swell.sqrt()) * smoothstep(0.5, 0.2, spot.scour)
   if breaking <= 0 { return 0 }
   wake = fract(phase).powi(3) * smoothstep(1, 0.92, fract(phase))
   lace = mottle(place * 1.5 - scene.heading * (scene.time * 0.5))
