@@ -48,3 +48,14 @@ pub inline fn each_cell(visit: fn(Cell)) {
     for cell in middle - reach..middle + reach { visit(cell) }
   }
 }
+
+// Visits those of them that are within reach of a place, with their distances from it.
+pub fn each_cell_near(place: Vec2, reach: F32, visit: fn(Cell, F32)) {
+  (first, last) = (cell_at(place - reach), cell_at(place + reach))
+  for row in first / side..=last / side {
+    for cell in row * side + first % side..=row * side + last % side {
+      distance = (place_of(cell) - place).length()
+      if distance < reach and not is_in_the_deep(cell) { visit(cell, distance) }
+    }
+  }
+}

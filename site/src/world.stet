@@ -1,8 +1,10 @@
 // The island and the sea around it, a century at a time. Nothing here draws.
+import shading { Vec2 }
 import ./grid
 import ./nature/coral { Coral }
 import ./nature/land { Land }
 import ./nature/sea { Sea }
+import ./nature/shaping
 import ./nature/slopes
 import ./nature/surf { Surf }
 import ./nature/volcano
@@ -51,3 +53,15 @@ pub fn World.settle_water(edit self) {
   @sea.sound(@seabed)
   @sea.roll(@swell)
 }
+
+// ## What the viewer does, which goes by seconds and not by centuries
+
+pub fn World.erupt(edit self, place: Vec2, seconds: F32) {
+  shaping.erupt(edit @seabed, edit @land, place, seconds * 75)
+}
+
+pub fn World.dig(edit self, place: Vec2, seconds: F32) {
+  shaping.dig(edit @seabed, edit @land, place, seconds * 130)
+}
+
+pub fn World.cool(edit self, seconds: F32) { @land.cool(seconds) }

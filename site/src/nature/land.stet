@@ -9,8 +9,8 @@ import ./sea { Sea }
 const lowest_plants = 0.8
 
 // `plants` is the share of each cell that's green. `streams` is how many cells' rain runs through
-// it.
-pub type Land { pub readonly plants: Field, pub readonly streams: Field = grid.empty_field() }
+// it. `heat` goes from 1 for molten lava to 0 for cold rock.
+pub type Land { pub readonly plants: Field, pub readonly streams: Field = grid.empty_field(), pub readonly heat: Field = grid.empty_field() }
 
 // A young volcano is already green, apart from its summit.
 pub fn Land.new(depths: Field) -> Land {
@@ -37,6 +37,18 @@ pub fn Land.step(edit self, edit bed: Seabed, edit sea: Sea) {
       @run_off(edit bed, edit sea, cell, upstream[cell] + 1)
     }
   })
+}
+
+pub fn Land.uproot(edit self, cell: Cell, share: F32) { @plants[cell] *= 1 - share }
+
+pub fn Land.burn(edit self, cell: Cell, heat: F32) {
+  @uproot(cell, 1)
+  @heat[cell] = max(@heat[cell], heat)
+}
+
+// Lava cools by the viewer's clock, since a century passes too quickly to see it glow.
+pub fn Land.cool(edit self, seconds: F32) {
+  for edit heat in @heat { heat = max(heat - seconds * 0.3, 0) }
 }
 
 // Passes a cell's water downhill. A larger or steeper stream cuts faster.

@@ -1,0 +1,61 @@
+// The viewer's ways of shaping the island.
+import shading { Vec2, noise, smoothstep }
+import ../grid { Cell, meters, millimeters }
+import ../rules/seabed { Seabed }
+import ./land { Land }
+
+pub const lava_radius = 20
+pub const digging_radius = 6
+
+// These are in meters from the sea's surface.
+const highest_vent = 400
+const deepest_dig = 40
+
+// Raises a vent by this many meters, and lets lava run down from it to fill out a cone.
+pub fn erupt(edit bed: Seabed, edit land: Land, place: Vec2, rise: F32) {
+  vent = grid.cell_at(place)
+  summit = min(cone_level(-meters(bed.depth(vent))) + rise, highest_vent)
+  grid.each_cell_near(grid.place_of(vent), lava_radius, (cell, distance) => {
+    here = grid.place_of(cell)
+    level = summit - distance * (8 + 5 * noise(here / 4)) - 500 * (distance / lava_radius).powi(6)
+
+    // The island has to stay well under water at the rim of the map.
+    limit = (grid.radius - (here - grid.center).length()) * 25 - 250
+    gap = min(cone_height(level), limit) + meters(bed.depth(cell))
+    if gap > 0 {
+      bed.pour_lava(cell, millimeters(min(gap, rise * 4)))
+      land.burn(cell, 1 - 0.6 * distance / lava_radius)
+    }
+  })
+}
+
+// The sea chills lava quickly, so a cone is this many times steeper under water.
+const chilled_steepness = 3
+
+fn cone_height(level: F32) -> F32 {
+  if level < 0 { level * chilled_steepness } else { level }
+}
+
+fn cone_level(height: F32) -> F32 {
+  if height < 0 { height / chilled_steepness } else { height }
+}
+
+// Digs a hollow that's this many meters deep in its middle.
+pub fn dig(edit bed: Seabed, edit land: Land, place: Vec2, depth: F32) {
+  grid.each_cell_near(place, digging_radius, (cell, distance) => {
+    bite = depth * smoothstep(digging_radius, 0, distance)
+    strip(edit bed, cell, millimeters(min(bite, deepest_dig - meters(bed.depth(cell)))))
+    land.uproot(cell, min(bite / 20, 1))
+  })
+}
+
+// Takes off the top of a cell, bed by bed. Its mineral is tipped into the deep.
+fn strip(edit bed: Seabed, cell: Cell, amount: Size) {
+  goal = bed.depth(cell) + amount
+  while bed.depth(cell) < goal {
+    bed.spill(:sand, cell, goal - bed.depth(cell))
+    bed.spill(:rubble, cell, goal - bed.depth(cell))
+    bed.quarry(cell, goal - bed.depth(cell))
+    bed.shatter(cell, goal - bed.depth(cell))
+  }
+}
