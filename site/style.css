@@ -10,6 +10,11 @@ html, body { margin: 0; }
 #map { touch-action: none; cursor: crosshair; }
 .no-gpu { position: absolute; top: 45%; left: 50%; translate: -50%; }
 
+.tools { position: absolute; left: 0.75rem; bottom: 0.6rem; display: grid; justify-items: start; gap: 0.5rem; max-width: 14rem; pointer-events: none; }
+.tools .segmented { display: grid; height: auto; background: #081426cc; pointer-events: auto; }
+.tools button { justify-content: start; min-height: 2rem; }
+.picture p { margin: 0; font-size: 0.8rem; text-shadow: 0 1px 3px #020a18, 0 0 8px #020a18; }
+
 .slice span { position: absolute; padding: 0 0.35rem; border-radius: 0.5rem; font-size: 0.7rem; background: #06152b99; }
 .slice .height { left: 0.3rem; translate: 0 -50%; }
 .slice .span { right: 1.5rem; bottom: 0.25rem; }

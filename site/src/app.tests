@@ -1,5 +1,7 @@
 import test_tabs { TestColor, css, open_tab, wait }
-import ./looking { across_map, down_slice, drag_on_map, is_hue, look, map_color, open_world }
+import ./looking {
+  across_map, down_slice, drag_on_map, is_hue, look, map_color, open_world, point_on_map,
+}
 
 with test_tabs
 
@@ -20,6 +22,7 @@ test "the slice shows sky, trees, volcano and sea, and follows the cut" {
   expect down_slice(tab, 0.3).lacks([:sky, :green, :basalt]) == []
   expect tab.is_visible("8.9 km across, with a line every 50,000 years")
 
+  tab.click("Slice")
   drag_on_map(tab, (70, 30), (0, 30))
   look(tab)
   expect tab.is_visible("4.2 km across, with a line every 50,000 years")
@@ -80,4 +83,45 @@ test "the surf moves to the shore that the swell is turned against" {
   wait(1s)
   look(tab)
   expect east_shore.lacks([:foam]) == []
+}
+
+test "holding pours glowing lava, which cools to an island that can be dug away" {
+  set_time_limit(3m)
+  tab = open_world()
+  tab.click("Pause")
+  point_on_map(tab, (42, 40))
+  tab.pointer_down()
+  wait(2s)
+  look(tab)
+  expect across_map(tab, (38, 40), (46, 40)).lacks([:lava]) == []
+
+  tab.pointer_up()
+  wait(4s)
+  look(tab)
+  expect is_hue(map_color(tab, (42, 40)), :basalt)
+
+  tab.click("Dig")
+  expect tab.has_text(css("#hint"), "carve a valley")
+  point_on_map(tab, (42, 40))
+  tab.pointer_down()
+  wait(2s)
+  look(tab)
+  expect map_color(tab, (42, 40)).b > 120
+}
+
+test "the map can be zoomed, dragged and put back" {
+  set_time_limit(3m)
+  tab = open_world()
+  tab.click("Zoom in")
+  look(tab)
+  expect is_hue(map_color(tab, (70, -16)), :green)
+
+  tab.click("Look")
+  drag_on_map(tab, (60, 10), (0, 10))
+  look(tab)
+  expect is_hue(map_color(tab, (80, -16)), :ocean) and is_hue(map_color(tab, (-100, -30)), :green)
+
+  tab.click("Show all")
+  look(tab)
+  expect is_hue(map_color(tab, (-100, -30)), :ocean)
 }

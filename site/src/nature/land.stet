@@ -10,7 +10,11 @@ const lowest_plants = 0.8
 
 // `plants` is the share of each cell that's green. `streams` is how many cells' rain runs through
 // it. `heat` goes from 1 for molten lava to 0 for cold rock.
-pub type Land { pub readonly plants: Field, pub readonly streams: Field = grid.empty_field(), pub readonly heat: Field = grid.empty_field() }
+pub type Land {
+  pub readonly plants: Field,
+  pub readonly streams: Field = grid.empty_field(),
+  pub readonly heat: Field = grid.empty_field(),
+}
 
 // A young volcano is already green, apart from its summit.
 pub fn Land.new(depths: Field) -> Land {

@@ -1,12 +1,22 @@
 // What the viewer is doing on the map.
 import shading { Vec2, vec2 }
 import extra/gestures
+import ../nature/shaping
+import ../picture/marks { Brush }
 import ../picture/viewpoint { Viewpoint }
 import ../section { Cut }
 
 // A cut has to be at least this many cells long.
 const shortest_cut = 6
 
+pub table Tool | label: Str | hint: Str {
+  lava         | "Lava"     | "Hold on the map to pour lava, and drag to shape the volcano."
+  dig          | "Dig"      | "Hold or drag to carve a valley, or to cut a pass through the reef."
+  slice        | "Slice"    | "Drag a line anywhere to see what's buried under it."
+  look         | "Look"     | "Drag to move the map, and scroll or pinch to zoom."
+}
+
+pub var tool = Tool.lava
 pub var viewpoint = Viewpoint {}
 pub var cut = Cut {}
 
@@ -14,6 +24,22 @@ var pointers = gestures.Pointers.new()
 
 // Where on the map the pointer went down, for as long as it's held.
 var pressed_at: Vec2? = none
+
+var pointing_at: Vec2? = none
+
+// Where the tool is at work, if it is.
+pub live working_at = if @pressed_at is none { none } else { @pointing_at }
+
+pub fn brush() -> Brush {
+  at = @pointing_at else return Brush {}
+  match @tool {
+    :lava => Brush { at, radius: 3 }
+    :dig => Brush { at, radius: shaping.digging_radius }
+    :slice | :look => Brush {}
+  }
+}
+
+pub fn pick_up(chosen: Tool) { @tool = chosen }
 
 fn size_of(event: PointerEvent) -> Vec2 {
   vec2(F32(event.width), F32(event.height)).max(vec2(1, 1))
@@ -23,23 +49,53 @@ fn place_of(event: PointerEvent) -> Vec2 {
   @viewpoint.place_under(vec2(F32(event.x), F32(event.y)), size_of(event))
 }
 
+// A second finger puts the tool down, and moves the map instead.
 pub fn press(event: PointerEvent) {
+  if event.button != 0 { return }
   @pointers.press(event)
-  @pressed_at = place_of(event)
+  @pointing_at = place_of(event)
+  @pressed_at = if @pointers.count() == 1 { @pointing_at } else { none }
 }
 
 pub fn move(event: PointerEvent) {
-  _ = @pointers.move(event) else return
-  from = @pressed_at else return
-  if (place_of(event) - from).length() >= shortest_cut { @cut = Cut { from, to: place_of(event) } }
+  to = place_of(event)
+  @pointing_at = to
+  motion = @pointers.move(event) else return
+  if @tool == :look or motion.pointer_count > 1 {
+    move_map(motion, size_of(event))
+  } else if @tool == :slice and @pressed_at is some(from) and (to - from).length() >= shortest_cut {
+    @cut = Cut { from, to }
+  }
 }
 
 pub fn lift(event: PointerEvent) {
-  if @pointers.lift(event) { @cut = @cut.through(place_of(event)) }
+  is_tap = @pointers.lift(event)
+  if is_tap and @tool == :slice { @cut = @cut.through(place_of(event)) }
   @pressed_at = none
 }
+
+pub fn leave() { @pointing_at = none }
 
 pub fn cancel(event: PointerEvent) {
   @pointers.cancel(event)
   @pressed_at = none
+}
+
+pub fn scroll(event: PointerEvent) {
+  event.prevent_default()
+  move_map(gestures.wheel(event, always_zooms: true), size_of(event))
+}
+
+// A scale of 0 goes back to the whole island.
+pub fn zoom_by(scale: F64) {
+  if scale == 0.0 {
+    @viewpoint = Viewpoint {}
+  } else {
+    move_map(gestures.Motion { x: 0.5, y: 0.5, scale }, vec2(1, 1))
+  }
+}
+
+fn move_map(motion: gestures.Motion, size: Vec2) {
+  (point, shift) = (vec2(F32(motion.x), F32(motion.y)), vec2(F32(motion.dx), F32(motion.dy)))
+  @viewpoint = @viewpoint.moved(point, shift, F32(motion.scale), size)
 }

@@ -1,6 +1,9 @@
 // The map, and what floats over it.
 import browser
-import ./hand
+import icons { Icon }
+import extra/zoomable/buttons
+import ../picture/viewpoint { closest_zoom }
+import ./hand { Tool }
 import ./stage
 
 pub view MapView() {
@@ -14,9 +17,36 @@ pub view MapView() {
       on.pointermove={hand.move(event)}
       on.pointerup={hand.lift(event)}
       on.pointercancel={hand.cancel(event)}
+      on.pointerleave={hand.leave()}
+      on.wheel={hand.scroll(event)}
     ></canvas>
+    <Toolbar/>
+    <buttons.Buttons
+      can_zoom_in={hand.viewpoint.zoom < closest_zoom}
+      can_zoom_out={hand.viewpoint != viewpoint.Viewpoint {}}
+      on.zoom={hand.zoom_by(value)}
+    />
     if stage.has_gpu == false {
       <p class="alert no-gpu">"This page needs a browser that has WebGPU."</p>
     }
   </section>
+}
+
+view Toolbar() {
+  <div class="tools">
+    <div class="segmented" role="group" aria-label="Tool">
+      for choice in Tool.all {
+        <button class="small" aria-pressed={hand.tool == choice} on.click={hand.pick_up(choice)}>
+          match choice {
+            :lava => <Icon name={icons.flame}/>
+            :dig => <Icon name={icons.shovel}/>
+            :slice => <Icon name={icons.slice}/>
+            :look => <Icon name={icons.hand}/>
+          }
+          {choice.label}
+        </button>
+      }
+    </div>
+    <p id="hint">{hand.tool.hint}</p>
+  </div>
 }

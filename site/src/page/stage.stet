@@ -52,6 +52,7 @@ task play {
     }
 
     centuries_due += min(seconds * centuries_a_second(), most_centuries_a_frame)
+    use_tool(edit world, F32(seconds))
     advance(edit world, edit centuries_due)
     paint(edit painter, world, seconds)
   }
@@ -61,6 +62,16 @@ task play {
 fn centuries_a_second() -> F64 {
   full = settings.pace.centuries_a_second
   if settings.pace == :steady { min(full, 2.5 + F64(@century) / 12.0) } else { full }
+}
+
+fn use_tool(edit world: World, seconds: F32) {
+  world.cool(seconds)
+  place = hand.working_at else return
+  match hand.tool {
+    :lava => world.erupt(place, seconds)
+    :dig => world.dig(place, seconds)
+    :slice | :look => {}
+  }
 }
 
 fn advance(edit world: World, edit centuries_due: F64) {
@@ -81,7 +92,7 @@ fn advance(edit world: World, edit centuries_due: F64) {
 }
 
 fn paint(edit kept: Painter?, world: World, seconds: F64) {
-  framing = Framing { viewpoint: hand.viewpoint, cut: hand.cut }
+  framing = Framing { viewpoint: hand.viewpoint, cut: hand.cut, brush: hand.brush() }
   if kept is none { kept = Painter(world, framing) }
   if edit kept is some(painter) {
     painter.follow(world, framing, seconds)

@@ -1,5 +1,5 @@
 // The color of the ground from above, whether it's dry or under water.
-import shading { Rgb, Vec2, noise, rgb, saturate, smoothstep, srgb, vec2, vec3 }
+import shading { Rgb, Vec2, abs, noise, rgb, saturate, smoothstep, srgb, vec2, vec3 }
 import ./scene { mottle }
 import ./survey { Spot }
 
@@ -61,4 +61,12 @@ fn daylight(spot: Spot) -> Rgb {
   normal = vec3(-spot.slope_x * steepening, -spot.slope_y * steepening, 1).normalize_or_zero()
   sun = saturate(normal.dot(vec3(-0.54, -0.54, 0.64)) * 0.85 + 0.1) * (0.45 + 0.55 * spot.sunlight)
   rgb(1.18, 1.1, 0.95) * sun + rgb(0.22, 0.28, 0.38)
+}
+
+// The light that lava gives off. As it cools, a crust forms and only the cracks glow.
+pub fn glow(heat: F32, place: Vec2, time: F32) -> Rgb {
+  if heat < 0.01 { return rgb(0, 0, 0) }
+  cracks = 1 - abs(mottle(place * 0.55 + noise(place * 0.3 + time * 0.3)) * 2 - 1)
+  fire = heat * cracks.pow(16 - 13 * saturate(heat))
+  rgb(2.2 * fire, 0.7 * fire.powi(3), 0.12 * fire.powi(8))
 }

@@ -1,18 +1,18 @@
 // The island from above.
 import browser
 import graphics as g
-import shading { Rgb, Vec2, vec2 }
+import shading { Rgb, Vec2, smoothstep, vec2 }
 import ../section { Cut }
 import ../world { World }
 import ./ground
-import ./marks
+import ./marks { Brush }
 import ./scene { Scene }
 import ./survey { Maps }
 import ./viewpoint { Viewpoint }
 import ./water
 
 // What the viewer has chosen to look at.
-pub data Framing { viewpoint: Viewpoint, cut: Cut }
+pub data Framing { viewpoint: Viewpoint, cut: Cut, brush: Brush }
 
 pub fn draw(canvas: HTMLCanvasElement, world: World, maps: Maps, framing: Framing, time: F32) {
   g.resize_to_display(canvas, most_pixels: 2_000_000)
@@ -29,7 +29,8 @@ pub fn draw(canvas: HTMLCanvasElement, world: World, maps: Maps, framing: Framin
     pass.camera = camera
     pass.fill(pixel => {
       place = pixel.position_2d()
-      marks.with_cut(color_at(maps, place, scene), framing.cut, place, scene.pixel)
+      marked = marks.with_cut(color_at(maps, place, scene), framing.cut, place, scene.pixel)
+      marks.with_brush(marked, framing.brush, place, scene.pixel)
     })
   })
 }
@@ -37,5 +38,6 @@ pub fn draw(canvas: HTMLCanvasElement, world: World, maps: Maps, framing: Framin
 fn color_at(maps: Maps, place: Vec2, scene: Scene) -> Rgb {
   spot = maps.spot(place)
   floor = ground.color(spot, place)
-  if spot.height > 0 { floor } else { water.color(floor, spot, place, scene) }
+  lit = if spot.height > 0 { floor } else { water.color(floor, spot, place, scene) }
+  lit + ground.glow(spot.heat, place, scene.time) * (0.15 + 0.85 * smoothstep(-30, 0, spot.height))
 }

@@ -1,5 +1,5 @@
 // The marks that the viewer's tools leave on the map.
-import shading { Rgb, Vec2, black, saturate, sin, smoothstep, srgb, white }
+import shading { Rgb, Vec2, abs, black, saturate, sin, smoothstep, srgb, white }
 import ../section { Cut }
 
 // The slice has a dot of the same color at each end, in style.css.
@@ -16,6 +16,14 @@ pub fn with_cut(behind: Rgb, cut: Cut, place: Vec2, pixel: F32) -> Rgb {
     .mix(black, smoothstep(2.5, 0, distance) * dashes * 0.3)
     .mix(white, smoothstep(1.1, 0.2, distance) * dashes * 0.7)
   with_dot(with_dot(lined, start_color, offset.length()), end_color, (offset - span).length())
+}
+
+// The ring that shows where a tool will act. One with no radius isn't drawn.
+pub data Brush { at: Vec2 = Vec2.zero(), radius: F32 = 0 }
+
+pub fn with_brush(behind: Rgb, brush: Brush, place: Vec2, pixel: F32) -> Rgb {
+  distance = abs((place - brush.at).length() - brush.radius) / pixel
+  behind.mix(white, smoothstep(1.4, 0.3, distance) * 0.8 * saturate(brush.radius))
 }
 
 fn with_dot(behind: Rgb, color: Rgb, distance: F32) -> Rgb {

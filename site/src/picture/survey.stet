@@ -27,6 +27,7 @@ pub data Spot {
   coral: F32 = 0,
   plants: F32 = 0,
   stream: F32 = 0,
+  heat: F32 = 0,
 }
 
 // Each layer holds four of a Spot's numbers.
@@ -72,7 +73,11 @@ pub fn Survey.follow(edit self, world: World, share: F32) {
   )
 
   (plants, streams) = (GpuField(world.land.plants), GpuField(world.land.streams))
-  @land.follow(share, (x, y) => rgba(plants.at(x, y), saturate(sqrt(streams.at(x, y) / 150)), 0, 0))
+  heat = GpuField(world.land.heat)
+  @land.follow(
+    share,
+    (x, y) => rgba(plants.at(x, y), saturate(sqrt(streams.at(x, y) / 150)), heat.at(x, y), 0),
+  )
 }
 
 // How much of each cell looks sandy, stony and volcanic.
@@ -128,6 +133,7 @@ pub fn Maps.spot(self, place: Vec2) -> Spot {
     coral: floor.a,
     plants: land.r,
     stream: land.g,
+    heat: land.b,
   }
 }
 

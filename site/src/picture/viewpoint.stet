@@ -1,5 +1,5 @@
 // The part of the map that's in view.
-import shading { Camera2d, Vec2, clamp }
+import shading { Camera2d, Vec2, clamp, vec2 }
 import ../grid
 
 // With no zoom, this many cells fit across the picture's shorter side.
@@ -19,4 +19,19 @@ pub fn Viewpoint.camera(self, size: Vec2) -> Camera2d {
 pub fn Viewpoint.place_under(self, point: Vec2, size: Vec2) -> Vec2 {
   camera = @camera(size)
   camera.top_left + camera.size * point / size
+}
+
+// Magnifies the map about a point of the picture, and drags it by `shift`. The middle of the view
+// never leaves the grid.
+pub fn Viewpoint.moved(self, point: Vec2, shift: Vec2, scale: F32, size: Vec2) -> Viewpoint {
+  zoomed = Viewpoint { center: @center, zoom: clamp(@zoom * scale, 1, closest_zoom) }
+  center = @center + @place_under(point, size) - zoomed.place_under(point + shift, size)
+  Viewpoint { center: center.map(axis => clamp(axis, 0, grid.side)), zoom: zoomed.zoom }
+}
+
+test "zooming keeps the same place under the pointer" {
+  (point, size) = (vec2(300, 100), vec2(800, 600))
+  zoomed = Viewpoint {}.moved(point, Vec2.zero(), 2, size)
+  expect zoomed.zoom == 2
+  expect (zoomed.place_under(point, size) - Viewpoint {}.place_under(point, size)).length() < 0.001
 }
