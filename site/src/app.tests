@@ -125,3 +125,19 @@ test "the map can be zoomed, dragged and put back" {
   look(tab)
   expect is_hue(map_color(tab, (-100, -30)), :ocean)
 }
+
+test "a storm whirls where it's sent, and blows itself out" {
+  set_time_limit(3m)
+  tab = open_world()
+  tab.click("Fast")
+  tab.click("Storm")
+  point_on_map(tab, (25, 20))
+  tab.pointer_down()
+  tab.pointer_up()
+  look(tab)
+  expect across_map(tab, (18, 20), (32, 20)).lacks([:foam]) == []
+
+  wait(2s)
+  look(tab)
+  expect across_map(tab, (18, 20), (32, 20)).lacks([:foam]) == [:foam]
+}

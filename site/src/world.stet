@@ -6,6 +6,7 @@ import ./nature/land { Land }
 import ./nature/sea { Sea }
 import ./nature/shaping
 import ./nature/slopes
+import ./nature/storm { Storm }
 import ./nature/surf { Surf }
 import ./nature/volcano
 import ./nature/waves { Swell }
@@ -15,11 +16,15 @@ import ./rules/seabed { Seabed }
 // The island sinks by this many millimeters in a century.
 const sinking = 80
 
+const centuries_between_storms = 700
+const most_storms = 4
+
 pub type World {
   pub readonly seabed: Seabed,
   pub readonly sea: Sea,
   pub readonly coral: Coral,
   pub readonly land: Land,
+  pub readonly storms: List<Storm> = [],
   surf: Surf,
   pub swell: Swell = Swell {},
   pub sea_level: Level = 0,
@@ -43,6 +48,23 @@ pub fn World.step(edit self) {
   @surf.step(edit @seabed, @sea, @coral.cover)
   slopes.step(edit @seabed, @sea.depths)
   @land.step(edit @seabed, edit @sea)
+  @blow_storms()
+}
+
+fn World.blow_storms(edit self) {
+  if @century() % centuries_between_storms == 0
+      and storm.landfall(@sea, @century()) is some(place) {
+    @start_storm(place)
+  }
+
+  for edit blowing in @storms { blowing.step(edit @seabed, edit @land) }
+  @storms.retain(blowing => not blowing.is_over())
+}
+
+// One storm too many takes the place of the oldest.
+pub fn World.start_storm(edit self, place: Vec2) {
+  if @storms.size == most_storms { _ = @storms.remove(0) }
+  @storms.push(Storm(place))
 }
 
 pub fn World.meters_sunk(self) -> F32 { grid.meters(@seabed.century * sinking) }

@@ -2,6 +2,7 @@
 import shading { Vec2, vec2 }
 import extra/gestures
 import ../nature/shaping
+import ../nature/storm
 import ../picture/marks { Brush }
 import ../picture/viewpoint { Viewpoint }
 import ../section { Cut }
@@ -12,6 +13,7 @@ const shortest_cut = 6
 pub table Tool | label: Str | hint: Str {
   lava         | "Lava"     | "Hold on the map to pour lava, and drag to shape the volcano."
   dig          | "Dig"      | "Hold or drag to carve a valley, or to cut a pass through the reef."
+  storm        | "Storm"    | "Click the reef to send cyclones against it."
   slice        | "Slice"    | "Drag a line anywhere to see what's buried under it."
   look         | "Look"     | "Drag to move the map, and scroll or pinch to zoom."
 }
@@ -20,6 +22,7 @@ pub var tool = Tool.lava
 pub var viewpoint = Viewpoint {}
 pub var cut = Cut {}
 
+var storms_called = List<Vec2>()
 var pointers = gestures.Pointers.new()
 
 // Where on the map the pointer went down, for as long as it's held.
@@ -35,6 +38,7 @@ pub fn brush() -> Brush {
   match @tool {
     :lava => Brush { at, radius: 3 }
     :dig => Brush { at, radius: shaping.digging_radius }
+    :storm => Brush { at, radius: storm.wind_radius }
     :slice | :look => Brush {}
   }
 }
@@ -70,9 +74,13 @@ pub fn move(event: PointerEvent) {
 
 pub fn lift(event: PointerEvent) {
   is_tap = @pointers.lift(event)
+  if is_tap and @tool == :storm { @storms_called.push(place_of(event)) }
   if is_tap and @tool == :slice { @cut = @cut.through(place_of(event)) }
   @pressed_at = none
 }
+
+// Where the viewer has asked for storms since this was last called.
+pub fn take_storms() -> List<Vec2> { replace(edit @storms_called, []) }
 
 pub fn leave() { @pointing_at = none }
 

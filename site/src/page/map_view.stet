@@ -40,6 +40,7 @@ view Toolbar() {
           match choice {
             :lava => <Icon name={icons.flame}/>
             :dig => <Icon name={icons.shovel}/>
+            :storm => <Icon name={icons.tornado}/>
             :slice => <Icon name={icons.slice}/>
             :look => <Icon name={icons.hand}/>
           }

@@ -66,11 +66,12 @@ fn centuries_a_second() -> F64 {
 
 fn use_tool(edit world: World, seconds: F32) {
   world.cool(seconds)
+  for target in hand.take_storms() { world.start_storm(target) }
   place = hand.working_at else return
   match hand.tool {
     :lava => world.erupt(place, seconds)
     :dig => world.dig(place, seconds)
-    :slice | :look => {}
+    :storm | :slice | :look => {}
   }
 }
 

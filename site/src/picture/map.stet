@@ -1,5 +1,6 @@
 // The island from above.
 import browser
+import gpu
 import graphics as g
 import shading { Rgb, Vec2, smoothstep, vec2 }
 import ../section { Cut }
@@ -7,6 +8,7 @@ import ../world { World }
 import ./ground
 import ./marks { Brush }
 import ./scene { Scene }
+import ./sky { Cyclone }
 import ./survey { Maps }
 import ./viewpoint { Viewpoint }
 import ./water
@@ -14,12 +16,20 @@ import ./water
 // What the viewer has chosen to look at.
 pub data Framing { viewpoint: Viewpoint, cut: Cut, brush: Brush }
 
-pub fn draw(canvas: HTMLCanvasElement, world: World, maps: Maps, framing: Framing, time: F32) {
+pub fn draw(
+  canvas: HTMLCanvasElement,
+  world: World,
+  maps: Maps,
+  framing: Framing,
+  time: F32,
+  blown: Vec2,
+) {
   g.resize_to_display(canvas, most_pixels: 2_000_000)
   frame = g.Frame.new(canvas)
   camera = framing.viewpoint.camera(vec2(F32(frame.width), F32(frame.height)))
   scene = Scene {
     time,
+    blown,
     heading: world.swell.heading(),
     swell: world.swell.strength,
     pixel: camera.size.x / F32(max(canvas.client_width, 1)),
@@ -32,6 +42,14 @@ pub fn draw(canvas: HTMLCanvasElement, world: World, maps: Maps, framing: Framin
       marked = marks.with_cut(color_at(maps, place, scene), framing.cut, place, scene.pixel)
       marks.with_brush(marked, framing.brush, place, scene.pixel)
     })
+
+    cyclones = world.storms.map(storm => Cyclone { at: storm.at, fury: storm.fury() })
+    pass.draw_quads(
+      gpu.Buffer.of(cyclones),
+      :alpha,
+      cyclone => cyclone.quad(),
+      (pixel, cyclone) => cyclone.color_at(pixel.position_2d(), time),
+    )
   })
 }
 
@@ -39,5 +57,12 @@ fn color_at(maps: Maps, place: Vec2, scene: Scene) -> Rgb {
   spot = maps.spot(place)
   floor = ground.color(spot, place)
   lit = if spot.height > 0 { floor } else { water.color(floor, spot, place, scene) }
-  lit + ground.glow(spot.heat, place, scene.time) * (0.15 + 0.85 * smoothstep(-30, 0, spot.height))
+  glow = ground.glow(spot.heat, place, scene.time) * (0.15 + 0.85 * smoothstep(-30, 0, spot.height))
+  var heat_upwind: F32 = 0
+  for k in 1..7 {
+    heat_upwind += maps.heat(place - scene.heading * F32(k * 3)) / 4
+  }
+
+  steaming = sky.with_steam(lit + glow, heat_upwind * (1 - spot.heat), place, scene)
+  sky.with_clouds(steaming, place, scene)
 }

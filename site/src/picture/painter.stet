@@ -1,6 +1,6 @@
 // All that lives on the GPU. It can be made again from the world at any time.
 import browser
-import shading { exp }
+import shading { Vec2, exp }
 import ../world { World }
 import ./map { Framing }
 import ./slice { Slice }
@@ -9,7 +9,13 @@ import ./survey { Survey }
 // Reading a section is slow, so it's repeated only this often while the cut stays put.
 const seconds_between_sections = 0.15
 
-pub type Painter { survey: Survey, slice: Slice, time: F64 = 0.0, sliced_at: F64 = 0.0 }
+pub type Painter {
+  survey: Survey,
+  slice: Slice,
+  time: F64 = 0.0,
+  sliced_at: F64 = 0.0,
+  blown: Vec2 = Vec2.zero(),
+}
 
 pub fn Painter.new(world: World, framing: Framing) -> Painter {
   Painter { survey: Survey(world), slice: Slice(world, framing.cut) }
@@ -17,6 +23,7 @@ pub fn Painter.new(world: World, framing: Framing) -> Painter {
 
 pub fn Painter.follow(edit self, world: World, framing: Framing, seconds: F64) {
   @time += seconds
+  @blown += world.swell.heading() * (world.swell.strength * F32(seconds))
   @survey.follow(world, 1 - exp(F32(seconds) * -9))
   if framing.cut != @slice.cut or @time - @sliced_at >= seconds_between_sections {
     (@slice, @sliced_at) = (Slice(world, framing.cut), @time)
@@ -24,7 +31,7 @@ pub fn Painter.follow(edit self, world: World, framing: Framing, seconds: F64) {
 }
 
 pub fn Painter.draw_map(self, canvas: HTMLCanvasElement, world: World, framing: Framing) {
-  map.draw(canvas, world, @survey.maps(), framing, F32(@time))
+  map.draw(canvas, world, @survey.maps(), framing, F32(@time), @blown)
 }
 
 pub fn Painter.draw_slice(self, canvas: HTMLCanvasElement, world: World) {

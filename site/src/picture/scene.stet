@@ -1,9 +1,10 @@
 // What every shader needs to know about the moment that's being drawn.
 import shading { Vec2, noise, vec2 }
 
-// `time` is in seconds, and goes on while the ages are paused. `heading` is the swell's, and
-// `pixel` is the width of one of the map's pixels, in cells.
-pub data Scene { time: F32, heading: Vec2, swell: F32, pixel: F32 }
+// `time` is in seconds, and goes on while the ages are paused. `heading` and `swell` are the
+// swell's way and its strength. `pixel` is a CSS pixel's width, and `blown` is how far the wind has
+// carried the clouds, both in cells.
+pub data Scene { time: F32, heading: Vec2, swell: F32, pixel: F32, blown: Vec2 }
 
 // Noise with detail at three sizes. Each is turned, so that their lattices don't line up.
 pub fn mottle(at: Vec2) -> F32 {

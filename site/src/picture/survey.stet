@@ -137,6 +137,8 @@ pub fn Maps.spot(self, place: Vec2) -> Spot {
   }
 }
 
+pub fn Maps.heat(self, place: Vec2) -> F32 { @land.sample(place / grid.side).b }
+
 // Heights are blended as logarithms, or a drop of a hundred meters would swallow the reef beside
 // it.
 fn squeeze(height: F32) -> F32 { sign(height) * ln(1 + abs(height) / 3) }
