@@ -10,6 +10,9 @@ html, body { margin: 0; }
 #map { touch-action: none; cursor: crosshair; }
 .no-gpu { position: absolute; top: 45%; left: 50%; translate: -50%; }
 
+.caption { position: absolute; top: 0.8rem; left: 0.9rem; display: grid; gap: 0.25rem; max-width: 14rem; pointer-events: none; font-variant-numeric: tabular-nums; }
+.caption h2 { margin: 0; font: 1.7rem/1.1 Georgia, "Liberation Serif", serif; text-shadow: 0 1px 6px #020a18; }
+#year, #counts { color: #f6e7bd; }
 .tools { position: absolute; left: 0.75rem; bottom: 0.6rem; display: grid; justify-items: start; gap: 0.5rem; max-width: 14rem; pointer-events: none; }
 .tools .segmented { display: grid; height: auto; background: #081426cc; pointer-events: auto; }
 .tools button { justify-content: start; min-height: 2rem; }
@@ -55,6 +58,18 @@ aside .swell { grid-template-columns: 5rem 1fr; gap: 0 0.6rem; }
 #swell-dial .atoll { fill: #35c8d4; stroke: #f6e7bd; stroke-width: 2.5; }
 #swell-dial .knob { fill: white; }
 #swell-dial path { fill: none; stroke: #7fe6e6; stroke-linecap: round; }
+
+aside .budget { gap: 0.2rem; }
+.budget p { display: flex; align-items: center; gap: 0.5rem; margin: 0; }
+.budget b { margin-left: auto; font-variant-numeric: tabular-nums; }
+.budget .bar { display: flex; height: 0.6rem; margin: 0.2rem 0; border-radius: 0.3rem; overflow: hidden; background: #11233f; }
+.budget .bar div, .store::before { background: var(--swatch); }
+.store::before { content: ""; padding: 0.35rem; border-radius: 0.2rem; }
+.store b { font-weight: normal; }
+.store-reef { --swatch: #e58a78; }
+.store-rubble { --swatch: #9d8468; }
+.store-sand { --swatch: #f6e7bd; }
+.store-deep { --swatch: #4a78d0; }
 
 @media (max-width: 46rem) {
   main { grid-template-columns: 1fr; }

@@ -141,3 +141,21 @@ test "a storm whirls where it's sent, and blows itself out" {
   look(tab)
   expect across_map(tab, (18, 20), (32, 20)).lacks([:foam]) == [:foam]
 }
+
+test "the page tells the year, the island's chapter and a budget that adds up" {
+  set_time_limit(3m)
+  tab = open_world()
+  tab.click("Fast")
+  wait(3s)
+  tab.click("Pause")
+  wait(1s)
+  expect tab.texts(css("#year, h2")) == ["Year 18,000", "Fringing reef"]
+  expect tab.texts(css("#counts")) == ["7 islets · 0 passes"]
+  figures = tab.texts(css(".budget b")).filter_map(figure => figure.to_int())
+  [taken, reef, rubble, sand, deep] = figures else panic("expected five figures")
+  expect taken == reef + rubble + sand + deep and reef > sand > rubble > 0
+
+  tab.click("New volcano")
+  wait(1s)
+  expect tab.texts(css("#year, h2, #taken")) == ["Year 0", "Volcanic island", "0"]
+}

@@ -1,5 +1,6 @@
 // The island and the sea around it, a century at a time. Nothing here draws.
 import shading { Vec2 }
+import ./census { Census }
 import ./grid
 import ./nature/coral { Coral }
 import ./nature/land { Land }
@@ -66,6 +67,8 @@ pub fn World.start_storm(edit self, place: Vec2) {
   if @storms.size == most_storms { _ = @storms.remove(0) }
   @storms.push(Storm(place))
 }
+
+pub fn World.census(self) -> Census { Census(@seabed, @sea.waves.energy, @sea.ebb.scour) }
 
 pub fn World.meters_sunk(self) -> F32 { grid.meters(@seabed.century * sinking) }
 

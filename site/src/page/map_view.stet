@@ -20,6 +20,7 @@ pub view MapView() {
       on.pointerleave={hand.leave()}
       on.wheel={hand.scroll(event)}
     ></canvas>
+    <Caption/>
     <Toolbar/>
     <buttons.Buttons
       can_zoom_in={hand.viewpoint.zoom < closest_zoom}
@@ -30,6 +31,17 @@ pub view MapView() {
       <p class="alert no-gpu">"This page needs a browser that has WebGPU."</p>
     }
   </section>
+}
+
+view Caption() {
+  <div class="caption">
+    <p id="year">"Year {(stage.century * 100).with_commas()}"</p>
+    <h2>{stage.tally.chapter.title}</h2>
+    <p class="wide-only">{stage.tally.chapter.story}</p>
+    <p id="counts">
+      "{stage.tally.islets.with_noun("islet", "islets")} · {stage.tally.passes.with_noun("pass", "passes")}"
+    </p>
+  </div>
 }
 
 view Toolbar() {

@@ -1,5 +1,6 @@
 // The column of controls beside the pictures.
 import icons { Icon }
+import ./budget_view { BudgetView }
 import ./sea_chart { SeaChart }
 import ./settings { Pace }
 import ./swell_dial { SwellDial }
@@ -10,6 +11,7 @@ pub view Panel() {
     <TimeControls/>
     <SeaChart/>
     <SwellDial/>
+    <BudgetView/>
     <footer>
       <button class="small" on.click={settings.raise_new_island()}>
         <Icon name={icons.mountain}/>"New volcano"

@@ -1,10 +1,12 @@
 // Runs the world and draws it. The world is too large to be a var, so it lives in the task here.
 import browser
 import gpu
+import ../census { Census }
 import ../picture/gauge { Gauge }
 import ../picture/map { Framing }
 import ../picture/painter { Painter }
 import ../rules/climate { Century, last_century }
+import ../rules/seabed { Budget }
 import ../world { World }
 import ./hand
 import ./settings
@@ -12,8 +14,13 @@ import ./settings
 // A slow machine lets the ages pass more slowly, so that the page still answers.
 const most_centuries_a_frame = 6.0
 
+// The figures on the page would be a blur if they changed with every frame.
+const milliseconds_between_counts = 400.0
+
 pub var has_gpu: Bool? = none
 pub var century: Century = 0
+pub var tally = Census {}
+pub var budget = Budget {}
 pub var gauge = Gauge {}
 var slice_canvas: HTMLCanvasElement? = none
 var map_canvas: HTMLCanvasElement? = none
@@ -39,7 +46,7 @@ task play {
 
   var world = World(settings.island), painter: Painter? = none
   @century = 0
-  var last_frame = await Window.next_frame(), centuries_due = 0.0
+  var last_frame = await Window.next_frame(), centuries_due = 0.0, counted_at = 0.0
   loop {
     now = await Window.next_frame()
     seconds = min(now - last_frame, 250.0) / 1000.0
@@ -55,6 +62,10 @@ task play {
     use_tool(edit world, F32(seconds))
     advance(edit world, edit centuries_due)
     paint(edit painter, world, seconds)
+    if now - counted_at >= milliseconds_between_counts {
+      (@tally, @budget) = (world.census(), world.seabed.budget)
+      counted_at = now
+    }
   }
 }
 

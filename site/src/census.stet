@@ -1,0 +1,88 @@
+// Takes stock of the island, so that the page can say what it has become.
+import ./grid { Cell, Field, meters, side }
+import ./rules/seabed { Seabed }
+
+pub table Chapter | title: Str         | story: Str {
+  volcano         | "Volcanic island"  | "Coral takes hold wherever the water is shallow and clear."
+  fringing        | "Fringing reef"    | "The reef hugs the shore, and builds upward as the island sinks."
+  barrier         | "Barrier reef"     | "The rim keeps up with the sea, and a lagoon opens behind it."
+  almost_atoll    | "Almost an atoll"  | "Only the last peaks of the volcano still stand in the lagoon."
+  atoll           | "Atoll"            | "The volcano has gone. All that's left was made by coral and waves."
+  stranded        | "Stranded reef"    | "The sea has fallen, and left the old reef high and dry."
+  drowning        | "Sunken bank"      | "The sea has outrun the reef. Lower it, and the coral may recover."
+  drowned         | "Drowned seamount" | "No light reaches it now. Pour lava, or raise a new volcano."
+}
+
+pub data Census { chapter: Chapter = :volcano, islets: Size = 0, passes: Size = 0 }
+
+// `energy` is that of the waves, and `scour` that of the ebb.
+pub fn Census.new(bed: Seabed, energy: Field, scour: Field) -> Census {
+  lands = patches(cell => bed.depth(cell) < 0)
+  channels = patches(cell => scour[cell] > 0.4 and meters(bed.depth(cell)) > 6)
+  Census {
+    chapter: chapter_of(Areas(bed, energy)),
+    islets: lands.count(land => not land.any(cell => is_volcanic(bed, cell))),
+    passes: channels.size,
+  }
+}
+
+fn is_volcanic(bed: Seabed, cell: Cell) -> Bool { bed.columns[cell].bedrock() == :basalt }
+
+// How many cells there are of each kind. `rim` is reef or sand that's near the surface.
+data Areas { volcano: Int = 0, stranded: Int = 0, rim: Int = 0, lagoon: Int = 0, lit: Int = 0 }
+
+fn Areas.new(bed: Seabed, energy: Field) -> Areas {
+  var areas = Areas {}
+  grid.each_cell(cell => {
+    depth = meters(bed.depth(cell))
+    if bed.depth(cell) <= seabed.light_reach { areas.lit += 1 }
+    if depth > 8 and energy[cell] < 0.05 { areas.lagoon += 1 }
+    if is_volcanic(bed, cell) {
+      if depth < 0 { areas.volcano += 1 }
+    } else if depth < -10 {
+      areas.stranded += 1
+    } else if depth < 8 {
+      areas.rim += 1
+    }
+  })
+
+  areas
+}
+
+fn chapter_of(areas: Areas) -> Chapter {
+  if areas.lit == 0 { return :drowned }
+  if areas.stranded > 600 { return :stranded }
+  if areas.rim < 300 {
+    return if areas.volcano > 0 { :volcano } else { :drowning }
+  }
+
+  if areas.volcano == 0 { return :atoll }
+  if areas.volcano < 250 { return :almost_atoll }
+  if areas.lagoon < 400 { :fringing } else { :barrier }
+}
+
+// Anything with fewer cells than this is too small to count.
+const smallest_patch = 5
+
+// Groups the cells that pass a test with those that they touch.
+fn patches(belongs: fn(Cell) -> Bool) -> List<List<Cell>> {
+  var is_waiting = List.filled(grid.cell_count, false), found = List<List<Cell>>()
+  grid.each_cell(cell => { is_waiting[cell] = belongs(cell) })
+  for cell in 0..grid.cell_count {
+    if is_waiting[cell] { found.push(flood(edit is_waiting, cell)) }
+  }
+
+  found.filter(patch => patch.size >= smallest_patch)
+}
+
+fn flood(edit is_waiting: List<Bool>, start: Cell) -> List<Cell> {
+  var patch = List<Cell>()
+  var frontier: List<Cell> = [start]
+  while frontier.pop() is some(cell) {
+    if not replace(edit is_waiting[cell], false) { continue }
+    patch.push(cell)
+    for way in [1, -1, side, -side] { frontier.push(cell + way) }
+  }
+
+  patch
+}

@@ -1,0 +1,51 @@
+import ./grid { millimeters }
+import ./nature/helpers { bare_seabed, from_middle, round_field }
+
+// A volcano of this radius in a lagoon, whose rim is two meters down and has three islets on it.
+fn island(radius: F32) -> Seabed {
+  var bed =
+    bare_seabed(round_field(out => if out < radius { -40 } else if out < 50 { 25 } else { 300 }))
+  bed.set_waterline(3000)
+  for cell, rise in round_field(out => if 40 <= out < 50 { 23 } else { 0 }) {
+    _ = bed.grow(cell, millimeters(rise))
+  }
+
+  for middle in [from_middle(45, 0), from_middle(-45, 0), from_middle(0, 45)] {
+    grid.each_cell_near(grid.place_of(middle), 3, (cell, _) => { _ = bed.grow(cell, 5000) })
+  }
+
+  bed
+}
+
+fn census_at(take bed: Seabed, waterline: Int) -> Census {
+  bed.set_waterline(waterline)
+  energy = round_field(out => if out < 50 { 0 } else { 1 })
+  Census(bed, energy, grid.empty_field())
+}
+
+test "an island is named for how much of its volcano is left, which isn't counted as an islet" {
+  (radius, chapter) = each(
+    (39, Chapter.fringing),
+    (20, Chapter.barrier),
+    (5, Chapter.almost_atoll),
+    (0, Chapter.atoll),
+  )
+  expect census_at(island(F32(radius)), 0) == Census { chapter, islets: 3, passes: 0 }
+}
+
+test "an atoll is stranded by a low sea, and drowned by a high one" {
+  expect census_at(island(0), -20_000).chapter == :stranded
+  expect census_at(island(0), 30_000) == Census { chapter: :drowning }
+  expect census_at(island(0), 70_000) == Census { chapter: :drowned }
+  expect census_at(island(20), 30_000) == Census { chapter: :volcano }
+}
+
+test "a current counts as a pass only where it runs deep" {
+  var bed = island(0), scour = grid.empty_field()
+  bed.set_waterline(0)
+  for middle in [from_middle(0, -45), from_middle(20, 0), from_middle(-20, 0)] {
+    grid.each_cell_near(grid.place_of(middle), 3, (cell, _) => { scour[cell] = 1 })
+  }
+
+  expect Census(bed, grid.empty_field(), scour).passes == 2
+}
