@@ -1,6 +1,91 @@
+import random
+import shading { vec2 }
+import ./rules/climate { Climate, Forecast }
+
+fn live_until(edit world: World, century: Century, forecast: Forecast = :gentle) {
+  levels = Climate(forecast).levels
+  while world.century() < century {
+    world.sea_level = levels[world.century() + 1]
+    world.step()
+  }
+}
+
 test "the island sinks eight meters in ten thousand years" {
   var world = World(1)
   before = world.seabed.depth(0)
   for _ in 0..100 { world.step() }
   expect world.seabed.depth(0) == before + 8000
+}
+
+test "left alone, a volcano becomes an atoll with islets and passes, and drowns at last" {
+  set_time_limit(10m)
+  var world = World(1)
+  expect world.census().chapter == :volcano
+  live_until(edit world, 150)
+  expect world.census().chapter == :fringing
+  live_until(edit world, 1500)
+  expect world.census().chapter == :barrier
+  live_until(edit world, 2700)
+  expect world.census().chapter == :almost_atoll
+
+  live_until(edit world, 4500)
+  atoll = world.census()
+  expect atoll.chapter == :atoll and atoll.islets >= 6 and 1 <= atoll.passes <= 8
+  expect world.seabed.budget.deep > 0
+
+  live_until(edit world, last_century)
+  world.step()
+  expect world.century() == last_century and world.census() == Census { chapter: :drowned }
+  expect world.coral.cover.all(cover => cover == 0)
+}
+
+// Raises the sea by eighty meters over this many centuries, and returns the percentage of the
+// reef's rim that's still near the surface a thousand centuries after the rise began.
+fn rim_kept_after_flood(centuries: Int) -> Int {
+  var world = World(1)
+  world.sea_level = -30_000
+  for _ in 0..900 { world.step() }
+  rim = List.filled_by(grid.cell_count, cell => cell).filter(cell => world.coral.cover[cell] > 0.4)
+  for century in 1..=1000 {
+    world.sea_level = -30_000 + 80_000 * min(century, centuries) / centuries
+    world.step()
+  }
+
+  100 * rim.count(cell => world.seabed.depth(cell) < 10_000) / rim.size
+}
+
+test "a reef keeps up with a slow rise of the sea, and is drowned by a sudden one" {
+  set_time_limit(5m)
+  expect rim_kept_after_flood(1000) > 30
+  expect rim_kept_after_flood(10) == 0
+}
+
+test "the mineral is all in the ground or the deep, whatever the viewer does" {
+  set_time_limit(3m)
+  seed = each(2, 3, 4)
+  var world = World(u16(seed)), dice = random.new(seed)
+  for _ in 0..500 {
+    place = vec2(F32(dice.below(240) - 40), F32(dice.below(240) - 40))
+    match dice.below(12) {
+      0 => world.sea_level = dice.below(150_001) - 100_000
+      1 => world.swell = Swell {
+        from: F32(dice.below(360)),
+        strength: F32(dice.below(111) + 50) / 100,
+      }
+      2 => world.start_storm(place)
+      3..=6 => world.dig(place, 0.25)
+      else => world.erupt(place, 0.25)
+    }
+
+    world.step()
+  }
+
+  in_the_ground = world.seabed.columns.sum(
+    column => column.rubble
+      + column.sand
+      + column.beds.filter(bed => bed.material != :basalt).sum(bed => bed.thickness)
+  )
+  expect 0 < world.seabed.budget.taken == in_the_ground + world.seabed.budget.deep
+  expect world.sea.ebb.murk.all(murk => 0 <= murk <= 1)
+    and world.sea.ebb.scour.all(scour => scour < 20)
 }

@@ -22,15 +22,21 @@ pub fn Coral.new(seed: u16) -> Coral {
 pub fn Coral.step(edit self, edit bed: Seabed, sea: Sea) {
   @vigor.creep(bed.century)
   @knolls.creep(bed.century)
+  warmth = warmth_in(bed.century)
   grid.each_cell(cell => {
     if bed.is_habitable(cell) {
-      @spread(cell, max(@surf_coral(cell, sea), @quiet_coral(cell, sea)))
+      @spread(cell, warmth * max(@surf_coral(cell, sea), @quiet_coral(cell, sea)))
       _ = bed.grow(cell, millimeters(fastest_growth * @cover[cell]))
     } else {
       @cover[cell] = 0
     }
   })
 }
+
+// The island rides its plate out of the tropics, so in the end every reef falls behind the sea.
+pub const first_cold_century = 8000
+
+fn warmth_in(century: Size) -> F32 { smoothstep(11_500, first_cold_century, F32(century)) }
 
 // Coral dies back quickly. It takes hold slowly, unless it has living neighbors.
 fn Coral.spread(edit self, cell: Cell, room: F32) {
@@ -51,7 +57,7 @@ fn Coral.surf_coral(self, cell: Cell, sea: Sea) -> F32 {
 // here and there they raise a knoll to the surface.
 fn Coral.quiet_coral(self, cell: Cell, sea: Sea) -> F32 {
   depth = sea.depths[cell]
-  floor = smoothstep(4, 36, depth) * (0.8 + 0.4 * @vigor.at(cell))
+  floor = (smoothstep(4, 36, depth) + smoothstep(30, 52, depth)) * (0.8 + 0.4 * @vigor.at(cell))
   knoll = 1.5 * smoothstep(0.8, 0.92, @knolls.at(cell))
-  0.16 * max(floor, knoll) * smoothstep(60, 45, depth) * smoothstep(0.95, 0.6, sea.ebb.murk[cell])
+  0.16 * max(floor, knoll) * smoothstep(60, 52, depth) * smoothstep(0.95, 0.6, sea.ebb.murk[cell])
 }

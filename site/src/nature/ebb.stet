@@ -14,7 +14,7 @@ pub type Ebb {
 }
 
 // A flow of this size has a scour of 1.
-const scouring_flow = 0.17
+const scouring_flow = 0.2
 
 pub fn Ebb.new() -> Ebb { Ebb {} }
 

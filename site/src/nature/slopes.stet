@@ -67,9 +67,9 @@ pub fn slide(edit bed: Seabed, sediment: Sediment, from: Cell, to: Cell, amount:
 // Sand on a quiet bottom sets all through, and coral can then return. Waves keep the top few meters
 // of a bank or an islet loose.
 fn harden(edit bed: Seabed, cell: Cell, depth: F32) {
-  if bed.columns[cell].sand > (if depth > 12 { 1500 } else { 5000 }) {
+  if bed.columns[cell].sand > (if depth > 12 { 1000 } else { 5000 }) {
     bed.cement(:sand, cell, 1500)
   }
 
-  if bed.columns[cell].rubble > 2500 { bed.cement(:rubble, cell, 2000) }
+  if bed.columns[cell].rubble > 3500 { bed.cement(:rubble, cell, 3000) }
 }

@@ -2,6 +2,7 @@
 import browser
 import icons { Icon }
 import extra/zoomable/buttons
+import ../nature/coral
 import ../picture/viewpoint { closest_zoom }
 import ./hand { Tool }
 import ./stage
@@ -38,6 +39,9 @@ view Caption() {
     <p id="year">"Year {(stage.century * 100).with_commas()}"</p>
     <h2>{stage.tally.chapter.title}</h2>
     <p class="wide-only">{stage.tally.chapter.story}</p>
+    if stage.century >= coral.first_cold_century {
+      <p>"It has drifted into colder seas."</p>
+    }
     <p id="counts">
       "{stage.tally.islets.with_noun("islet", "islets")} · {stage.tally.passes.with_noun("pass", "passes")}"
     </p>
