@@ -10,8 +10,9 @@ html, body { margin: 0; }
 #map { touch-action: none; cursor: crosshair; }
 .no-gpu { position: absolute; top: 45%; left: 50%; translate: -50%; }
 
-.caption { position: absolute; top: 0.8rem; left: 0.9rem; display: grid; gap: 0.25rem; max-width: 14rem; pointer-events: none; font-variant-numeric: tabular-nums; }
-.caption h2 { margin: 0; font: 1.7rem/1.1 Georgia, "Liberation Serif", serif; text-shadow: 0 1px 6px #020a18; }
+.caption { position: absolute; top: 0.75rem; left: 0.75rem; display: grid; gap: 0.25rem; max-width: 14rem; pointer-events: none; font-variant-numeric: tabular-nums; }
+.caption h2 { margin: 0; font: 1.5rem/1.1 Georgia, "Liberation Serif", serif; text-shadow: 0 1px 6px #020a18; }
+.caption, #hint { padding: 0.5rem 0.7rem; border-radius: 0.5rem; background: #08142699; }
 #year, #counts { color: #f6e7bd; }
 .tools { position: absolute; left: 0.75rem; bottom: 0.6rem; display: grid; justify-items: start; gap: 0.5rem; max-width: 14rem; pointer-events: none; }
 .tools .segmented { display: grid; height: auto; background: #081426cc; pointer-events: auto; }
@@ -75,4 +76,7 @@ aside .budget { gap: 0.2rem; }
   main { grid-template-columns: 1fr; }
   .pictures { height: 86dvh; }
   aside { height: auto; }
+  .tools { grid-template-columns: minmax(0, 1fr); }
+  .tools .segmented { display: flex; width: max-content; max-width: none; }
+  .tools button { padding-inline: 0.5rem; }
 }

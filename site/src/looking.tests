@@ -20,7 +20,18 @@ pub fn look(tab: BrowserTab) {
   tab.set_gpu_drawing(false)
 }
 
-pub type Hue = ocean | lagoon | shallows | foam | green | coral | sand | sky | basalt | lava
+pub type Hue =
+  | ocean
+  | lagoon
+  | shallows
+  | foam
+  | green
+  | coral
+  | sand
+  | sky
+  | basalt
+  | lava
+  | streak
 
 pub fn is_hue(color: TestColor, hue: Hue) -> Bool {
   (r, g, b) = (color.r, color.g, color.b)
@@ -33,6 +44,7 @@ pub fn is_hue(color: TestColor, hue: Hue) -> Bool {
     :coral => r > 150 and r > g + 30 and b > 70
     :sand => r > 225 and g > 210 and b < r - 15
     :sky => 100 < r < g < b and b > 220
+    :streak => 80 < r < g < b
     :lava => r == 255 and b < 130
     :basalt => g < r < 120 and b < 110
   }

@@ -41,7 +41,7 @@ pub view BudgetView() {
 
   <section class="budget" aria-label="Mineral">
     <p>
-      <span>"Taken from the sea " <small>"million m³"</small></span>
+      <span>"Mineral from the sea " <small class="muted">"million m³"</small></span>
       <b id="taken">{volume(stage.budget.taken).with_commas()}</b>
     </p>
     <div class="bar">

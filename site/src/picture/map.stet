@@ -5,6 +5,7 @@ import graphics as g
 import shading { Rgb, Vec2, smoothstep, vec2 }
 import ../section { Cut }
 import ../world { World }
+import ./drift { Speck }
 import ./ground
 import ./marks { Brush }
 import ./scene { Scene }
@@ -12,24 +13,41 @@ import ./sky { Cyclone }
 import ./survey { Maps }
 import ./viewpoint { Viewpoint }
 import ./water
+import ./wildlife { Animal }
 
 // What the viewer has chosen to look at.
 pub data Framing { viewpoint: Viewpoint, cut: Cut, brush: Brush }
 
-pub fn draw(
+// What moves over the map without changing the world. `blown` is as in a Scene.
+pub type Scenery {
+  specks: gpu.Buffer<Speck>,
+  animals: gpu.Buffer<Animal>,
+  blown: Vec2 = Vec2.zero(),
+}
+
+pub fn Scenery.new() -> Scenery { Scenery { specks: drift.new(), animals: wildlife.new() } }
+
+pub fn Scenery.step(edit self, world: World, maps: Maps, time: F32, seconds: F32) {
+  @blown += world.swell.heading() * (world.swell.strength * seconds)
+  drift.step(edit @specks, maps, seconds)
+  wildlife.step(edit @animals, maps, time, seconds)
+}
+
+pub fn Scenery.draw(
+  self,
   canvas: HTMLCanvasElement,
   world: World,
   maps: Maps,
   framing: Framing,
   time: F32,
-  blown: Vec2,
 ) {
   g.resize_to_display(canvas, most_pixels: 2_000_000)
   frame = g.Frame.new(canvas)
   camera = framing.viewpoint.camera(vec2(F32(frame.width), F32(frame.height)))
+  cyclones = world.storms.map(storm => Cyclone { at: storm.at, fury: storm.fury() })
   scene = Scene {
     time,
-    blown,
+    blown: @blown,
     heading: world.swell.heading(),
     swell: world.swell.strength,
     pixel: camera.size.x / F32(max(canvas.client_width, 1)),
@@ -43,7 +61,13 @@ pub fn draw(
       marks.with_brush(marked, framing.brush, place, scene.pixel)
     })
 
-    cyclones = world.storms.map(storm => Cyclone { at: storm.at, fury: storm.fury() })
+    pass.draw_quads(@specks, :alpha, speck => speck.quad(), (pixel, speck) => speck.color_at(pixel))
+    pass.draw_quads(
+      @animals,
+      :alpha,
+      animal => animal.quad(),
+      (pixel, animal) => animal.color_at(pixel, time),
+    )
     pass.draw_quads(
       gpu.Buffer.of(cyclones),
       :alpha,

@@ -4,7 +4,7 @@ import ../grid
 import ./scene { Scene, mottle }
 
 const cloud_top = rgb(1, 1, 1)
-const cloud_base = rgb(0.42, 0.5, 0.64)
+const cloud_base = rgb(0.3, 0.5, 0.78)
 
 // Clouds thin out over the island and as the viewer comes closer, so that they never hide it. Their
 // shadows still cross it.
@@ -12,11 +12,9 @@ pub fn with_clouds(below: Rgb, place: Vec2, scene: Scene) -> Rgb {
   shade = smoothstep(0, 0.12, cloud(place - vec2(4, 4), scene))
   thickness = cloud(place, scene)
   showing = smoothstep(55, 85, (place - grid.center).length())
+  cover = smoothstep(0, 0.14, thickness) * showing
   lit = saturate(0.75 + (thickness - cloud(place - vec2(0.8, 0.8), scene)) * 7)
-  (below * (1 - 0.25 * shade)).mix(
-    cloud_base.mix(cloud_top, lit),
-    smoothstep(0, 0.2, thickness).powi(2) * showing * 0.85,
-  )
+  (below * (1 - 0.25 * shade)).mix(cloud_base.mix(cloud_top, lit * cover), cover * 0.92)
 }
 
 // This is above 0 inside a cloud.
@@ -47,6 +45,6 @@ pub fn Cyclone.color_at(self, place: Vec2, time: F32) -> Rgba {
   (arms, puffs) = (twisted.x * twisted.x * 0.6 + noise(twisted * 3 + 9) * 0.4, mottle(spun * 11))
   thickness = (1 - out) * 1.1 + arms * 0.5 + puffs * 0.4 - mix(1.5, 0.7, @fury)
   cover = smoothstep(0, 0.6, thickness) * smoothstep(0.04, 0.16, out) * smoothstep(1, 0.7, out)
-  cloud_base.mix(cloud_top, saturate(arms * 0.7 + puffs * 0.7 - 0.1))
+  cloud_base.mix(cloud_top, saturate(arms * 0.7 + puffs * 0.7 - 0.1) * cover)
     .with_alpha(cover * saturate(@fury * 3) * 0.92)
 }

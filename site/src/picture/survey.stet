@@ -2,7 +2,7 @@
 // one century to the next, and shaders read it as smooth textures.
 
 import graphics as g
-import shading { Rgba, Vec2, abs, exp, ln, rgba, saturate, sign, smoothstep, sqrt }
+import shading { Rgba, Vec2, abs, exp, ln, rgba, saturate, sign, smoothstep, sqrt, vec2 }
 import ../grid
 import ../rules/seabed { Seabed }
 import ../world { World }
@@ -30,8 +30,15 @@ pub data Spot {
   heat: F32 = 0,
 }
 
-// Each layer holds four of a Spot's numbers.
-pub type Survey { relief: Layer, water: Layer, floor: Layer, land: Layer, crests: Crests }
+// `flow` holds the ebb, and each other layer holds up to four of a Spot's numbers.
+pub type Survey {
+  relief: Layer,
+  water: Layer,
+  floor: Layer,
+  land: Layer,
+  flow: Layer,
+  crests: Crests,
+}
 
 pub fn Survey.new(world: World) -> Survey {
   var survey = Survey {
@@ -39,6 +46,7 @@ pub fn Survey.new(world: World) -> Survey {
     water: Layer(),
     floor: Layer(),
     land: Layer(),
+    flow: Layer(),
     crests: Crests(),
   }
 
@@ -49,6 +57,12 @@ pub fn Survey.new(world: World) -> Survey {
 
 // Moves this share of the way to how the world is now.
 pub fn Survey.follow(edit self, world: World, share: F32) {
+  @follow_relief(world, share)
+  @follow_water(world, share)
+  @follow_ground(world, share)
+}
+
+fn Survey.follow_relief(edit self, world: World, share: F32) {
   depths = GpuField(world.sea.depths)
   @crests.bend(world.swell.heading(), depths, 2)
   @relief.follow(share, (x, y) => {
@@ -56,6 +70,11 @@ pub fn Survey.follow(edit self, world: World, share: F32) {
     slope_y = (depths.at(x, y -% 1) - depths.at(x, y +% 1)) / (2 * grid.cell_meters)
     rgba(squeeze(-depths.at(x, y)), slope_x, slope_y, sunlight(depths, x, y))
   })
+}
+
+fn Survey.follow_water(edit self, world: World, share: F32) {
+  (east, south) = (GpuField(world.sea.ebb.east), GpuField(world.sea.ebb.south))
+  @flow.follow(share, (x, y) => rgba(east.at(x, y), south.at(x, y), 0, 0))
 
   (energy, murk, scour) =
     (GpuField(world.sea.waves.energy), GpuField(world.sea.ebb.murk), GpuField(world.sea.ebb.scour))
@@ -64,7 +83,9 @@ pub fn Survey.follow(edit self, world: World, share: F32) {
     share,
     (x, y) => rgba(energy.at(x, y), lags.at(x, y), murk.at(x, y), scour.at(x, y)),
   )
+}
 
+fn Survey.follow_ground(edit self, world: World, share: F32) {
   (sand, rubble, basalt) = surface_of(world.seabed)
   coral = GpuField(world.coral.cover)
   @floor.follow(
@@ -104,7 +125,13 @@ fn sunlight(depths: GpuField, x: Int, y: Int) -> F32 {
 }
 
 // The part of a Survey that shaders read.
-pub type Maps { relief: g.Texture, water: g.Texture, floor: g.Texture, land: g.Texture }
+pub type Maps {
+  relief: g.Texture,
+  water: g.Texture,
+  floor: g.Texture,
+  land: g.Texture,
+  flow: g.Texture,
+}
 
 pub fn Survey.maps(self) -> Maps {
   Maps {
@@ -112,6 +139,7 @@ pub fn Survey.maps(self) -> Maps {
     water: @water.texture,
     floor: @floor.texture,
     land: @land.texture,
+    flow: @flow.texture,
   }
 }
 
@@ -138,6 +166,17 @@ pub fn Maps.spot(self, place: Vec2) -> Spot {
 }
 
 pub fn Maps.heat(self, place: Vec2) -> F32 { @land.sample(place / grid.side).b }
+
+pub fn Maps.flow(self, place: Vec2) -> Vec2 { @flow.sample(place / grid.side).rg() }
+
+// The way in which the waves grow weaker.
+pub fn Maps.toward_calm(self, place: Vec2) -> Vec2 {
+  (east, south) = (vec2(1, 0), vec2(0, 1))
+  vec2(@waves(place - east) - @waves(place + east), @waves(place - south) - @waves(place + south))
+    .normalize_or_zero()
+}
+
+fn Maps.waves(self, place: Vec2) -> F32 { @water.sample(place / grid.side).r }
 
 // Heights are blended as logarithms, or a drop of a hundred meters would swallow the reef beside
 // it.

@@ -18,7 +18,10 @@ const absorption = rgb(0.42, 0.052, 0.024)
 // How a floor of this color looks through the water.
 pub fn tint(floor: Rgb, depth: F32) -> Rgb {
   clarity = (absorption * -depth).map(exp) * smoothstep(190, 20, depth)
-  floor * clarity + ocean * (1 - clarity.b)
+
+  // Real water would hide a drowned reef. Here a ghost of it is left, for the viewer to find.
+  ghost = rgb(0, 0.04, 0.09) * (floor.g * smoothstep(20, 70, depth) * smoothstep(330, 60, depth))
+  floor * clarity + ocean * (1 - clarity.b) + ghost
 }
 
 // The sea over a floor of this color, with its swell and its surf.
@@ -56,7 +59,7 @@ fn sheen(spot: Spot, place: Vec2, phase: F32, scene: Scene) -> F32 {
 
 // A crest turns white as it trips on the reef, and leaves lace behind it.
 fn surf(spot: Spot, place: Vec2, phase: F32, scene: Scene) -> F32 {
-  breaking = smoothstep(-50, -9, spot.height)
+  breaking = smoothstep(-34, -7, spot.height)
     * smoothstep(0.13, 0.5, spot.waves / scene.swell.sqrt()) * smoothstep(0.5, 0.2, spot.scour)
   if breaking <= 0 { return 0 }
   wake = fract(phase).powi(3) * smoothstep(1, 0.92, fract(phase))
