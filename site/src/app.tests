@@ -185,3 +185,18 @@ test "in time there's a lagoon with islets, a pass and wildlife, over beds of re
   expect down_slice(tab, 0.11).lacks([:sky, :coral, :basalt]) == []
   expect down_slice(tab, 0.15).lacks([:sky, :green, :sand, :basalt]) == []
 }
+
+test "the island outlives its GPU, even one that's lost while the tab is hidden" {
+  set_time_limit(3m)
+  tab = open_world()
+  tab.click("Fast")
+  wait(500ms)
+  tab.click("Pause")
+  tab.hide()
+  tab.lose_gpu(missing_for: 1s)
+  wait(5s)
+  tab.show()
+  look(tab)
+  expect tab.texts(css("#year")) == ["Year 3,000"]
+  expect is_hue(map_color(tab, (25, 20)), :green)
+}

@@ -18,6 +18,7 @@ const most_centuries_a_frame = 6.0
 const milliseconds_between_counts = 400.0
 
 pub var has_gpu: Bool? = none
+var gpus_lost = 0
 pub var century: Century = 0
 pub var tally = Census {}
 pub var budget = Budget {}
@@ -34,6 +35,7 @@ task find_gpu {
     @has_gpu = await gpu.start()
     if @has_gpu == true {
       await gpu.lost()
+      @gpus_lost += 1
       @has_gpu = none
     }
 
@@ -44,7 +46,7 @@ task find_gpu {
 task play {
   restart on settings.island
 
-  var world = World(settings.island), painter: Painter? = none
+  var world = World(settings.island), painter: Painter? = none, losses_seen = @gpus_lost
   @century = 0
   var last_frame = await Window.next_frame(), centuries_due = 0.0, counted_at = 0.0
   loop {
@@ -53,10 +55,9 @@ task play {
     last_frame = now
 
     // The world waits for a lost GPU, and is painted again when there's a new one.
-    if @has_gpu != true {
-      painter = none
-      continue
-    }
+    // A hidden tab gets no frames, so it may only learn of the loss by the count.
+    if replace(edit losses_seen, @gpus_lost) != @gpus_lost { painter = none }
+    if @has_gpu != true { continue }
 
     centuries_due += min(seconds * centuries_a_second(), most_centuries_a_frame)
     use_tool(edit world, F32(seconds))
