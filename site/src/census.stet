@@ -10,7 +10,7 @@ pub table Chapter | title: Str         | story: Str {
   atoll           | "Atoll"            | "The volcano has gone. All that's left was made by coral and waves."
   stranded        | "Stranded reef"    | "The sea has fallen, and left the old reef high and dry."
   drowning        | "Sunken bank"      | "The sea has outrun the reef. Lower it, and the coral may recover."
-  drowned         | "Drowned seamount" | "No light reaches it now. Pour lava, or raise a new volcano."
+  drowned         | "Drowned seamount" | "No light reaches it now. Raise a new volcano to begin again."
 }
 
 pub data Census { chapter: Chapter = :volcano, islets: Size = 0, passes: Size = 0 }
@@ -28,7 +28,7 @@ pub fn Census.new(bed: Seabed, energy: Field, scour: Field) -> Census {
 
 fn is_volcanic(bed: Seabed, cell: Cell) -> Bool { bed.columns[cell].bedrock() == :basalt }
 
-// How many cells there are of each kind. `rim` is reef or sand that's near the surface.
+// How many cells there are of each kind. `rim` is thick reef or sand near the surface.
 data Areas { volcano: Int = 0, stranded: Int = 0, rim: Int = 0, lagoon: Int = 0, lit: Int = 0 }
 
 fn Areas.new(bed: Seabed, energy: Field) -> Areas {
@@ -41,7 +41,7 @@ fn Areas.new(bed: Seabed, energy: Field) -> Areas {
       if depth < 0 { areas.volcano += 1 }
     } else if depth < -10 {
       areas.stranded += 1
-    } else if depth < 8 {
+    } else if depth < 8 and meters(bed.columns[cell].top() - bed.columns[cell].floor) > 5 {
       areas.rim += 1
     }
   })

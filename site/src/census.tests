@@ -49,3 +49,9 @@ test "a current counts as a pass only where it runs deep" {
 
   expect Census(bed, grid.empty_field(), scour).passes == 2
 }
+
+test "a film of new coral isn't yet a fringing reef" {
+  var bed = bare_seabed(round_field(out => if out < 30 { -40 } else { 4 }))
+  grid.each_cell(cell => { _ = bed.grow(cell, 100) })
+  expect census_at(bed, 0).chapter == :volcano
+}
