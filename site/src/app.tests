@@ -200,3 +200,18 @@ test "the island outlives its GPU, even one that's lost while the tab is hidden"
   expect tab.texts(css("#year")) == ["Year 3,000"]
   expect is_hue(map_color(tab, (25, 20)), :green)
 }
+
+test "keys choose tools, pause the ages and open the help" {
+  tab = open_tab("/")
+  tab.press("4")
+  tab.press("p")
+  expect tab.texts(css("[aria-pressed=true]")) == ["Slice", "Pause", "Gentle"]
+  tab.press("p")
+  tab.click("Ice ages")
+  expect tab.texts(css("[aria-pressed=true]")) == ["Slice", "Play", "Ice ages"]
+
+  tab.press("?")
+  expect tab.is_visible("Things to try")
+  tab.click("Close")
+  expect not tab.is_visible("Things to try")
+}

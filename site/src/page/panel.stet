@@ -1,6 +1,7 @@
 // The column of controls beside the pictures.
 import icons { Icon }
 import ./budget_view { BudgetView }
+import ./help
 import ./sea_chart { SeaChart }
 import ./settings { Pace }
 import ./swell_dial { SwellDial }
@@ -16,6 +17,7 @@ pub view Panel() {
       <button class="small" on.click={settings.raise_new_island()}>
         <Icon name={icons.mountain}/>"New volcano"
       </button>
+      <button class="small" on.click={help.open()}><Icon name={icons.info}/>"About"</button>
     </footer>
   </aside>
 }
