@@ -22,7 +22,11 @@ pub type Column {
 
 pub fn Column.new(floor: Int) -> Column { Column { floor, rock_top: floor } }
 
-pub fn Column.top(self) -> Int { @rock_top + @rubble + @sand }
+pub fn Column.top(self) -> Int {
+  claim result == @floor + @beds.sum(bed => bed.thickness) + @rubble + @sand
+
+  @rock_top + @rubble + @sand
+}
 
 pub fn Column.loose(self, sediment: Sediment) -> Size {
   if sediment == :sand { @sand } else { @rubble }

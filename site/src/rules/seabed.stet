@@ -28,6 +28,8 @@ pub type Seabed {
 
 // A bare volcano with these heights.
 pub fn Seabed.new(floors: [Int]) -> Seabed {
+  claim result.budget == Budget {}
+
   Seabed { columns: floors.map(floor => Column(floor)) }
 }
 
