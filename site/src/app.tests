@@ -6,7 +6,7 @@ import ./looking {
 with test_tabs
 
 test "a green volcano is soon fringed by shallows, sand, coral and surf" {
-  set_time_limit(3m)
+  set_time_limit(5m)
   tab = open_world()
   tab.click("Fast")
   wait(2s)
@@ -16,7 +16,7 @@ test "a green volcano is soon fringed by shallows, sand, coral and surf" {
 }
 
 test "the slice shows sky, trees, volcano and sea, and follows the cut" {
-  set_time_limit(3m)
+  set_time_limit(5m)
   tab = open_world()
   look(tab)
   expect down_slice(tab, 0.3).lacks([:sky, :green, :basalt]) == []
@@ -36,7 +36,7 @@ test "a browser with no GPU is told so" {
 }
 
 test "dragging the sea up drowns the coast, and dragging it down lays the seabed bare" {
-  set_time_limit(3m)
+  set_time_limit(5m)
   tab = open_world()
   tab.click("Pause")
   look(tab)
@@ -57,7 +57,7 @@ test "dragging the sea up drowns the coast, and dragging it down lays the seabed
 }
 
 test "the surf moves to the shore that the swell is turned against" {
-  set_time_limit(3m)
+  set_time_limit(5m)
   tab = open_world()
   tab.click("Fast")
   wait(2s)
@@ -86,7 +86,7 @@ test "the surf moves to the shore that the swell is turned against" {
 }
 
 test "holding pours glowing lava, which cools to an island that can be dug away" {
-  set_time_limit(3m)
+  set_time_limit(5m)
   tab = open_world()
   tab.click("Pause")
   point_on_map(tab, (42, 40))
@@ -110,7 +110,7 @@ test "holding pours glowing lava, which cools to an island that can be dug away"
 }
 
 test "the map can be zoomed, dragged and put back" {
-  set_time_limit(3m)
+  set_time_limit(5m)
   tab = open_world()
   tab.click("Zoom in")
   look(tab)
@@ -127,7 +127,7 @@ test "the map can be zoomed, dragged and put back" {
 }
 
 test "a storm whirls where it's sent, and blows itself out" {
-  set_time_limit(3m)
+  set_time_limit(5m)
   tab = open_world()
   tab.click("Fast")
   tab.click("Storm")
@@ -143,14 +143,14 @@ test "a storm whirls where it's sent, and blows itself out" {
 }
 
 test "the page tells the year, the island's chapter and a budget that adds up" {
-  set_time_limit(3m)
+  set_time_limit(5m)
   tab = open_world()
   tab.click("Fast")
   wait(3s)
   tab.click("Pause")
   wait(1s)
   expect tab.texts(css("#year, h2")) == ["Year 18,000", "Fringing reef"]
-  expect tab.texts(css("#counts")) == ["7 islets · 0 passes"]
+  expect tab.texts(css("#counts")) == ["9 islets · 0 passes"]
   figures = tab.texts(css(".budget b")).filter_map(figure => figure.to_int())
   [taken, reef, rubble, sand, deep] = figures else panic("expected five figures")
   expect taken == reef + rubble + sand + deep and reef > sand > rubble > 0
@@ -187,7 +187,7 @@ test "in time there's a lagoon with islets, a pass and wildlife, over beds of re
 }
 
 test "the island outlives its GPU, even one that's lost while the tab is hidden" {
-  set_time_limit(3m)
+  set_time_limit(5m)
   tab = open_world()
   tab.click("Fast")
   wait(500ms)

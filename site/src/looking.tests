@@ -39,7 +39,7 @@ pub fn is_hue(color: TestColor, hue: Hue) -> Bool {
     :ocean => r < 60 and g < 100 and b > g + 25
     :lagoon => r < 60 and 100 <= g < 170 and b > 140
     :shallows => r < 150 and g > 185 and b > 170
-    :foam => r > 205 and b >= r
+    :foam => r > 205 and b >= r and b >= g - 3
     :green => g > r + 10 and g > b + 25
     :coral => r > 150 and r > g + 30 and b > 70
     :sand => r > 225 and g > 210 and b < r - 15
