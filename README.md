@@ -7,7 +7,7 @@ A volcanic island sinks while its reef builds upward. Surf breaks the reef into 
     stet test     # takes a few minutes, and needs Chromium
 
 - **Shape the volcano** by pouring lava or digging, at any age, or send a **storm** against the reef.
-- **Drag the sea's level** on its chart, now or in ages to come. A reef keeps up with a slow rise, and a sudden one drowns it.
+- **Drag the sea's level** on its chart, now or in ages to come. It eases back once you let go. A reef keeps up with a slow rise, and drowns under a sudden one that lasts.
 - **Turn the swell,** and set its force.
 - **Slice** along any line, to see the beds of basalt, reef, rubble and sand under it.
 

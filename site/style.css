@@ -37,6 +37,7 @@ aside .segmented { display: flex; width: 100%; }
 .segmented [aria-pressed="true"] { background: #13688f; }
 aside footer button { background: #1a3358; }
 aside button { flex: 1; }
+dialog { background: #11233f; }
 h1 { margin: 0; font: italic 1.35rem Georgia, "Liberation Serif", serif; color: #f6e7bd; }
 
 .reading { display: grid; grid-template-columns: auto 1fr 3rem; align-items: center; gap: 0.5rem; }

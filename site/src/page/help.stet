@@ -37,7 +37,7 @@ pub view Help() {
       <h3>"How an atoll is made"</h3>
       <p>
         "The island sinks eight centimeters a century. Coral grows only under water, within sixty "
-        "meters of the light, and where no sand smothers it. Surf breaks it into rubble and sand, "
+        "meters of the surface, and where no sand smothers it. Surf breaks it into rubble and sand, "
         "and heaps those into islets. The lagoon drains by its deepest gaps, and keeps them open."
       </p>
       <h3>"Things to try"</h3>
