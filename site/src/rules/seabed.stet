@@ -25,6 +25,21 @@ pub type Seabed {
   claim @budget.reef == @columns.sum(column => column.holds(:reef))
   claim @budget.rubble == @columns.sum(column => column.holds(:rubble))
   claim @budget.sand == @columns.sum(column => column.holds(:sand))
+  // These cover any method that's added later, so reef can't appear by a way that skips the rules
+  // of `grow`, and the deep can't be used to balance the budget.
+  claim every method except [grow] { grows_nothing(old self, self) }
+  claim every method except [spill] { @budget.deep == old @budget.deep }
+  claim every method except [set_waterline] { @waterline == old @waterline }
+  claim every method except [pass_century] { @century == old @century }
+
+// No mineral was taken from the sea, and no cell has more reef than it had.
+pub spec fn grows_nothing(before: Seabed, after: Seabed) -> Bool {
+  after.budget.taken == before.budget.taken
+    and after.columns.size == before.columns.size
+    and every cell in 0..after.columns.size {
+      after.columns[cell].holds(:reef) <= before.columns[cell].holds(:reef)
+    }
+}
 
 // A bare volcano with these heights.
 pub fn Seabed.new(floors: [Int]) -> Seabed {
@@ -63,31 +78,13 @@ pub fn Seabed.grow(edit self, cell: Size, wanted: Size) -> Size {
   amount
 }
 
-// Every method but `grow` claims this, so reef can't appear by any way that skips the rules above.
-spec fn grows_nothing(before: Seabed, after: Seabed) -> Bool {
-  after.budget.taken == before.budget.taken
-    and after.columns.size == before.columns.size
-    and every cell in 0..after.columns.size {
-      after.columns[cell].holds(:reef) <= before.columns[cell].holds(:reef)
-    }
-}
+pub fn Seabed.set_waterline(edit self, height: Int) { @waterline = height }
 
-pub fn Seabed.set_waterline(edit self, height: Int) {
-  claim grows_nothing(old self, self)
-
-  @waterline = height
-}
-
-pub fn Seabed.pass_century(edit self) {
-  claim grows_nothing(old self, self)
-
-  @century += 1
-}
+pub fn Seabed.pass_century(edit self) { @century += 1 }
 
 // Breaks up the top of a cell's highest bed. Reef turns to rubble, rubble and sand that had set
 // come loose again, and basalt is too hard to break.
 pub fn Seabed.shatter(edit self, cell: Size, wanted: Size) {
-  claim grows_nothing(old self, self)
   claim @columns[cell].top() == old @columns[cell].top()
 
   edit column = @columns[cell]
@@ -103,8 +100,6 @@ pub fn Seabed.shatter(edit self, cell: Size, wanted: Size) {
 
 // Grinds loose rubble to sand.
 pub fn Seabed.grind(edit self, cell: Size, wanted: Size) {
-  claim grows_nothing(old self, self)
-
   amount = @columns[cell].take_loose(:rubble, wanted)
   @columns[cell].add_loose(:sand, amount)
   @budget.rubble -= amount
@@ -112,16 +107,12 @@ pub fn Seabed.grind(edit self, cell: Size, wanted: Size) {
 }
 
 pub fn Seabed.carry(edit self, sediment: Sediment, from: Size, to: Size, wanted: Size) {
-  claim grows_nothing(old self, self)
-
   amount = @columns[from].take_loose(sediment, wanted)
   @columns[to].add_loose(sediment, amount)
 }
 
 // Lets loose sediment slide off the map, into the deep.
 pub fn Seabed.spill(edit self, sediment: Sediment, cell: Size, wanted: Size) {
-  claim grows_nothing(old self, self)
-
   amount = @columns[cell].take_loose(sediment, wanted)
   if sediment == :sand { @budget.sand -= amount } else { @budget.rubble -= amount }
   @budget.deep += amount
@@ -129,16 +120,12 @@ pub fn Seabed.spill(edit self, sediment: Sediment, cell: Size, wanted: Size) {
 
 // Sets loose sediment into rock. It still counts as rubble or sand, but no longer smothers coral.
 pub fn Seabed.cement(edit self, sediment: Sediment, cell: Size, wanted: Size) {
-  claim grows_nothing(old self, self)
-
   amount = @columns[cell].take_loose(sediment, wanted)
   @columns[cell].lay(if sediment == :sand { :sand } else { :rubble }, amount, @century)
 }
 
 // Lava seals in whatever it flows over.
 pub fn Seabed.pour_lava(edit self, cell: Size, amount: Size) {
-  claim grows_nothing(old self, self)
-
   if amount == 0 { return }
   @cement(:rubble, cell, @columns[cell].rubble)
   @cement(:sand, cell, @columns[cell].sand)
@@ -152,8 +139,6 @@ pub fn Seabed.pour_lava(edit self, cell: Size, amount: Size) {
 
 // Takes away basalt, if that's the cell's highest rock. It holds none of the sea's mineral.
 pub fn Seabed.quarry(edit self, cell: Size, wanted: Size) {
-  claim grows_nothing(old self, self)
-
   edit column = @columns[cell]
   if column.beds.is_empty() {
     column.move_floor(-wanted)
