@@ -22,8 +22,13 @@ pub type Column {
 
 pub fn Column.new(floor: Int) -> Column { Column { floor, rock_top: floor } }
 
+// What `top` returns, for claims, in which it can't overflow.
+pub spec fn Column.height(self) -> Int {
+  @floor + @beds.sum(bed => bed.thickness) + @rubble + @sand
+}
+
 pub fn Column.top(self) -> Int {
-  claim result == @floor + @beds.sum(bed => bed.thickness) + @rubble + @sand
+  claim result == @height()
 
   @rock_top + @rubble + @sand
 }
@@ -59,7 +64,8 @@ pub fn Column.lay(edit self, material: Material, amount: Size, century: Size) {
     @holds(kind) == (old self).holds(kind) + (if kind == material { amount } else { 0 })
   }
 
-  claim @top() == old @top() + amount
+  claim @height() == (old self).height() + amount
+  claim @floor == old @floor and @rubble == old @rubble and @sand == old @sand
 
   if amount == 0 { return }
   @rock_top += amount
@@ -78,7 +84,9 @@ pub fn Column.chip(edit self, wanted: Size) -> Size {
     @holds(kind) == (old self).holds(kind) - (if kind == old @bedrock() { result } else { 0 })
   }
 
-  claim result <= wanted and @top() == old @top() - result
+  claim result == min(wanted, (old @beds).last()?.thickness else 0)
+  claim @height() == (old self).height() - result
+  claim @floor == old @floor and @rubble == old @rubble and @sand == old @sand
 
   last = @beds.size - 1
   if last < 0 { return 0 }

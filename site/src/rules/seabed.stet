@@ -41,9 +41,42 @@ pub spec fn grows_nothing(before: Seabed, after: Seabed) -> Bool {
     }
 }
 
+// The cells that aren't listed are just as they were.
+spec fn changes_only(before: Seabed, after: Seabed, cells: [Int]) -> Bool {
+  after.columns.size == before.columns.size and every cell in 0..after.columns.size {
+    cells.has(cell) or after.columns[cell] == before.columns[cell]
+  }
+}
+
+// All that's wanted of a loose sediment, or else all that there is.
+spec fn available(column: Column, sediment: Sediment, wanted: Int) -> Int {
+  match sediment {
+    :rubble => min(wanted, column.rubble)
+    :sand => min(wanted, column.sand)
+  }
+}
+
+// One loose sediment has changed by this much, and the other hasn't.
+spec fn gains_loose(before: Column, after: Column, sediment: Sediment, gain: Int) -> Bool {
+  after.rubble == before.rubble + (if sediment == :rubble { gain } else { 0 })
+    and after.sand == before.sand + (if sediment == :sand { gain } else { 0 })
+}
+
+spec fn keeps_rock(before: Column, after: Column) -> Bool {
+  after.floor == before.floor and after.beds == before.beds
+}
+
+// The column holds as much reef, rubble and sand as it did, whether loose or buried.
+spec fn keeps_mineral(before: Column, after: Column) -> Bool {
+  after.holds(:reef) == before.holds(:reef)
+    and after.holds(:rubble) == before.holds(:rubble)
+    and after.holds(:sand) == before.holds(:sand)
+}
+
 // A bare volcano with these heights.
 pub fn Seabed.new(floors: [Int]) -> Seabed {
-  claim result.budget == Budget {}
+  claim result.budget == Budget {} and result.century == 0 and result.waterline == 0
+  claim result.columns.size == floors.size
 
   Seabed { columns: floors.map(floor => Column(floor)) }
 }
@@ -58,17 +91,17 @@ pub fn Seabed.is_habitable(self, cell: Size) -> Bool {
 // Turns dissolved mineral into reef, and returns how much grew.
 pub fn Seabed.grow(edit self, cell: Size, wanted: Size) -> Size {
   spec before = (old @columns)[cell]
-  spec water = old @waterline - before.top()
+  spec water = old @waterline - before.height()
   spec can_grow = 0 < water <= light_reach and before.sand < smothering_sand
   claim result == (if can_grow { min(wanted, water) } else { 0 })
   claim @columns[cell].holds(:reef) == before.holds(:reef) + result
   claim @budget.taken == old @budget.taken + result
-  claim every other in 0..@columns.size {
-    other == cell or @columns[other] == (old @columns)[other]
-  }
+  claim @columns[cell].height() == before.height() + result
+  claim @columns[cell].rubble == before.rubble and @columns[cell].sand == before.sand
+  claim changes_only(old self, self, [cell])
 
   // However much is asked of it, coral never builds up into the air.
-  claim result == 0 or @columns[cell].top() <= @waterline
+  claim result == 0 or @columns[cell].height() <= @waterline
 
   if not @is_habitable(cell) { return 0 }
   amount = min(wanted, @depth(cell))
@@ -78,14 +111,29 @@ pub fn Seabed.grow(edit self, cell: Size, wanted: Size) -> Size {
   amount
 }
 
-pub fn Seabed.set_waterline(edit self, height: Int) { @waterline = height }
+pub fn Seabed.set_waterline(edit self, height: Int) {
+  claim @waterline == height and @columns == old @columns
 
-pub fn Seabed.pass_century(edit self) { @century += 1 }
+  @waterline = height
+}
+
+pub fn Seabed.pass_century(edit self) {
+  claim @century == old @century + 1 and @columns == old @columns
+
+  @century += 1
+}
 
 // Breaks up the top of a cell's highest bed. Reef turns to rubble, rubble and sand that had set
 // come loose again, and basalt is too hard to break.
 pub fn Seabed.shatter(edit self, cell: Size, wanted: Size) {
-  claim @columns[cell].top() == old @columns[cell].top()
+  spec before = (old @columns)[cell]
+  spec rock = before.beds.last()?.material else :basalt
+  spec broken = if rock == :basalt { 0 } else { min(wanted, before.beds.last()?.thickness else 0) }
+  claim gains_loose(before, @columns[cell], if rock == :sand { :sand } else { :rubble }, broken)
+  claim @columns[cell].holds(:reef)
+    == before.holds(:reef) - (if rock == :reef { broken } else { 0 })
+  claim @columns[cell].height() == before.height() and @columns[cell].floor == before.floor
+  claim changes_only(old self, self, [cell])
 
   edit column = @columns[cell]
   material = column.bedrock()
@@ -100,6 +148,12 @@ pub fn Seabed.shatter(edit self, cell: Size, wanted: Size) {
 
 // Grinds loose rubble to sand.
 pub fn Seabed.grind(edit self, cell: Size, wanted: Size) {
+  spec before = (old @columns)[cell]
+  spec ground = available(before, :rubble, wanted)
+  claim @columns[cell].rubble == before.rubble - ground
+  claim @columns[cell].sand == before.sand + ground
+  claim keeps_rock(before, @columns[cell]) and changes_only(old self, self, [cell])
+
   amount = @columns[cell].take_loose(:rubble, wanted)
   @columns[cell].add_loose(:sand, amount)
   @budget.rubble -= amount
@@ -107,12 +161,25 @@ pub fn Seabed.grind(edit self, cell: Size, wanted: Size) {
 }
 
 pub fn Seabed.carry(edit self, sediment: Sediment, from: Size, to: Size, wanted: Size) {
+  spec source = (old @columns)[from]
+  spec target = (old @columns)[to]
+  spec moved = if from == to { 0 } else { available(source, sediment, wanted) }
+  claim gains_loose(source, @columns[from], sediment, -moved) and keeps_rock(source, @columns[from])
+  claim gains_loose(target, @columns[to], sediment, moved) and keeps_rock(target, @columns[to])
+  claim changes_only(old self, self, [from, to])
+
   amount = @columns[from].take_loose(sediment, wanted)
   @columns[to].add_loose(sediment, amount)
 }
 
 // Lets loose sediment slide off the map, into the deep.
 pub fn Seabed.spill(edit self, sediment: Sediment, cell: Size, wanted: Size) {
+  spec before = (old @columns)[cell]
+  spec lost = available(before, sediment, wanted)
+  claim gains_loose(before, @columns[cell], sediment, -lost) and keeps_rock(before, @columns[cell])
+  claim @budget.deep == old @budget.deep + lost
+  claim changes_only(old self, self, [cell])
+
   amount = @columns[cell].take_loose(sediment, wanted)
   if sediment == :sand { @budget.sand -= amount } else { @budget.rubble -= amount }
   @budget.deep += amount
@@ -120,12 +187,24 @@ pub fn Seabed.spill(edit self, sediment: Sediment, cell: Size, wanted: Size) {
 
 // Sets loose sediment into rock. It still counts as rubble or sand, but no longer smothers coral.
 pub fn Seabed.cement(edit self, sediment: Sediment, cell: Size, wanted: Size) {
+  spec before = (old @columns)[cell]
+  claim gains_loose(before, @columns[cell], sediment, -available(before, sediment, wanted))
+  claim @columns[cell].height() == before.height() and @columns[cell].floor == before.floor
+  claim keeps_mineral(before, @columns[cell]) and changes_only(old self, self, [cell])
+
   amount = @columns[cell].take_loose(sediment, wanted)
   @columns[cell].lay(if sediment == :sand { :sand } else { :rubble }, amount, @century)
 }
 
 // Lava seals in whatever it flows over.
 pub fn Seabed.pour_lava(edit self, cell: Size, amount: Size) {
+  require cell < @columns.size
+
+  spec before = (old @columns)[cell]
+  claim @columns[cell].height() == before.height() + amount
+  claim if amount > 0 { @columns[cell].rubble == 0 and @columns[cell].sand == 0 }
+  claim keeps_mineral(before, @columns[cell]) and changes_only(old self, self, [cell])
+
   if amount == 0 { return }
   @cement(:rubble, cell, @columns[cell].rubble)
   @cement(:sand, cell, @columns[cell].sand)
@@ -139,6 +218,16 @@ pub fn Seabed.pour_lava(edit self, cell: Size, amount: Size) {
 
 // Takes away basalt, if that's the cell's highest rock. It holds none of the sea's mineral.
 pub fn Seabed.quarry(edit self, cell: Size, wanted: Size) {
+  spec before = (old @columns)[cell]
+  spec cut = match before.beds.last() {
+    some(bed) => if bed.material == :basalt { min(wanted, bed.thickness) } else { 0 }
+    none => wanted
+  }
+
+  claim @columns[cell].height() == before.height() - cut
+  claim @columns[cell].rubble == before.rubble and @columns[cell].sand == before.sand
+  claim keeps_mineral(before, @columns[cell]) and changes_only(old self, self, [cell])
+
   edit column = @columns[cell]
   if column.beds.is_empty() {
     column.move_floor(-wanted)
