@@ -19,6 +19,21 @@ pub type Column {
   pub readonly sand: Size = 0,
 }
   claim @rock_top == @floor + @beds.sum(bed => bed.thickness)
+  // Every bed has some rock in it, and none is younger than the one above it.
+  claim every bed in @beds { bed.thickness > 0 and bed.began <= bed.ended }
+  claim every index in 1..@beds.size { @beds[index - 1].ended <= @beds[index].began }
+
+// No rock was laid after this century.
+pub spec fn Column.is_laid_by(self, century: Int) -> Bool {
+  every bed in @beds { bed.ended <= century }
+}
+
+// Every bed that lay under another is still there, just as it was.
+pub spec fn keeps_buried(before: Column, after: Column) -> Bool {
+  every index in 0..before.beds.size - 1 {
+    index < after.beds.size and after.beds[index] == before.beds[index]
+  }
+}
 
 pub fn Column.new(floor: Int) -> Column { Column { floor, rock_top: floor } }
 
@@ -60,6 +75,12 @@ pub fn Column.take_loose(edit self, sediment: Sediment, wanted: Size) -> Size {
 
 // Adds rock on top of the beds, underneath whatever is loose.
 pub fn Column.lay(edit self, material: Material, amount: Size, century: Size) {
+  proved require @is_laid_by(century)
+  claim @is_laid_by(century) and keeps_buried(old self, self) and @beds.size >= old @beds.size
+  claim if amount > 0 {
+    @beds.last() is some(bed) and bed.material == material and bed.ended == century
+  }
+
   claim every kind: Material {
     @holds(kind) == (old self).holds(kind) + (if kind == material { amount } else { 0 })
   }
@@ -80,6 +101,11 @@ pub fn Column.lay(edit self, material: Material, amount: Size, century: Size) {
 
 // Takes rock off the highest bed alone, and returns how much.
 pub fn Column.chip(edit self, wanted: Size) -> Size {
+  claim keeps_buried(old self, self)
+  claim every century: Int {
+    if (old self).is_laid_by(century) { @is_laid_by(century) }
+  }
+
   claim every kind: Material {
     @holds(kind) == (old self).holds(kind) - (if kind == old @bedrock() { result } else { 0 })
   }

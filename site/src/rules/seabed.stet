@@ -1,6 +1,6 @@
 // The whole seabed, and the account of its mineral. Other modules can only change a Seabed through
 // these methods, so the rules here hold whatever the waves, the storms or the viewer ask for.
-import ./column { Column, Material, Sediment }
+import ./column { Column, Material, Sediment, keeps_buried }
 
 // Coral gets too little light below this depth, in millimeters.
 pub const light_reach = 60_000
@@ -25,12 +25,19 @@ pub type Seabed {
   claim @budget.reef == @columns.sum(column => column.holds(:reef))
   claim @budget.rubble == @columns.sum(column => column.holds(:rubble))
   claim @budget.sand == @columns.sum(column => column.holds(:sand))
+  // No rock is dated in the future.
+  claim every column in @columns { column.is_laid_by(@century) }
   // These cover any method that's added later, so reef can't appear by a way that skips the rules
   // of `grow`, and the deep can't be used to balance the budget.
   claim every method except [grow] { grows_nothing(old self, self) }
   claim every method except [spill] { @budget.deep == old @budget.deep }
   claim every method except [set_waterline] { @waterline == old @waterline }
   claim every method except [pass_century] { @century == old @century }
+  // History is never rewritten. A bed can only be changed once those above it have gone.
+  claim every method {
+    @columns.size == old @columns.size
+      and every cell in 0..@columns.size { keeps_buried((old @columns)[cell], @columns[cell]) }
+  }
 
 // No mineral was taken from the sea, and no cell has more reef than it had.
 pub spec fn grows_nothing(before: Seabed, after: Seabed) -> Bool {
