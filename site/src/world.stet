@@ -11,8 +11,8 @@ import ./nature/storm { Storm }
 import ./nature/surf { Surf }
 import ./nature/volcano
 import ./nature/waves { Swell }
-import ./rules/climate { Century, Level, last_century }
-import ./rules/seabed { Seabed }
+import ./rules/climate { Century, Climate, last_century }
+import ./rules/seabed { Seabed, grows_fairly, grows_nothing, only_reshapes }
 
 // The island sinks by this many millimeters in a century.
 const sinking = 80
@@ -28,7 +28,16 @@ pub type World {
   pub readonly storms: List<Storm> = [],
   surf: Surf,
   pub swell: Swell = Swell {},
-  pub sea_level: Level = 0,
+}
+  claim @seabed.century <= last_century
+  // Reef only grows as a century passes. That goes for any tool that the viewer is given later.
+  claim every method except [step] {
+    grows_nothing(old @seabed, @seabed) and @seabed.century == old @seabed.century
+  }
+
+// The height on the island at which the sea stands in a century, by the chart of its level.
+pub spec fn waterline_in(century: Century, chart: Climate) -> Int {
+  century * sinking + chart.levels[century]
 }
 
 pub fn World.new(seed: u16) -> World {
@@ -40,10 +49,21 @@ pub fn World.new(seed: u16) -> World {
 pub fn World.century(self) -> Century { @seabed.century }
 
 // Lets a century pass, unless the last one has.
-pub fn World.step(edit self) {
+pub fn World.step(edit self, chart: Climate) {
+  spec now = min(old @seabed.century + 1, last_century)
+  claim @seabed.century == now
+  claim if now > old @seabed.century { @seabed.waterline == waterline_in(now, chart) }
+
+  // Coral answers to this century's sea, however far that is from the last one's. The second claim
+  // also covers reef that's broken up again before the century ends.
+  claim grows_fairly(old @seabed, @seabed, waterline_in(now, chart))
+  claim before Seabed.grow(bed, _, _) {
+    bed.century == now and bed.waterline == waterline_in(now, chart)
+  }
+
   if @century() == last_century { return }
   @seabed.pass_century()
-  @settle_water()
+  @settle_water(chart)
   @sea.drain()
   @coral.step(edit @seabed, @sea)
   @surf.step(edit @seabed, @sea, @coral.cover)
@@ -53,6 +73,8 @@ pub fn World.step(edit self) {
 }
 
 fn World.blow_storms(edit self) {
+  claim only_reshapes(old @seabed, @seabed)
+
   if @century() % centuries_between_storms == 0
       and storm.landfall(@sea, @century()) is some(place) {
     @start_storm(place)
@@ -73,8 +95,11 @@ pub fn World.census(self) -> Census { Census(@seabed, @sea.waves.energy, @sea.eb
 pub fn World.meters_sunk(self) -> F32 { grid.meters(@seabed.century * sinking) }
 
 // Brings the water up to date with the sea's level, the swell and the ground, while no time passes.
-pub fn World.settle_water(edit self) {
-  @seabed.set_waterline(@seabed.century * sinking + @sea_level)
+pub fn World.settle_water(edit self, chart: Climate) {
+  claim @seabed.waterline == waterline_in(@seabed.century, chart)
+  claim @seabed.columns == old @seabed.columns
+
+  @seabed.set_waterline(@seabed.century * sinking + chart.levels[@century()])
   @sea.sound(@seabed)
   @sea.roll(@swell)
 }

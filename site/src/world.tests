@@ -1,19 +1,22 @@
 import random
 import shading { vec2 }
-import ./rules/climate { Climate, Forecast }
+import ./rules/climate { Forecast, Level }
 
 fn live_until(edit world: World, century: Century, forecast: Forecast = :gentle) {
-  levels = Climate(forecast).levels
-  while world.century() < century {
-    world.sea_level = levels[world.century() + 1]
-    world.step()
-  }
+  chart = Climate(forecast)
+  while world.century() < century { world.step(chart) }
+}
+
+// Lets a century pass, with the sea dragged to this level.
+fn step_at(edit world: World, edit chart: Climate, level: Level) {
+  chart.pull(world.century(), world.century() + 1, level)
+  world.step(chart)
 }
 
 test "the island sinks eight meters in ten thousand years" {
   var world = World(1)
   before = world.seabed.depth(0)
-  for _ in 0..100 { world.step() }
+  live_until(edit world, 100, :steady)
   expect world.seabed.depth(0) == before + 8000
 }
 
@@ -34,21 +37,37 @@ test "left alone, a volcano becomes an atoll with islets and passes, and drowns 
   expect world.seabed.budget.deep > 0
 
   live_until(edit world, last_century)
-  world.step()
+  world.step(Climate(:gentle))
   expect world.century() == last_century and world.census() == Census { chapter: :drowned }
   expect world.coral.cover.all(cover => cover == 0)
+}
+
+// The cells that have living coral on them.
+fn living(world: World) -> List<Int> {
+  List.filled_by(grid.cell_count, cell => Int(cell)).filter(cell => world.coral.cover[cell] > 0)
+}
+
+test "coral lives and grows by the sea that the viewer has only just dragged" {
+  var world = World(1), chart = Climate(:steady)
+  for _ in 0..20 { world.step(chart) }
+  before = copy world
+
+  level = each(-100_000, 50_000)
+  step_at(edit world, edit chart, level)
+  depths = before.seabed.columns.map(column => 21 * 80 + level - column.top())
+  expect living(before).any(cell => not (0 < depths[cell] <= 60_000))
+  expect living(world).size > 100 and living(world).all(cell => 0 < depths[cell] <= 60_000)
+  expect world.seabed.budget.taken > before.seabed.budget.taken
 }
 
 // Raises the sea by eighty meters over this many centuries, and returns the percentage of the
 // reef's rim that's still near the surface a thousand centuries after the rise began.
 fn rim_kept_after_flood(centuries: Int) -> Int {
-  var world = World(1)
-  world.sea_level = -30_000
-  for _ in 0..900 { world.step() }
+  var world = World(1), chart = Climate(:steady)
+  for _ in 0..900 { step_at(edit world, edit chart, -30_000) }
   rim = List.filled_by(grid.cell_count, cell => cell).filter(cell => world.coral.cover[cell] > 0.4)
   for century in 1..=1000 {
-    world.sea_level = -30_000 + 80_000 * min(century, centuries) / centuries
-    world.step()
+    step_at(edit world, edit chart, -30_000 + 80_000 * min(century, centuries) / centuries)
   }
 
   100 * rim.count(cell => world.seabed.depth(cell) < 10_000) / rim.size
@@ -63,11 +82,11 @@ test "a reef keeps up with a slow rise of the sea, and is drowned by a sudden on
 test "the mineral is all in the ground or the deep, whatever the viewer does" {
   set_time_limit(3m)
   seed = each(2, 3, 4)
-  var world = World(u16(seed)), dice = random.new(seed)
+  var world = World(u16(seed)), dice = random.new(seed), chart = Climate(:steady), level = 0
   for _ in 0..500 {
     place = vec2(F32(dice.below(240) - 40), F32(dice.below(240) - 40))
     match dice.below(12) {
-      0 => world.sea_level = dice.below(150_001) - 100_000
+      0 => level = dice.below(150_001) - 100_000
       1 => world.swell = Swell {
         from: F32(dice.below(360)),
         strength: F32(dice.below(111) + 50) / 100,
@@ -77,7 +96,7 @@ test "the mineral is all in the ground or the deep, whatever the viewer does" {
       else => world.erupt(place, 0.25)
     }
 
-    world.step()
+    step_at(edit world, edit chart, level)
   }
 
   in_the_ground = world.seabed.columns.sum(

@@ -1,7 +1,7 @@
 // Living coral, which decides how much reef to ask the seabed for.
 import shading { mix, smoothstep }
 import ../grid { Cell, Field, meters, millimeters }
-import ../rules/seabed { Seabed }
+import ../rules/seabed { Seabed, grows_fairly }
 import ./patchwork { Patchwork }
 import ./sea { Sea }
 
@@ -20,10 +20,23 @@ pub fn Coral.new(seed: u16) -> Coral {
 }
 
 pub fn Coral.step(edit self, edit bed: Seabed, sea: Sea) {
+  claim grows_fairly(old bed, bed, bed.waterline)
+  claim bed.waterline == old bed.waterline and bed.century == old bed.century
+
   @vigor.creep(bed.century)
   @knolls.creep(bed.century)
   warmth = warmth_in(bed.century)
   grid.each_cell(cell => {
+    invariant bed.waterline == old bed.waterline and bed.columns.size == old bed.columns.size
+    invariant every other in 0..bed.columns.size {
+      before = (old bed.columns)[other]
+      after = bed.columns[other]
+      rise = after.height() - before.height()
+      after.holds(:reef) - before.holds(:reef) == rise >= 0 and after.sand == before.sand
+    }
+
+    invariant grows_fairly(old bed, bed, bed.waterline)
+
     if bed.is_habitable(cell) {
       @spread(cell, warmth * max(@surf_coral(cell, sea), @quiet_coral(cell, sea)))
       _ = bed.grow(cell, millimeters(fastest_growth * @cover[cell]))

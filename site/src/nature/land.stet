@@ -2,7 +2,7 @@
 // mouths.
 import shading { smoothstep, sqrt }
 import ../grid { Cell, Field, millimeters, side }
-import ../rules/seabed { Seabed }
+import ../rules/seabed { Seabed, only_reshapes }
 import ./sea { Sea }
 
 // Plants need ground that's this many meters above the salt water.
@@ -28,8 +28,12 @@ pub fn Land.new(depths: Field) -> Land {
 }
 
 pub fn Land.step(edit self, edit bed: Seabed, edit sea: Sea) {
+  claim only_reshapes(old bed, bed)
+
   upstream = replace(edit @streams, grid.empty_field())
   grid.each_cell(cell => {
+    invariant only_reshapes(old bed, bed)
+
     height = -sea.depths[cell]
     @plants[cell] += if height > lowest_plants {
       (1 - @plants[cell]) / (25 + height)

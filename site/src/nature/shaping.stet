@@ -1,7 +1,7 @@
 // The viewer's ways of shaping the island.
 import shading { Vec2, noise, smoothstep }
 import ../grid { Cell, meters, millimeters }
-import ../rules/seabed { Seabed }
+import ../rules/seabed { Seabed, only_reshapes }
 import ./land { Land }
 
 pub const lava_radius = 20
@@ -13,9 +13,13 @@ const deepest_dig = 40
 
 // Raises a vent by this many meters, and lets lava run down from it to fill out a cone.
 pub fn erupt(edit bed: Seabed, edit land: Land, place: Vec2, rise: F32) {
+  claim only_reshapes(old bed, bed)
+
   vent = grid.cell_at(place)
   summit = min(cone_level(-meters(bed.depth(vent))) + rise, highest_vent)
   grid.each_cell_near(grid.place_of(vent), lava_radius, (cell, distance) => {
+    invariant only_reshapes(old bed, bed)
+
     here = grid.place_of(cell)
     level = summit - distance * (8 + 5 * noise(here / 4)) - 500 * (distance / lava_radius).powi(6)
 
@@ -42,7 +46,11 @@ fn cone_level(height: F32) -> F32 {
 
 // Digs a hollow that's this many meters deep in its middle.
 pub fn dig(edit bed: Seabed, edit land: Land, place: Vec2, depth: F32) {
+  claim only_reshapes(old bed, bed)
+
   grid.each_cell_near(place, digging_radius, (cell, distance) => {
+    invariant only_reshapes(old bed, bed)
+
     bite = depth * smoothstep(digging_radius, 0, distance)
     strip(edit bed, cell, millimeters(min(bite, deepest_dig - meters(bed.depth(cell)))))
     land.uproot(cell, min(bite / 20, 1))
@@ -53,6 +61,8 @@ pub fn dig(edit bed: Seabed, edit land: Land, place: Vec2, depth: F32) {
 fn strip(edit bed: Seabed, cell: Cell, amount: Size) {
   goal = bed.depth(cell) + amount
   while bed.depth(cell) < goal {
+    invariant only_reshapes(old bed, bed)
+
     bed.spill(:sand, cell, goal - bed.depth(cell))
     bed.spill(:rubble, cell, goal - bed.depth(cell))
     bed.quarry(cell, goal - bed.depth(cell))

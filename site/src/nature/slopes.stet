@@ -4,7 +4,7 @@ import math { tau }
 import shading { direction, random, smoothstep }
 import ../grid { Cell, Field, millimeters, side }
 import ../rules/column { Sediment }
-import ../rules/seabed { Seabed }
+import ../rules/seabed { Seabed, only_reshapes }
 
 // The greatest drop to the next cell that each material can stand, in millimeters.
 const steepest_dry_sand = 1500
@@ -18,7 +18,11 @@ const longest_drift = 8
 const neighbors = [1, side, -1, -side]
 
 pub fn step(edit bed: Seabed, depths: Field) {
+  claim only_reshapes(old bed, bed)
+
   grid.each_cell(cell => {
+    invariant only_reshapes(old bed, bed)
+
     if bed.columns[cell].top() == bed.columns[cell].floor { return }
 
     // Each cell tries its four neighbors in turn.

@@ -3,7 +3,7 @@
 import math { tau }
 import shading { Vec2, direction, random, smoothstep }
 import ../grid { Cell, meters, millimeters }
-import ../rules/seabed { Seabed }
+import ../rules/seabed { Seabed, only_reshapes }
 import ./land { Land }
 import ./sea { Sea }
 import ./slopes
@@ -35,8 +35,12 @@ pub fn Storm.fury(self) -> F32 {
 }
 
 pub fn Storm.step(edit self, edit bed: Seabed, edit land: Land) {
+  claim only_reshapes(old bed, bed)
+
   @age += 1
   grid.each_cell_near(@at, wind_radius, (cell, distance) => {
+    invariant only_reshapes(old bed, bed)
+
     land.uproot(cell, 0.08 * @fury() * smoothstep(wind_radius, 0, distance))
     if distance < breach_radius and -8 < meters(bed.depth(cell)) < breach_depth {
       tear_up(edit bed, cell, millimeters(0.9 * @fury() * smoothstep(breach_radius, 2, distance)))

@@ -1,7 +1,7 @@
 // Surf breaks reef into rubble, grinds that to sand, and washes both toward the lagoon.
 import shading { Vec2, direction, random, saturate, smoothstep, vec2 }
 import ../grid { Cell, Field, meters, millimeters, side }
-import ../rules/seabed { Seabed }
+import ../rules/seabed { Seabed, only_reshapes }
 import ./coral
 import ./patchwork { Patchwork }
 import ./sea { Sea }
@@ -22,9 +22,13 @@ pub type Surf { ceilings: Field = grid.empty_field(), footholds: Patchwork }
 pub fn Surf.new(seed: u16) -> Surf { Surf { footholds: Patchwork(Int(seed) + 30, 5.5, 2500) } }
 
 pub fn Surf.step(edit self, edit bed: Seabed, sea: Sea, cover: Field) {
+  claim only_reshapes(old bed, bed)
+
   @footholds.creep(bed.century)
   grid.each_cell(cell => { @ceilings[cell] = @ceiling(cell, sea) })
   grid.each_cell(cell => {
+    invariant only_reshapes(old bed, bed)
+
     if -30 < sea.depths[cell] < 60 {
       pound(edit bed, cell, sea, cover[cell])
       @wash(edit bed, cell, sea)

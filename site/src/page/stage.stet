@@ -5,7 +5,7 @@ import ../census { Census }
 import ../picture/gauge { Gauge }
 import ../picture/map { Framing }
 import ../picture/painter { Painter }
-import ../rules/climate { Century, last_century }
+import ../rules/climate { Century }
 import ../rules/seabed { Budget }
 import ../world { World }
 import ./hand
@@ -90,16 +90,12 @@ fn use_tool(edit world: World, seconds: F32) {
 fn advance(edit world: World, edit centuries_due: F64) {
   world.swell = settings.swell
   while centuries_due >= 1.0 {
-    world.sea_level = settings.sea_levels.levels[min(world.century() + 1, last_century)]
-    world.step()
+    world.step(settings.sea_levels)
     centuries_due -= 1.0
   }
 
   // The water answers the viewer even while no time passes.
-  if world.century() == @century {
-    world.sea_level = settings.sea_levels.levels[@century]
-    world.settle_water()
-  }
+  if world.century() == @century { world.settle_water(settings.sea_levels) }
 
   @century = world.century()
 }

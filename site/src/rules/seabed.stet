@@ -48,6 +48,24 @@ pub spec fn grows_nothing(before: Seabed, after: Seabed) -> Bool {
     }
 }
 
+// All that any force but coral may do: it grows nothing, and leaves the sea and the date alone.
+pub spec fn only_reshapes(before: Seabed, after: Seabed) -> Bool {
+  grows_nothing(before, after)
+    and after.waterline == before.waterline
+    and after.century == before.century
+}
+
+// The coral rule, for a stretch of time with the sea at this waterline. A cell gains reef only if
+// it began under water, in the light and unsmothered, and gains no more than that water's depth.
+pub spec fn grows_fairly(before: Seabed, after: Seabed, waterline: Int) -> Bool {
+  after.columns.size == before.columns.size and every cell in 0..after.columns.size {
+    column = before.columns[cell]
+    gain = after.columns[cell].holds(:reef) - column.holds(:reef)
+    gain <= 0
+      or (gain <= waterline - column.height() <= light_reach and column.sand < smothering_sand)
+  }
+}
+
 // The cells that aren't listed are just as they were.
 spec fn changes_only(before: Seabed, after: Seabed, cells: [Int]) -> Bool {
   after.columns.size == before.columns.size and every cell in 0..after.columns.size {
