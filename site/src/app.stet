@@ -4,6 +4,13 @@ import ./page/help { Help }
 import ./page/map_view { MapView }
 import ./page/panel { Panel }
 import ./page/slice_view { SliceView }
+import ./page/stage
+import ./rules/seabed { Seabed }
+import ./world { World }
+
+// No handler or task lets a century pass under any sea but the one on the page's chart.
+claim never uses World.step except [stage.pass_century]
+claim never uses Seabed.grow except [World.step]
 
 const pictures = [Pane { label: "Map", least: 160 }, Pane { label: "Slice", size: 210, least: 90 }]
 

@@ -6,8 +6,8 @@ import ../picture/gauge { Gauge }
 import ../picture/map { Framing }
 import ../picture/painter { Painter }
 import ../rules/climate { Century }
-import ../rules/seabed { Budget }
-import ../world { World }
+import ../rules/seabed { Budget, grows_fairly }
+import ../world { World, waterline_in }
 import ./hand
 import ./settings
 
@@ -87,15 +87,34 @@ fn use_tool(edit world: World, seconds: F32) {
   }
 }
 
+// app.stet claims that the page has no other way to let a century pass.
+fn pass_century(edit world: World) {
+  claim grows_fairly(
+    old world.seabed,
+    world.seabed,
+    waterline_in(world.seabed.century, settings.sea_levels),
+  )
+
+  world.step(settings.sea_levels)
+}
+
 fn advance(edit world: World, edit centuries_due: F64) {
+  // Whether or not any time passes, the world is left in the year and the sea that the page shows.
+  claim @century == world.seabed.century
+  claim world.seabed.waterline == waterline_in(@century, settings.sea_levels)
+
   world.swell = settings.swell
+  started_in = world.century()
   while centuries_due >= 1.0 {
-    world.step(settings.sea_levels)
+    invariant world.seabed.century == started_in
+      or world.seabed.waterline == waterline_in(world.seabed.century, settings.sea_levels)
+
+    pass_century(edit world)
     centuries_due -= 1.0
   }
 
   // The water answers the viewer even while no time passes.
-  if world.century() == @century { world.settle_water(settings.sea_levels) }
+  if world.century() == started_in { world.settle_water(settings.sea_levels) }
 
   @century = world.century()
 }
