@@ -1,5 +1,7 @@
 // The page.
 import extra/panes { Pane, Panes }
+import ./nature/shaping
+import ./nature/slopes
 import ./page/help { Help }
 import ./page/map_view { MapView }
 import ./page/panel { Panel }
@@ -11,6 +13,9 @@ import ./world { World }
 // No handler or task lets a century pass under any sea but the one on the page's chart.
 claim never uses World.step except [stage.pass_century]
 claim never uses Seabed.grow except [World.step]
+
+// Mineral only reaches the deep by sliding off the map's edge, or by being dug out.
+claim never uses Seabed.spill except [slopes.slide, shaping.dig]
 
 const pictures = [Pane { label: "Map", least: 160 }, Pane { label: "Slice", size: 210, least: 90 }]
 

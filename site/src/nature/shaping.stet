@@ -1,7 +1,7 @@
 // The viewer's ways of shaping the island.
 import shading { Vec2, noise, smoothstep }
 import ../grid { Cell, meters, millimeters }
-import ../rules/seabed { Seabed, only_reshapes }
+import ../rules/seabed { Seabed, changes_only, only_reshapes }
 import ./land { Land }
 
 pub const lava_radius = 20
@@ -59,9 +59,21 @@ pub fn dig(edit bed: Seabed, edit land: Land, place: Vec2, depth: F32) {
 
 // Takes off the top of a cell, bed by bed. Its mineral is tipped into the deep.
 fn strip(edit bed: Seabed, cell: Cell, amount: Size) {
+  spec before = (old bed.columns)[cell]
+  claim bed.columns[cell].height() == before.height() - amount
+  claim changes_only(old bed, bed, [cell]) and only_reshapes(old bed, bed)
+  claim terminates
+
   goal = bed.depth(cell) + amount
   while bed.depth(cell) < goal {
-    invariant only_reshapes(old bed, bed)
+    invariant changes_only(old bed, bed, [cell]) and only_reshapes(old bed, bed)
+    invariant bed.waterline - bed.columns[cell].height() <= goal
+
+    // Each round either takes something away, or breaks rock loose for the next to take.
+    decreases (
+      bed.columns[cell].height() - (before.height() - amount),
+      if bed.columns[cell].rubble + bed.columns[cell].sand > 0 { 0 } else { 1 },
+    )
 
     bed.spill(:sand, cell, goal - bed.depth(cell))
     bed.spill(:rubble, cell, goal - bed.depth(cell))

@@ -4,7 +4,7 @@ import math { tau }
 import shading { direction, random, smoothstep }
 import ../grid { Cell, Field, millimeters, side }
 import ../rules/column { Sediment }
-import ../rules/seabed { Seabed, only_reshapes }
+import ../rules/seabed { Seabed, available, only_reshapes }
 
 // The greatest drop to the next cell that each material can stand, in millimeters.
 const steepest_dry_sand = 1500
@@ -61,6 +61,14 @@ fn drift(edit bed: Seabed, from: Cell, depths: Field) {
 
 // Moves sediment to another cell, or off the map if that cell is in the deep.
 pub fn slide(edit bed: Seabed, sediment: Sediment, from: Cell, to: Cell, amount: Size) {
+  spec lost = if grid.is_in_the_deep(to) {
+    available((old bed.columns)[from], sediment, amount)
+  } else {
+    0
+  }
+
+  claim bed.budget.deep == old bed.budget.deep + lost
+
   if grid.is_in_the_deep(to) {
     bed.spill(sediment, from, amount)
   } else {

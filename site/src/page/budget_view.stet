@@ -10,8 +10,16 @@ table Store | label: Str {
   deep      | "Slid into the deep"
 }
 
+// How far a figure in millions of cubic meters is from an amount in the budget's units, in liters.
+// A millimeter over a square meter is a liter.
+spec fn error_of(figure: Int, amount: Int) -> Int {
+  (figure * 1_000_000 * 1000 - amount * grid.cell_meters * grid.cell_meters).abs()
+}
+
 // The budget's units as millions of cubic meters, to the nearest one.
 fn volume(amount: Int) -> Int {
+  claim if amount >= 0 { error_of(result, amount) <= 500_000_000 }
+
   (amount * grid.cell_meters * grid.cell_meters + 500_000_000) / 1_000_000_000
 }
 
@@ -19,6 +27,14 @@ fn volume(amount: Int) -> Int {
 fn volumes(budget: Budget) -> [Int; 4] {
   claim if budget.taken == budget.reef + budget.rubble + budget.sand + budget.deep {
     result[0] + result[1] + result[2] + result[3] == volume(budget.taken)
+  }
+
+  // No figure is bent by as much as one to make them add up.
+  claim if budget.reef >= 0 and budget.rubble >= 0 and budget.sand >= 0 {
+    error_of(result[0], budget.reef) < 1_000_000_000
+      and error_of(result[1], budget.rubble) < 1_000_000_000
+      and error_of(result[2], budget.sand) < 1_000_000_000
+      and error_of(result[3], budget.deep) < 1_000_000_000
   }
 
   reef = volume(budget.reef)

@@ -25,6 +25,8 @@ pub type Seabed {
   claim @budget.reef == @columns.sum(column => column.holds(:reef))
   claim @budget.rubble == @columns.sum(column => column.holds(:rubble))
   claim @budget.sand == @columns.sum(column => column.holds(:sand))
+  // The sum isn't made to balance by a debt.
+  claim @budget.reef >= 0 and @budget.rubble >= 0 and @budget.sand >= 0
   // No rock is dated in the future.
   claim every column in @columns { column.is_laid_by(@century) }
   // These cover any method that's added later, so reef can't appear by a way that skips the rules
@@ -67,14 +69,14 @@ pub spec fn grows_fairly(before: Seabed, after: Seabed, waterline: Int) -> Bool 
 }
 
 // The cells that aren't listed are just as they were.
-spec fn changes_only(before: Seabed, after: Seabed, cells: [Int]) -> Bool {
+pub spec fn changes_only(before: Seabed, after: Seabed, cells: [Int]) -> Bool {
   after.columns.size == before.columns.size and every cell in 0..after.columns.size {
     cells.has(cell) or after.columns[cell] == before.columns[cell]
   }
 }
 
 // All that's wanted of a loose sediment, or else all that there is.
-spec fn available(column: Column, sediment: Sediment, wanted: Int) -> Int {
+pub spec fn available(column: Column, sediment: Sediment, wanted: Int) -> Int {
   match sediment {
     :rubble => min(wanted, column.rubble)
     :sand => min(wanted, column.sand)
