@@ -21,11 +21,11 @@ pub fn Viewpoint.place_under(self, point: Vec2, size: Vec2) -> Vec2 {
   camera.top_left + camera.size * point / size
 }
 
-// Magnifies the map about a point of the picture, and drags it by `shift`. The middle of the view
-// never leaves the grid.
+// Drags the map by `shift` to a point of the picture, and magnifies it about that point. The middle
+// of the view never leaves the grid.
 pub fn Viewpoint.moved(self, point: Vec2, shift: Vec2, scale: F32, size: Vec2) -> Viewpoint {
   zoomed = Viewpoint { center: @center, zoom: clamp(@zoom * scale, 1, closest_zoom) }
-  center = @center + @place_under(point, size) - zoomed.place_under(point + shift, size)
+  center = @center + @place_under(point - shift, size) - zoomed.place_under(point, size)
   Viewpoint { center: center.map(axis => clamp(axis, 0, grid.side)), zoom: zoomed.zoom }
 }
 
@@ -34,4 +34,10 @@ test "zooming keeps the same place under the pointer" {
   zoomed = Viewpoint {}.moved(point, Vec2.zero(), 2, size)
   expect zoomed.zoom == 2
   expect (zoomed.place_under(point, size) - Viewpoint {}.place_under(point, size)).length() < 0.001
+}
+
+test "a pinch that also moves takes the place that it held along with it" {
+  (from, to, size) = (vec2(300, 100), vec2(340, 90), vec2(800, 600))
+  pinched = Viewpoint {}.moved(to, to - from, 3, size)
+  expect (pinched.place_under(to, size) - Viewpoint {}.place_under(from, size)).length() < 0.001
 }
