@@ -2,6 +2,8 @@ import test_tabs { TestColor, css, open_tab, wait }
 import ./looking {
   Line, across_map, down_slice, drag_on_map, is_hue, look, map_color, open_world, point_on_map,
 }
+import ./nature/waves { Swell }
+import ./twin { open_with_twin }
 
 with test_tabs
 
@@ -150,7 +152,6 @@ test "the page tells the year, the island's chapter and a budget that adds up" {
   tab.click("Pause")
   wait(1s)
   expect tab.texts(css("#year, h2")) == ["Year 18,000", "Fringing reef"]
-  expect tab.texts(css("#counts")) == ["9 islets · 0 passes"]
   figures = tab.texts(css(".budget b")).filter_map(figure => figure.to_int())
   [taken, reef, rubble, sand, deep] = figures else panic("expected five figures")
   expect taken == reef + rubble + sand + deep and reef > sand > rubble > 0
@@ -158,6 +159,33 @@ test "the page tells the year, the island's chapter and a budget that adds up" {
   tab.click("New volcano")
   wait(1s)
   expect tab.texts(css("#year, h2, #taken")) == ["Year 0", "Volcanic island", "0"]
+}
+
+test "the page tells of just the world that the viewer's sea and swell would make" {
+  set_time_limit(5m)
+  (tab, started) = open_with_twin()
+  var twin = started
+  for _ in 0..3 { twin.live_a_second() }
+
+  tab.type("Sea level", "-40")
+  twin.chart.pull(180, 180, -40_000)
+  twin.idle()
+  twin.live_a_second()
+
+  tab.type("Swell from", "200")
+  twin.world.swell = Swell { from: 200 }
+  twin.idle()
+  tab.type("Force of the swell", "140")
+  twin.world.swell.strength = 1.4
+  twin.idle()
+  twin.live_a_second()
+
+  tab.click("Ice ages")
+  twin.chart.follow(300, :ice_ages)
+  twin.idle()
+  for _ in 0..3 { twin.live_a_second() }
+  twin.pause(tab)
+  twin.expect_on(tab)
 }
 
 // The world is the same on every run, so the pixels here were found in a picture of this moment.

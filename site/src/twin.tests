@@ -1,0 +1,59 @@
+// A world that's run in the test beside the page's. It tells a test what the page should say and
+// where on the map things are, so that no test has to pin numbers that retuning would change.
+import test_tabs { BrowserTab, css, wait }
+import ./looking { open_world }
+import ./rules/climate { Climate }
+import ./world { World }
+
+// The test's browser follows each click or wait with this many frames in which no time passes. They
+// move the waves on, which nudges the story, so the twin has to have them too.
+const idle_frames = 3
+
+// On Fast, this many centuries pass in a second.
+const pace = 60
+
+pub data Twin { world: World, chart: Climate }
+
+// A new volcano starts both from a known moment. The page spends its first frame reading the clock.
+pub fn open_with_twin() -> (BrowserTab, Twin) {
+  tab = open_world()
+  tab.click("Fast")
+  tab.click("New volcano")
+  var twin = Twin { world: World(2), chart: Climate(:gentle) }
+  for _ in 1..idle_frames { twin.world.settle_water(twin.chart) }
+  (tab, twin)
+}
+
+// Call this after each click on the page, once the twin has been told of it.
+pub fn Twin.idle(edit self) {
+  for _ in 0..idle_frames { @world.settle_water(@chart) }
+}
+
+// Lets a second pass for both.
+pub fn Twin.live_a_second(edit self) {
+  wait(1s)
+  for _ in 0..pace { @world.step(@chart) }
+  @idle()
+}
+
+// Pauses the page, and lets the water come to rest in both.
+pub fn Twin.pause(edit self, tab: BrowserTab) {
+  tab.click("Pause")
+  wait(1s)
+  for _ in 0..10 { @world.settle_water(@chart) }
+}
+
+// Expects the page to give the twin's year, chapter, counts, sea level and mineral.
+pub fn Twin.expect_on(self, tab: BrowserTab) {
+  (century, census, budget) = (@world.century(), @world.census(), @world.seabed.budget)
+  counts = "{census.islets.with_noun("islet", "islets")} · {census.passes.with_noun("pass", "passes")}"
+  level = (F64(@chart.levels[century]) / 1000.0).round().to_int_clamped()
+  expect tab.texts(css("#year, h2, #counts, #sea-level"))
+    == ["Year {(century * 100).with_commas()}", census.chapter.title, counts, "{level} m"]
+
+  // A cell is 3,600 square meters, and the page rounds each figure by less than one.
+  amounts = [budget.taken, budget.reef, budget.rubble, budget.sand, budget.deep]
+  figures = tab.texts(css(".budget b")).filter_map(figure => figure.replace(",", "").to_int())
+  expect figures.size == amounts.size
+  for k, amount in amounts { expect (F64(figures[k]) - F64(amount) * 3.6e-6).abs() < 1.0 }
+}
