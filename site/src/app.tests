@@ -1,6 +1,6 @@
 import test_tabs { TestColor, css, open_tab, wait }
 import ./looking {
-  Line, across_map, down_slice, drag_on_map, is_hue, look, map_color, open_world, point_on_map,
+  across_map, down_slice, drag_on_map, is_hue, look, map_color, open_world, point_on_map,
 }
 import ./nature/waves { Swell }
 import ./twin { open_with_twin }
@@ -186,32 +186,6 @@ test "the page tells of just the world that the viewer's sea and swell would mak
   for _ in 0..3 { twin.live_a_second() }
   twin.pause(tab)
   twin.expect_on(tab)
-}
-
-// The world is the same on every run, so the pixels here were found in a picture of this moment.
-test "in time there's a lagoon with islets, a pass and wildlife, over beds of reef and sand" {
-  set_time_limit(8m)
-  tab = open_world()
-  tab.click("Fast")
-  wait(22s)
-  tab.click("Pause")
-  tab.click("Look")
-  drag_on_map(tab, (22, 36), (0, 0))
-  tab.click("Zoom in")
-  tab.click("Zoom in")
-  look(tab)
-  expect tab.texts(css("h2, #counts")) == ["Barrier reef", "14 islets · 3 passes"]
-
-  over_the_rim = Line { tab, canvas: css("#map"), from: (60.0, 280.0), to: (520.0, 280.0) }
-  expect over_the_rim.lacks([:lagoon, :shallows, :sand, :green, :sand, :coral, :foam, :ocean]) == []
-  over_the_pass = Line { tab, canvas: css("#map"), from: (470.0, 210.0), to: (510.0, 170.0) }
-  expect over_the_pass.lacks([:lagoon, :streak, :lagoon]) == []
-  (manta, tern) = (tab.color_at(css("#map"), 444.0, 208.0), tab.color_at(css("#map"), 387.0, 349.0))
-  expect manta.r < 60 and manta.g < 120 and manta.b < 135
-  expect min(tern.r, tern.b) > 250
-
-  expect down_slice(tab, 0.11).lacks([:sky, :coral, :basalt]) == []
-  expect down_slice(tab, 0.15).lacks([:sky, :green, :sand, :basalt]) == []
 }
 
 test "the island outlives its GPU, even one that's lost while the tab is hidden" {

@@ -46,7 +46,8 @@ pub fn Twin.pause(edit self, tab: BrowserTab) {
 // Expects the page to give the twin's year, chapter, counts, sea level and mineral.
 pub fn Twin.expect_on(self, tab: BrowserTab) {
   (century, census, budget) = (@world.century(), @world.census(), @world.seabed.budget)
-  counts = "{census.islets.with_noun("islet", "islets")} · {census.passes.with_noun("pass", "passes")}"
+  counts =
+    "{census.islets.with_noun("islet", "islets")} · {census.passes.with_noun("pass", "passes")}"
   level = (F64(@chart.levels[century]) / 1000.0).round().to_int_clamped()
   expect tab.texts(css("#year, h2, #counts, #sea-level"))
     == ["Year {(century * 100).with_commas()}", census.chapter.title, counts, "{level} m"]
