@@ -3,6 +3,8 @@ import shading { Vec2 }
 import test_tabs { BrowserTab, css, wait }
 import ./grid { Cell }
 import ./looking { Hue, across_map, down_slice, drag_on_map, is_hue, look, map_color, point_on_map }
+import ./picture/gauge { Gauge }
+import ./rules/column { Column }
 import ./twin { open_with_twin }
 import ./world { World }
 
@@ -194,4 +196,53 @@ test "in time there's a lagoon with islets, a pass and wildlife, over beds of re
   expect_the_beds(tab, world)
   expect_a_tern(tab, world)
   expect_a_current_in_the_pass(tab, world)
+}
+
+// The height on the island of the rock that was laid in a century, in millimeters.
+fn height_in(column: Column, century: Int) -> Int {
+  column.floor + column.beds.sum(bed => if bed.ended <= century {
+    bed.thickness
+  } else {
+    bed.thickness * max(century - bed.began, 0) / max(bed.ended - bed.began, 1)
+  })
+}
+
+// Whether the slice has a thin dark line within two pixels of where a century's rock should be.
+fn has_line(tab: BrowserTab, world: World, cell: Cell, century: Int) -> Bool {
+  // The first cut runs between this cell and the one north of it.
+  height =
+    [cell, cell - grid.side].sum(other => height_in(world.seabed.columns[other], century)) / 2
+  box = tab.bounding_box(css("#slice"))
+  x = box.width * (F64(corner_of(cell).0 + 74) + 0.5) / 148.0
+  y = box.height * F64(Gauge.of(world).place_of(grid.meters(height - world.seabed.waterline)))
+  reds = List.filled_by(9, k => tab.color_at(css("#slice"), x, y + F64(k) - 4.0).r)
+  any k in 2..7 { reds[k] < min(reds[k - 2], reds[k + 2]) - 20 }
+}
+
+// Where the first cut crosses beds that are thick in every age, so that their lines lie well apart.
+// Rubble is left out, since it's speckled.
+fn thick_beds(world: World) -> List<Cell> {
+  cells_where(
+    cell => corner_of(cell).1 == 0 and [cell, cell - grid.side].all(other => {
+      column = world.seabed.columns[other]
+      rubble = column.beds.sum(bed => if bed.material == :rubble { bed.thickness } else { 0 })
+      rubble < 10_000
+        and [0, 250, 500, 750].all(
+          century => height_in(column, century + 250) - height_in(column, century) > 10_000
+        )
+    })
+  )
+}
+
+test "the slice has a line through the rock of every 50,000th year, and none between" {
+  set_time_limit(10m)
+  (tab, world) = open_barrier_reef()
+  look(tab)
+  expect tab.has_text(css(".span"), "a line every 50,000 years")
+  cells = thick_beds(world)
+  percents = [250, 500, 750, 1000].map(
+    century => 100 * cells.count(cell => has_line(tab, world, cell, century)) / cells.size
+  )
+  expect percents[1] >= 80 and percents[3] >= 80
+  expect percents[0] <= 20 and percents[2] <= 20
 }

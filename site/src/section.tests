@@ -32,6 +32,20 @@ test "a core shows each bed in its place, with its age" {
   expect section.samples[90 * samples_in_core..].all(sample => sample == Sample {})
 }
 
+test "age runs evenly up through a bed that grew over many centuries, and on into the next" {
+  var bed = Seabed(List.filled(grid.cell_count, -20_000))
+  for _ in 0..=239 {
+    for cell in 80 * grid.side..81 * grid.side { _ = bed.grow(cell, 50) }
+    bed.pass_century()
+  }
+
+  // There are two beds, of 120 centuries each.
+  core = Section(bed, Cut { from: vec2(10, 80.5), to: vec2(150, 80.5) }).samples[..samples_in_core]
+  for index, sample in core {
+    expect abs(sample.century - 239 * (F32(index) + 0.5) / samples_in_core) < 1
+  }
+}
+
 test "a cut may have no length, or run off the map" {
   cut = Cut { from: vec2(-500, 900), to: each(vec2(-500, 900), vec2(700, -40)) }
   expect Section(layered_seabed(), cut).floors.all(height => abs(height + 20) < 0.001)
