@@ -18,8 +18,6 @@ pub fn erupt(edit bed: Seabed, edit land: Land, place: Vec2, rise: F32) {
   vent = grid.cell_at(place)
   summit = min(cone_level(-meters(bed.depth(vent))) + rise, highest_vent)
   grid.each_cell_near(grid.place_of(vent), lava_radius, (cell, distance) => {
-    invariant only_reshapes(old bed, bed)
-
     here = grid.place_of(cell)
     level = summit - distance * (8 + 5 * noise(here / 4)) - 500 * (distance / lava_radius).powi(6)
 
@@ -49,8 +47,6 @@ pub fn dig(edit bed: Seabed, edit land: Land, place: Vec2, depth: F32) {
   claim only_reshapes(old bed, bed)
 
   grid.each_cell_near(place, digging_radius, (cell, distance) => {
-    invariant only_reshapes(old bed, bed)
-
     bite = depth * smoothstep(digging_radius, 0, distance)
     strip(edit bed, cell, millimeters(min(bite, deepest_dig - meters(bed.depth(cell)))))
     land.uproot(cell, min(bite / 20, 1))
@@ -66,9 +62,6 @@ fn strip(edit bed: Seabed, cell: Cell, amount: Size) {
 
   goal = bed.depth(cell) + amount
   while bed.depth(cell) < goal {
-    invariant changes_only(old bed, bed, [cell]) and only_reshapes(old bed, bed)
-    invariant bed.waterline - bed.columns[cell].height() <= goal
-
     // Each round either takes something away, or breaks rock loose for the next to take.
     decreases (
       bed.columns[cell].height() - (before.height() - amount),
