@@ -4,7 +4,7 @@ A volcanic island sinks while its reef builds upward. Surf breaks the reef into 
 
     stet run      # serves it at http://127.0.0.1:8080
     stet prove    # proves the rules
-    stet test     # takes a few minutes, and needs Chromium
+    stet test     # takes about ten minutes, and needs Chromium
 
 - **Shape the volcano** by pouring lava or digging, at any age, or send a **storm** against the reef.
 - **Drag the sea's level** on its chart, now or in ages to come. It eases back once you let go. A reef keeps up with a slow rise, and drowns under a sudden one that lasts.
@@ -15,19 +15,30 @@ A volcanic island sinks while its reef builds upward. Surf breaks the reef into 
 
 The ground is kept in whole millimeters, and can only be changed through `site/src/rules/seabed.stet`. These are proved, for every call that returns:
 
-- **Mineral taken from the sea equals reef, rubble and sand, plus what has gone into the deep.** The first three totals are what the cells really hold, loose or buried. What the viewer digs out counts as gone into the deep.
-- **Coral grows only under water, within reach of light, and where sand doesn't smother it.** There it grows by just what's asked, up to the surface and never above it. Nothing else adds reef to a cell, or takes mineral from the sea.
+- **Mineral taken from the sea equals reef, rubble and sand, plus what has gone into the deep.** The first three totals are what the cells really hold, loose or buried, and none is ever negative. Mineral only reaches the deep by sliding over the map's edge, or by being dug out.
+- **Coral grows only under water, within reach of light, and where sand doesn't smother it.** There it grows by just what's asked, up to the surface and never above it.
+- **That holds of each whole century, against that century's sea.** A cell gains reef only if it suited coral as the century began, with the sea at the level that the page's chart then gives for that century, however it has just been dragged. The page has no other way to let a century pass. After each frame that moves the world, even a paused one, its waterline is the chart's for the year that's shown.
+- **Nothing else adds reef to a cell, or takes mineral from the sea.** That's claimed of every method of the seabed and of the world, so it covers any force or tool that's added later.
+- **Sediment moves by just what's asked,** or by all that there is, when it's carried, ground, spilled or set. Breaking rock, pouring lava and quarrying are as exact. None of them touches any other cell. Digging a cell always ends.
+- **The buried history is kept.** Beds lie in order of age, none is dated in the future, and none can be changed while another lies on it.
 - Bending the sea's curve from a given century on leaves all earlier ones alone.
-- The page's rounded figures for the mineral still add up.
+- Rounding the mineral for the page keeps each figure within one of the truth, and the figures still add up.
 
-The brief gives no numbers. Here light reaches 60 m, and half a meter of loose sand smothers a cell. Sand that has set into rock still counts as sand, but coral can grow on it.
+The brief gives no numbers. Here light reaches 60 m, and half a meter of loose sand smothers a cell. Sand that has set into rock still counts as sand, but coral can grow on it. Dragging the sea moves the present century's level too. Coral that has already grown in that century stays, so the chart's past can differ from the sea that it grew in.
+
+The proofs limit what the forces may do, and would all hold of a sea in which nothing grew or moved. They stop short of the pictures and the markup. None of these rules depends on a check at run time.
 
 ## What's only tested
 
-- Those two limits, at their edges.
+- The limits of light and sand, at their edges.
 - How much is asked of the seabed, and where: waves, ebb, murk, the pace of coral, surf, slides, rain, storms and the viewer's tools. That murky water stops coral is one of these.
-- The story. The first island, left alone, passes from volcano to atoll to drowned seamount. Other islands and settings aren't followed to their ends.
-- What's shown. Tests open the page on a software GPU, read its words, and look in both pictures for land, water, coral, sand, surf, lava, storms, currents and animals. Clouds, steam and the slice's age lines were only checked by eye. It hasn't been run on a real GPU.
+- That living coral, as it's drawn, is only found where reef may grow, and that the water is drawn at the century's level.
+- The story. Four islands go from volcano to atoll to drowned seamount, one of them also under the weakest swell and another under the strongest. Two are followed through ice ages, which strand the reef and then outrun it. With the weakest swell too, it sinks while the sea is still warm. Other islands and settings aren't followed to their ends.
+- What the page says. Its year, chapter, counts, sea level and mineral are compared with those of a twin, a world that the test runs beside it with the same sea and swell.
+- What's shown. Tests open the page on a software GPU, and look in both pictures for land, water, coral, sand, surf, lava, storms, currents, animals and the slice's age lines. On a grown reef the twin says where to look, so retuning doesn't mean finding pixels again. The tests of the young volcano do name places on the first island's coast.
+- Dragging, pinching and the wheel. A test can only turn the wheel over the map's middle, so zooming about any other point is tested by the pinch alone.
+
+Clouds and steam were only checked by eye, and the page hasn't been run on a real GPU.
 
 It's a toy, and its rates were tuned to make a good story. Terns, mantas and drifting specks are scenery, and change nothing.
 
