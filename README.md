@@ -33,7 +33,7 @@ The proofs limit what the forces may do, and would all hold of a sea in which no
 - The limits of light and sand, at their edges.
 - How much is asked of the seabed, and where: waves, ebb, murk, the pace of coral, surf, slides, rain, storms and the viewer's tools. That murky water stops coral is one of these.
 - That living coral, as it's drawn, is only found where reef may grow, and that the water is drawn at the century's level.
-- The story. Four islands go from volcano to atoll to drowned seamount, one of them also under the weakest swell and another under the strongest. Two are followed through ice ages, which strand the reef and then outrun it. With the weakest swell too, it sinks while the sea is still warm. Other islands and settings aren't followed to their ends.
+- The story. Four islands are followed from volcano to atoll to drowned seamount, under swells from the weakest to the strongest. Ice ages strand the first island's reef and then outrun it, and it recovers. With the weakest swell as well, a fifth island sinks while the sea is still warm. Other islands and settings aren't followed to their ends.
 - What the page says. Its year, chapter, counts, sea level and mineral are compared with those of a twin, a world that the test runs beside it with the same sea and swell.
 - What's shown. Tests open the page on a software GPU, and look in both pictures for land, water, coral, sand, surf, lava, storms, currents, animals and the slice's age lines. On a grown reef the twin says where to look, so retuning doesn't mean finding pixels again. The tests of the young volcano do name places on the first island's coast.
 - Dragging, pinching and the wheel. A test can only turn the wheel over the map's middle, so zooming about any other point is tested by the pinch alone.
