@@ -108,3 +108,15 @@ test "the mineral is all in the ground or the deep, whatever the viewer does" {
   expect world.sea.ebb.murk.all(murk => 0 <= murk <= 1)
     and world.sea.ebb.scour.all(scour => scour < 20)
 }
+
+test "a faster screen, which has frames in which no century passes, makes the same island" {
+  chart = Climate(:gentle)
+  var slow = World(1), fast = World(1)
+  for _ in 0..60 {
+    slow.step(chart)
+    fast.step(chart)
+    for _ in 0..2 { fast.settle_water(chart) }
+  }
+
+  expect fast.seabed.budget == slow.seabed.budget
+}
