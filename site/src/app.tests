@@ -169,20 +169,16 @@ test "the page tells of just the world that the viewer's sea and swell would mak
 
   tab.type("Sea level", "-40")
   twin.chart.pull(180, 180, -40_000)
-  twin.idle()
   twin.live_a_second()
 
   tab.type("Swell from", "200")
   twin.world.swell = Swell { from: 200 }
-  twin.idle()
   tab.type("Force of the swell", "140")
   twin.world.swell.strength = 1.4
-  twin.idle()
   twin.live_a_second()
 
   tab.click("Ice ages")
   twin.chart.follow(300, :ice_ages)
-  twin.idle()
   for _ in 0..3 { twin.live_a_second() }
   twin.pause(tab)
   twin.expect_on(tab)

@@ -5,42 +5,30 @@ import ./looking { open_world }
 import ./rules/climate { Climate }
 import ./world { World }
 
-// The test's browser follows each click or wait with this many frames in which no time passes. They
-// move the waves on, which nudges the story, so the twin has to have them too.
-const idle_frames = 3
-
 // On Fast, this many centuries pass in a second.
 const pace = 60
 
 pub data Twin { world: World, chart: Climate }
 
-// A new volcano starts both from a known moment. The page spends its first frame reading the clock.
+// A new volcano starts both from a known moment.
 pub fn open_with_twin() -> (BrowserTab, Twin) {
   tab = open_world()
   tab.click("Fast")
   tab.click("New volcano")
-  var twin = Twin { world: World(2), chart: Climate(:gentle) }
-  for _ in 1..idle_frames { twin.world.settle_water(twin.chart) }
-  (tab, twin)
-}
-
-// Call this after each click on the page, once the twin has been told of it.
-pub fn Twin.idle(edit self) {
-  for _ in 0..idle_frames { @world.settle_water(@chart) }
+  (tab, Twin { world: World(2), chart: Climate(:gentle) })
 }
 
 // Lets a second pass for both.
 pub fn Twin.live_a_second(edit self) {
   wait(1s)
   for _ in 0..pace { @world.step(@chart) }
-  @idle()
 }
 
 // Pauses the page, and lets the water come to rest in both.
 pub fn Twin.pause(edit self, tab: BrowserTab) {
   tab.click("Pause")
   wait(1s)
-  for _ in 0..10 { @world.settle_water(@chart) }
+  @world.settle_water(@chart)
 }
 
 // Expects the page to give the twin's year, chapter, counts, sea level and mineral.

@@ -120,3 +120,43 @@ test "a faster screen, which has frames in which no century passes, makes the sa
 
   expect fast.seabed.budget == slow.seabed.budget
 }
+
+// Does any one of the things that a viewer can do, on the map or off it.
+fn meddle(edit world: World, edit chart: Climate, edit dice: random.Rng) {
+  place = vec2(F32(dice.below(240) - 40), F32(dice.below(240) - 40))
+  match dice.below(12) {
+    0 => chart.pull(world.century(), world.century(), dice.below(150_001) - 100_000)
+    1 => world.swell = Swell {
+      from: F32(dice.below(360)),
+      strength: F32(dice.below(111) + 50) / 100,
+    }
+    2 => world.start_storm(place)
+    3..=6 => world.dig(place, 0.25)
+    else => world.erupt(place, 0.25)
+  }
+}
+
+test "whatever the viewer does, the frames between centuries make no difference" {
+  set_time_limit(3m)
+  seed = each(2, 3, 4)
+  var slow = World(u16(seed)), slow_chart = Climate(:gentle), slow_dice = random.new(seed)
+  var fast = copy slow, fast_chart = copy slow_chart, fast_dice = random.new(seed)
+  var frames = random.new(seed + 100)
+  for _ in 0..200 {
+    if frames.below(2) == 0 {
+      meddle(edit slow, edit slow_chart, edit slow_dice)
+      meddle(edit fast, edit fast_chart, edit fast_dice)
+    }
+
+    for _ in 0..frames.below(8) {
+      fast.cool(0.01)
+      fast.settle_water(fast_chart)
+    }
+
+    slow.step(slow_chart)
+    fast.step(fast_chart)
+    expect fast.seabed.budget == slow.seabed.budget
+  }
+
+  expect fast.seabed == slow.seabed and fast.sea == slow.sea and fast.coral == slow.coral
+}
