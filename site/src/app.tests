@@ -13,7 +13,10 @@ test "a green volcano is soon fringed by shallows, sand, coral and surf" {
   tab.click("Fast")
   wait(2s)
   look(tab)
-  expect across_map(tab, (35, -8), (58, -8)).lacks([:green, :sand, :coral, :foam, :ocean]) == []
+
+  // Surf hides the coral on about half of the lines out from this coast, and chance says which.
+  lines = List.filled_by(13, k => across_map(tab, (35, k - 14), (58, k - 14)))
+  expect lines.count(line => line.lacks([:green, :sand, :coral, :foam, :ocean]) == []) >= 3
   expect across_map(tab, (20, 20), (40, 40)).lacks([:green, :shallows, :ocean]) == []
 }
 

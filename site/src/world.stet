@@ -62,8 +62,10 @@ pub fn World.step(edit self, chart: Climate) {
   }
 
   if @century() == last_century { return }
-  @seabed.pass_century()
   @settle_water(chart)
+  @seabed.pass_century()
+  @seabed.set_waterline(@charted_waterline(chart))
+  @sea.follow(@seabed)
   @sea.drain()
   @coral.step(edit @seabed, @sea)
   @surf.step(edit @seabed, @sea, @coral.cover)
@@ -94,24 +96,36 @@ pub fn World.census(self) -> Census { Census(@seabed, @sea.waves.energy, @sea.eb
 
 pub fn World.meters_sunk(self) -> F32 { grid.meters(@seabed.century * sinking) }
 
-// Brings the water up to date with the sea's level, the swell and the ground, while no time passes.
+fn World.charted_waterline(self, chart: Climate) -> Int {
+  @seabed.century * sinking + chart.levels[@century()]
+}
+
+// Brings the water up to date with the sea's level and the swell, while no time passes.
 pub fn World.settle_water(edit self, chart: Climate) {
   claim @seabed.waterline == waterline_in(@seabed.century, chart)
   claim @seabed.columns == old @seabed.columns
 
-  @seabed.set_waterline(@seabed.century * sinking + chart.levels[@century()])
-  @sea.sound(@seabed)
-  @sea.roll(@swell)
+  // Unless the viewer has changed one of them, it does nothing, so the frame rate can't matter.
+  claim if old @seabed.waterline == @seabed.waterline and old @sea.waves.swell == old @swell {
+    identical(self, old self)
+  }
+
+  waterline = @charted_waterline(chart)
+  if waterline == @seabed.waterline and @sea.waves.swell == @swell { return }
+  @seabed.set_waterline(waterline)
+  @sea.refresh(@seabed, @swell)
 }
 
 // ## What the viewer does, which goes by seconds and not by centuries
 
 pub fn World.erupt(edit self, place: Vec2, seconds: F32) {
   shaping.erupt(edit @seabed, edit @land, place, seconds * 75)
+  @sea.refresh(@seabed, @swell)
 }
 
 pub fn World.dig(edit self, place: Vec2, seconds: F32) {
   shaping.dig(edit @seabed, edit @land, place, seconds * 130)
+  @sea.refresh(@seabed, @swell)
 }
 
 pub fn World.cool(edit self, seconds: F32) { @land.cool(seconds) }

@@ -21,7 +21,7 @@ test "plants climb to the summit, and die where the sea rises over them" {
   expect land.plants[summit] == 0 and land.plants[shore] == 1
 
   bed.set_waterline(50_000)
-  sea.sound(bed)
+  sea.follow(bed)
   for _ in 0..40 { land.step(edit bed, edit sea) }
   expect land.plants[summit] > 0.1 and land.plants[shore] < 0.01
 }

@@ -12,10 +12,20 @@ pub fn Sea.new(bed: Seabed, swell: Swell) -> Sea {
   Sea { depths, waves: Waves(swell, depths), ebb: Ebb() }
 }
 
-pub fn Sea.roll(edit self, swell: Swell) { @waves.step(swell, @depths) }
+// Keeps up with a century's slow changes.
+pub fn Sea.follow(edit self, bed: Seabed) {
+  @sound(bed)
+  @waves.step(@depths)
+}
+
+// Answers a sudden change all at once.
+pub fn Sea.refresh(edit self, bed: Seabed, swell: Swell) {
+  @sound(bed)
+  @waves = Waves(swell, @depths)
+}
 
 pub fn Sea.drain(edit self) { @ebb.step(@depths, @waves.energy) }
 
-pub fn Sea.sound(edit self, bed: Seabed) {
+fn Sea.sound(edit self, bed: Seabed) {
   for cell in 0..grid.cell_count { @depths[cell] = meters(bed.depth(cell)) }
 }

@@ -15,21 +15,22 @@ const shares: [F32; _] = [0.28, 0.17, 0.13, 0.12, 0.13, 0.17]
 
 // `energy` is the sum of the trains, and equals the swell's strength in the open sea.
 pub type Waves {
+  pub readonly swell: Swell,
   trains: List<Field>,
   pub readonly energy: Field = grid.empty_field(),
   turn: Size = 0,
 }
 
 pub fn Waves.new(swell: Swell, depths: Field) -> Waves {
-  var waves = Waves { trains: List.filled(shares.size, grid.empty_field()) }
-  for _ in shares { waves.step(swell, depths) }
+  var waves = Waves { swell, trains: List.filled(shares.size, grid.empty_field()) }
+  for _ in shares { waves.step(depths) }
   waves
 }
 
 // The seabed changes slowly, so the trains take turns to be brought up to date.
-pub fn Waves.step(edit self, swell: Swell, depths: Field) {
-  heading = swell.heading().rotate(direction(F32(@turn) * tau / F32(shares.size)))
-  roll_across(edit @trains[@turn], heading, swell.strength * shares[@turn], depths)
+pub fn Waves.step(edit self, depths: Field) {
+  heading = @swell.heading().rotate(direction(F32(@turn) * tau / F32(shares.size)))
+  roll_across(edit @trains[@turn], heading, @swell.strength * shares[@turn], depths)
   @turn = (@turn + 1) % shares.size
 
   @energy.fill(0)
