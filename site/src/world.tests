@@ -160,3 +160,16 @@ test "whatever the viewer does, the frames between centuries make no difference"
 
   expect fast.seabed == slow.seabed and fast.sea == slow.sea and fast.coral == slow.coral
 }
+
+test "no reef dates from a century in which the chart says that its place was dry" {
+  var world = World(1), chart = Climate(:steady)
+  for _ in 0..20 { world.step(chart) }
+  chart.pull(20, 20, -100_000)
+  world.settle_water(chart)
+  for _ in 0..5 { world.step(chart) }
+  expect world.seabed.columns.count(
+    column => column.beds.any(
+      bed => bed.material == :reef and column.floor >= bed.ended * 80 + chart.levels[bed.ended]
+    )
+  ) == 0
+}
