@@ -5,14 +5,20 @@ import ./nature/slopes
 import ./page/help { Help }
 import ./page/map_view { MapView }
 import ./page/panel { Panel }
+import ./page/settings
 import ./page/slice_view { SliceView }
 import ./page/stage
+import ./rules/climate { Climate }
 import ./rules/seabed { Seabed }
 import ./world { World }
 
 // No handler or task lets a century pass under any sea but the one on the page's chart.
 claim never uses World.step except [stage.pass_century]
 claim never uses Seabed.grow except [World.step]
+
+// The chart is only bent by these two, which claim that they leave its past alone.
+claim never uses Climate.pull except [settings.pull_sea, settings.set_forecast]
+claim never uses Climate.follow except [settings.set_forecast]
 
 // Mineral only reaches the deep by sliding off the map's edge, or by being dug out.
 claim never uses Seabed.spill except [slopes.slide, shaping.dig]

@@ -61,6 +61,9 @@ pub fn World.step(edit self, chart: Climate) {
     bed.century == now and bed.waterline == waterline_in(now, chart)
   }
 
+  // Coral only grows in a century that's then over, so the viewer can no longer drag its sea.
+  claim before Seabed.grow(bed, _, _) { bed.century < now }
+
   if @century() == last_century { return }
   @settle_water(chart)
   @seabed.pass_century()

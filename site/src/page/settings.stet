@@ -1,6 +1,7 @@
 // What the viewer has chosen for the world.
 import ../nature/waves { Swell }
 import ../rules/climate { Century, Climate, Forecast, Level }
+import ./stage
 
 pub table Pace | label: Str | centuries_a_second: F64 {
   paused       | "Pause"    | 0.0
@@ -24,12 +25,21 @@ pub fn set_pace(chosen: Pace) { @pace = chosen }
 pub fn set_swell_bearing(degrees: Int) { @swell_bearing = degrees }
 pub fn set_swell_percent(percent: Int) { @swell_percent = percent }
 
+// The centuries that the island has lived through still have the sea that its coral grew in.
+spec fn keeps_the_past(before: Climate, after: Climate, now: Century) -> Bool {
+  every past in 0..now { after.levels[past] == before.levels[past] }
+}
+
 pub fn pull_sea(now: Century, century: Century, level: Level) {
+  claim keeps_the_past(old @sea_levels, @sea_levels, stage.century)
+
   @sea_levels.pull(now, century, level)
   @forecast = none
 }
 
 pub fn set_forecast(now: Century, chosen: Forecast) {
+  claim keeps_the_past(old @sea_levels, @sea_levels, stage.century)
+
   @sea_levels.follow(now, chosen)
   @forecast = chosen
 }
