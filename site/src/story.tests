@@ -30,11 +30,12 @@ fn life_of(seed: u16, forecast: Forecast, swell: Swell) -> List<Visit> {
 // Checks what the pictures are drawn from, which no claim covers, against the rules as README.md
 // words them.
 fn step_and_inspect(edit world: World, chart: Climate) {
-  waterline = (world.century() + 1) * 80 + chart.levels[world.century() + 1]
+  waterline = world.century() * 80 + chart.levels[world.century()]
   ground = world.seabed.columns.map(column => (waterline - column.top(), Int(column.sand)))
   world.step(chart)
+  next_waterline = world.century() * 80 + chart.levels[world.century()]
   for cell, (depth, sand) in ground {
-    expect world.sea.depths[cell] == F32(depth) / 1000
+    expect world.sea.depths[cell] == F32(next_waterline - world.seabed.columns[cell].top()) / 1000
     expect world.coral.cover[cell] == 0 or (0 < depth <= 60_000 and sand < 500)
   }
 

@@ -48,17 +48,18 @@ pub fn World.new(seed: u16) -> World {
 
 pub fn World.century(self) -> Century { @seabed.century }
 
-// Lets a century pass, unless the last one has.
+// Lives through the present century and begins the next, unless this is the last.
 pub fn World.step(edit self, chart: Climate) {
-  spec now = min(old @seabed.century + 1, last_century)
+  spec lived = old @seabed.century
+  spec now = min(lived + 1, last_century)
   claim @seabed.century == now
-  claim if now > old @seabed.century { @seabed.waterline == waterline_in(now, chart) }
+  claim if now > lived { @seabed.waterline == waterline_in(now, chart) }
 
-  // Coral answers to this century's sea, however far that is from the last one's. The second claim
-  // also covers reef that's broken up again before the century ends.
-  claim grows_fairly(old @seabed, @seabed, waterline_in(now, chart))
+  // Coral answers to that century's sea, however it has just been dragged. The second claim also
+  // covers reef that's broken up again before the century ends.
+  claim grows_fairly(old @seabed, @seabed, waterline_in(lived, chart))
   claim before Seabed.grow(bed, _, _) {
-    bed.century == now and bed.waterline == waterline_in(now, chart)
+    bed.century == lived and bed.waterline == waterline_in(lived, chart)
   }
 
   // Coral only grows in a century that's then over, so the viewer can no longer drag its sea.
@@ -66,15 +67,16 @@ pub fn World.step(edit self, chart: Climate) {
 
   if @century() == last_century { return }
   @settle_water(chart)
-  @seabed.pass_century()
-  @seabed.set_waterline(@charted_waterline(chart))
-  @sea.follow(@seabed)
   @sea.drain()
   @coral.step(edit @seabed, @sea)
   @surf.step(edit @seabed, @sea, @coral.cover)
   slopes.step(edit @seabed, @sea.depths)
   @land.step(edit @seabed, edit @sea)
+
+  @seabed.pass_century()
   @blow_storms()
+  @seabed.set_waterline(@charted_waterline(chart))
+  @sea.follow(@seabed)
 }
 
 fn World.blow_storms(edit self) {

@@ -9,7 +9,7 @@ fn live_until(edit world: World, century: Century, forecast: Forecast = :gentle)
 
 // Lets a century pass, with the sea dragged to this level.
 fn step_at(edit world: World, edit chart: Climate, level: Level) {
-  chart.pull(world.century(), world.century() + 1, level)
+  chart.pull(world.century(), world.century(), level)
   world.step(chart)
 }
 
@@ -54,7 +54,7 @@ test "coral lives and grows by the sea that the viewer has only just dragged" {
 
   level = each(-100_000, 50_000)
   step_at(edit world, edit chart, level)
-  depths = before.seabed.columns.map(column => 21 * 80 + level - column.top())
+  depths = before.seabed.columns.map(column => 20 * 80 + level - column.top())
   expect living(before).any(cell => not (0 < depths[cell] <= 60_000))
   expect living(world).size > 100 and living(world).all(cell => 0 < depths[cell] <= 60_000)
   expect world.seabed.budget.taken > before.seabed.budget.taken

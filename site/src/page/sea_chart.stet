@@ -20,9 +20,7 @@ fn century_at(x: F64) -> Century {
 
 fn level_at(x: F64) -> F64 { F64(settings.sea_levels.levels[century_at(x)]) / 1000.0 }
 
-fn pull(x: F64, meters: F64) {
-  settings.pull_sea(stage.century, century_at(x), climate.to_level(meters))
-}
+fn pull(x: F64, meters: F64) { settings.pull_sea(century_at(x), climate.to_level(meters)) }
 
 fn curve() -> Text {
   List
@@ -85,7 +83,7 @@ pub view SeaChart() {
         <button
           class="small"
           aria-pressed={settings.forecast == choice}
-          on.click={settings.set_forecast(stage.century, choice)}
+          on.click={settings.set_forecast(choice)}
         >
           {choice.label}
         </button>

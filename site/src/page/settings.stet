@@ -30,17 +30,17 @@ spec fn keeps_the_past(before: Climate, after: Climate, now: Century) -> Bool {
   every past in 0..now { after.levels[past] == before.levels[past] }
 }
 
-pub fn pull_sea(now: Century, century: Century, level: Level) {
+pub fn pull_sea(century: Century, level: Level) {
   claim keeps_the_past(old @sea_levels, @sea_levels, stage.century)
 
-  @sea_levels.pull(now, century, level)
+  @sea_levels.pull(stage.century, century, level)
   @forecast = none
 }
 
-pub fn set_forecast(now: Century, chosen: Forecast) {
+pub fn set_forecast(chosen: Forecast) {
   claim keeps_the_past(old @sea_levels, @sea_levels, stage.century)
 
-  @sea_levels.follow(now, chosen)
+  @sea_levels.follow(stage.century, chosen)
   @forecast = chosen
 }
 

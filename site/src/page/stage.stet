@@ -92,7 +92,7 @@ fn pass_century(edit world: World) {
   claim grows_fairly(
     old world.seabed,
     world.seabed,
-    waterline_in(world.seabed.century, settings.sea_levels),
+    waterline_in(old world.seabed.century, settings.sea_levels),
   )
 
   world.step(settings.sea_levels)
