@@ -43,6 +43,12 @@ pub fn Climate.pull(edit self, now: Century, century: Century, level: Level) {
   claim @levels[max(century, now)] == level
   claim every past in 0..now { @levels[past] == (old @levels)[past] }
 
+  // The sea never goes anywhere that it wasn't sent. Each century only comes nearer to this level.
+  claim every other in 0..=last_century {
+    was = (old @levels)[other]
+    was <= @levels[other] <= level or level <= @levels[other] <= was
+  }
+
   grip = max(century, now)
   lift = level - @levels[grip]
   for other in max(now, grip - reach_of_a_pull)..=min(last_century, grip + reach_of_a_pull) {
