@@ -173,3 +173,12 @@ test "no reef dates from a century in which the chart says that its place was dr
     )
   ) == 0
 }
+
+test "a barrier reef that the melting ice has flooded isn't called a young volcano" {
+  set_time_limit(3m)
+  var world = World(1)
+  live_until(edit world, 850, :ice_ages)
+  expect world.census().chapter == :barrier
+  live_until(edit world, 950, :ice_ages)
+  expect world.census().chapter != :volcano
+}
