@@ -24,7 +24,15 @@ fn life_of(seed: u16, forecast: Forecast, swell: Swell) -> List<Visit> {
     visits.push(Visit { century, level: chart.levels[century], census: world.census() })
   }
 
+  expect_no_second_youth(visits)
   visits
+}
+
+// Only lava could make an island young again, once it has had a reef.
+fn expect_no_second_youth(life: [Visit]) {
+  grown = life.find_where(visit => visit.census.chapter != :volcano) else panic("it had no reef")
+  expect life[grown..].filter(visit => visit.census.chapter == :volcano).map(visit => visit.century)
+    == []
 }
 
 // Checks what the pictures are drawn from, which no claim covers, against the rules as README.md
@@ -137,4 +145,21 @@ fn rim_under(strength: F32) -> Int {
 test "turning up the swell widens the rim, as the help says" {
   set_time_limit(5m)
   expect rim_under(0.5) < rim_under(1) < rim_under(1.6)
+}
+
+test "wherever the sea is dragged, an island that has had a reef isn't called young" {
+  set_time_limit(5m)
+  (seed, strength) = each((1, 0.5), (2, 1.0), (3, 1.6))
+  chart = Climate(:steady)
+  var world = World(u16(seed))
+  world.swell = Swell { strength: F32(strength) }
+  for _ in 0..4 {
+    for _ in 0..300 { world.step(chart) }
+    for meters in -100..=50 by 10 {
+      var dragged = copy chart
+      dragged.pull(world.century(), world.century(), meters * 1000)
+      world.settle_water(dragged)
+      expect world.census().chapter != :volcano
+    }
+  }
 }
