@@ -9,6 +9,7 @@ pub table Chapter | title: Str         | story: Str {
   almost_atoll    | "Almost an atoll"  | "Only the last peaks of the volcano still stand in the lagoon."
   atoll           | "Atoll"            | "The volcano has gone. All that's left was made by coral and waves."
   stranded        | "Stranded reef"    | "The sea has fallen, and left the old reef high and dry."
+  flooded         | "Sunken reef"      | "The sea has outrun the reef, and only the volcano stands above it."
   drowning        | "Sunken bank"      | "The sea has outrun the reef. Lower it, and the coral may recover."
   drowned         | "Drowned seamount" | "No light reaches it now. Raise a new volcano to begin again."
 }
@@ -28,21 +29,32 @@ pub fn Census.new(bed: Seabed, energy: Field, scour: Field) -> Census {
 
 fn is_volcanic(bed: Seabed, cell: Cell) -> Bool { bed.columns[cell].bedrock() == :basalt }
 
-// How many cells there are of each kind. `rim` is thick reef or sand near the surface.
-data Areas { volcano: Int = 0, stranded: Int = 0, rim: Int = 0, lagoon: Int = 0, lit: Int = 0 }
+// How many cells there are of each kind. `rim` is thick reef or sand near the surface, and `sunken`
+// lies deeper, but is too thick to be a young reef on its way up.
+data Areas {
+  volcano: Int = 0,
+  stranded: Int = 0,
+  rim: Int = 0,
+  sunken: Int = 0,
+  lagoon: Int = 0,
+  lit: Int = 0,
+}
 
 fn Areas.new(bed: Seabed, energy: Field) -> Areas {
   var areas = Areas {}
   grid.each_cell(cell => {
     depth = meters(bed.depth(cell))
+    thickness = meters(bed.columns[cell].top() - bed.columns[cell].floor)
     if bed.depth(cell) <= seabed.light_reach { areas.lit += 1 }
     if depth > 8 and energy[cell] < 0.05 { areas.lagoon += 1 }
     if is_volcanic(bed, cell) {
       if depth < 0 { areas.volcano += 1 }
     } else if depth < -10 {
       areas.stranded += 1
-    } else if depth < 8 and meters(bed.columns[cell].top() - bed.columns[cell].floor) > 5 {
+    } else if depth < 8 and thickness > 5 {
       areas.rim += 1
+    } else if thickness > 15 {
+      areas.sunken += 1
     }
   })
 
@@ -53,7 +65,8 @@ fn chapter_of(areas: Areas) -> Chapter {
   if areas.lit == 0 { return :drowned }
   if areas.stranded > 600 { return :stranded }
   if areas.rim < 300 {
-    return if areas.volcano > 0 { :volcano } else { :drowning }
+    if areas.volcano == 0 { return :drowning }
+    return if areas.sunken < 300 { :volcano } else { :flooded }
   }
 
   if areas.volcano == 0 { return :atoll }

@@ -37,7 +37,7 @@ test "an atoll is stranded by a low sea, and drowned by a high one" {
   expect census_at(island(0), -20_000).chapter == :stranded
   expect census_at(island(0), 30_000) == Census { chapter: :drowning }
   expect census_at(island(0), 70_000) == Census { chapter: :drowned }
-  expect census_at(island(20), 30_000) == Census { chapter: :volcano }
+  expect census_at(island(20), 30_000) == Census { chapter: :flooded }
 }
 
 test "a current counts as a pass only where it runs deep" {

@@ -163,3 +163,16 @@ test "wherever the sea is dragged, an island that has had a reef isn't called yo
     }
   }
 }
+
+test "a young reef that's slow to reach the surface isn't called sunken" {
+  set_time_limit(5m)
+  chart = Climate(each(Forecast.steady, Forecast.gentle, Forecast.ice_ages))
+  var world = World(u16(each(1..=4)))
+  world.swell = Swell { strength: 0.5 }
+  while world.census().chapter == :volcano {
+    expect world.century() < 100
+    world.step(chart)
+  }
+
+  expect world.census().chapter == :fringing
+}

@@ -180,5 +180,5 @@ test "a barrier reef that the melting ice has flooded isn't called a young volca
   live_until(edit world, 850, :ice_ages)
   expect world.census().chapter == :barrier
   live_until(edit world, 950, :ice_ages)
-  expect world.census().chapter != :volcano
+  expect world.census().chapter == :flooded
 }
