@@ -182,3 +182,19 @@ test "a barrier reef that the melting ice has flooded isn't called a young volca
   live_until(edit world, 950, :ice_ages)
   expect world.census().chapter == :flooded
 }
+
+test "coral doesn't live on through lava or digging" {
+  var world = World(1)
+  live_until(edit world, 100)
+  cell = living(world).max_by(other => grid.millimeters(world.coral.cover[other]))
+    else panic("there's no coral")
+  before = world.seabed.depth(cell)
+  if each(true, false) {
+    world.erupt(grid.place_of(cell), 0.01)
+  } else {
+    world.dig(grid.place_of(cell), 0.1)
+  }
+
+  expect world.seabed.depth(cell) != before
+  expect world.coral.cover[cell] == 0
+}
