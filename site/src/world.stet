@@ -2,7 +2,7 @@
 import shading { Vec2 }
 import ./census { Census }
 import ./grid
-import ./nature/coral { Coral }
+import ./nature/coral { Coral, lives_undisturbed }
 import ./nature/land { Land }
 import ./nature/sea { Sea }
 import ./nature/shaping
@@ -34,6 +34,8 @@ pub type World {
   claim every method except [step] {
     grows_nothing(old @seabed, @seabed) and @seabed.century == old @seabed.century
   }
+  // No tool leaves coral alive on ground that it has buried or taken away.
+  claim every method except [step, blow_storms] { lives_undisturbed(@coral, old @seabed, @seabed) }
 
 // The height on the island at which the sea stands in a century, by the chart of its level.
 pub spec fn waterline_in(century: Century, chart: Climate) -> Int {

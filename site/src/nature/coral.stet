@@ -15,6 +15,14 @@ pub type Coral {
   knolls: Patchwork,
 }
 
+// Wherever there's living coral, the ground is as high as it was.
+pub spec fn lives_undisturbed(coral: Coral, before: Seabed, after: Seabed) -> Bool {
+  after.columns.size == before.columns.size and every cell in 0..after.columns.size {
+    after.columns[cell].height() == before.columns[cell].height()
+      or (cell < coral.cover.size and coral.cover[cell] == 0)
+  }
+}
+
 pub fn Coral.new(seed: u16) -> Coral {
   Coral { vigor: Patchwork(Int(seed) + 10, 6, 900), knolls: Patchwork(Int(seed) + 20, 3.4, 5000) }
 }
