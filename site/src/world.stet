@@ -126,12 +126,12 @@ pub fn World.settle_water(edit self, chart: Climate) {
 // ## What the viewer does, which goes by seconds and not by centuries
 
 pub fn World.erupt(edit self, place: Vec2, seconds: F32) {
-  shaping.erupt(edit @seabed, edit @land, place, seconds * 75)
+  shaping.erupt(edit @seabed, edit @land, edit @coral, place, seconds * 75)
   @sea.refresh(@seabed, @swell)
 }
 
 pub fn World.dig(edit self, place: Vec2, seconds: F32) {
-  shaping.dig(edit @seabed, edit @land, place, seconds * 130)
+  shaping.dig(edit @seabed, edit @land, edit @coral, place, seconds * 130)
   @sea.refresh(@seabed, @swell)
 }
 

@@ -188,13 +188,15 @@ test "coral doesn't live on through lava or digging" {
   live_until(edit world, 100)
   cell = living(world).max_by(other => grid.millimeters(world.coral.cover[other]))
     else panic("there's no coral")
-  before = world.seabed.depth(cell)
+  before = copy world
   if each(true, false) {
     world.erupt(grid.place_of(cell), 0.01)
   } else {
     world.dig(grid.place_of(cell), 0.1)
   }
 
-  expect world.seabed.depth(cell) != before
+  expect world.seabed.depth(cell) != before.seabed.depth(cell)
   expect world.coral.cover[cell] == 0
+  expect living(world)
+    == living(before).filter(other => world.seabed.depth(other) == before.seabed.depth(other))
 }

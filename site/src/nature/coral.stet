@@ -49,10 +49,12 @@ pub fn Coral.step(edit self, edit bed: Seabed, sea: Sea) {
       @spread(cell, warmth * max(@surf_coral(cell, sea), @quiet_coral(cell, sea)))
       _ = bed.grow(cell, millimeters(fastest_growth * @cover[cell]))
     } else {
-      @cover[cell] = 0
+      @kill(cell)
     }
   })
 }
+
+pub fn Coral.kill(edit self, cell: Cell) { @cover[cell] = 0 }
 
 // The island rides its plate out of the tropics, so in the end every reef falls behind the sea.
 pub const first_cold_century = 8000

@@ -2,6 +2,7 @@
 import shading { Vec2, noise, smoothstep }
 import ../grid { Cell, meters, millimeters }
 import ../rules/seabed { Seabed, changes_only, only_reshapes }
+import ./coral { Coral, lives_undisturbed }
 import ./land { Land }
 
 pub const lava_radius = 20
@@ -12,8 +13,8 @@ const highest_vent = 400
 const deepest_dig = 40
 
 // Raises a vent by this many meters, and lets lava run down from it to fill out a cone.
-pub fn erupt(edit bed: Seabed, edit land: Land, place: Vec2, rise: F32) {
-  claim only_reshapes(old bed, bed)
+pub fn erupt(edit bed: Seabed, edit land: Land, edit coral: Coral, place: Vec2, rise: F32) {
+  claim only_reshapes(old bed, bed) and lives_undisturbed(coral, old bed, bed)
 
   vent = grid.cell_at(place)
   summit = min(cone_level(-meters(bed.depth(vent))) + rise, highest_vent)
@@ -26,6 +27,7 @@ pub fn erupt(edit bed: Seabed, edit land: Land, place: Vec2, rise: F32) {
     gap = min(cone_height(level), limit) + meters(bed.depth(cell))
     if gap > 0 {
       bed.pour_lava(cell, millimeters(min(gap, rise * 4)))
+      coral.kill(cell)
       land.burn(cell, 1 - 0.6 * distance / lava_radius)
     }
   })
@@ -43,12 +45,14 @@ fn cone_level(height: F32) -> F32 {
 }
 
 // Digs a hollow that's this many meters deep in its middle.
-pub fn dig(edit bed: Seabed, edit land: Land, place: Vec2, depth: F32) {
-  claim only_reshapes(old bed, bed)
+pub fn dig(edit bed: Seabed, edit land: Land, edit coral: Coral, place: Vec2, depth: F32) {
+  claim only_reshapes(old bed, bed) and lives_undisturbed(coral, old bed, bed)
 
   grid.each_cell_near(place, digging_radius, (cell, distance) => {
     bite = depth * smoothstep(digging_radius, 0, distance)
-    strip(edit bed, cell, millimeters(min(bite, deepest_dig - meters(bed.depth(cell)))))
+    amount = millimeters(min(bite, deepest_dig - meters(bed.depth(cell))))
+    strip(edit bed, cell, amount)
+    if amount > 0 { coral.kill(cell) }
     land.uproot(cell, min(bite / 20, 1))
   })
 }
