@@ -36,10 +36,16 @@ test "left alone, a volcano becomes an atoll with islets and passes, and drowns 
   expect atoll.chapter == :atoll and atoll.islets >= 6 and 1 <= atoll.passes <= 8
   expect world.seabed.budget.deep > 0
 
+  live_until(edit world, last_century - 1)
+  world.start_storm(grid.center)
   live_until(edit world, last_century)
+  world.start_storm(grid.center)
   world.step(Climate(:gentle))
   expect world.century() == last_century and world.census() == Census { chapter: :drowned }
   expect world.coral.cover.all(cover => cover == 0)
+
+  // No more centuries will pass, so a storm would hang over the map for ever.
+  expect world.storms.size == 0
 }
 
 // The cells that have living coral on them.
