@@ -30,6 +30,8 @@ pub type World {
   pub swell: Swell = Swell {},
 }
   claim @seabed.century <= last_century
+  // A storm needs centuries to blow itself out, so there's none once they've ended.
+  claim @seabed.century < last_century or @storms.is_empty()
   // Reef only grows as a century passes. That goes for any tool that the viewer is given later.
   claim every method except [step] {
     grows_nothing(old @seabed, @seabed) and @seabed.century == old @seabed.century
