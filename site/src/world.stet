@@ -78,6 +78,7 @@ pub fn World.step(edit self, chart: Climate) {
   @land.step(edit @seabed, edit @sea)
 
   @seabed.pass_century()
+  if @seabed.century == last_century { @storms.clear() }
   @blow_storms()
   @seabed.set_waterline(@charted_waterline(chart))
   @sea.follow(@seabed)
@@ -97,6 +98,7 @@ fn World.blow_storms(edit self) {
 
 // One storm too many takes the place of the oldest.
 pub fn World.start_storm(edit self, place: Vec2) {
+  if @century() == last_century { return }
   if @storms.size == most_storms { _ = @storms.remove(0) }
   @storms.push(Storm(place))
 }
