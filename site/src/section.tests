@@ -52,3 +52,8 @@ test "a cut may have no length, or run off the map" {
 }
 
 expect Cut {}.through(vec2(33, 50)) == Cut { from: vec2(6, 50), to: vec2(154, 50) }
+
+test "a short cut comes to a place that's beyond its end" {
+  short = Cut { from: vec2(20, 80), to: vec2(40, 80) }
+  expect short.through(vec2(130, 60)) == Cut { from: vec2(120, 60), to: vec2(140, 60) }
+}
