@@ -57,3 +57,20 @@ test "a short cut comes to a place that's beyond its end" {
   short = Cut { from: vec2(20, 80), to: vec2(40, 80) }
   expect short.through(vec2(130, 60)) == Cut { from: vec2(120, 60), to: vec2(140, 60) }
 }
+
+fn place_at(x: u8, y: u8) -> Vec2 { vec2(F32(x), F32(y)) }
+
+test "any cut can be moved through any place, and keeps its length and its heading" (
+  from: (u8, u8),
+  to: (u8, u8),
+  clicked: (u8, u8),
+) {
+  cut = Cut { from: place_at(from.0, from.1), to: place_at(to.0, to.1) }
+  place = place_at(clicked.0, clicked.1)
+  moved = cut.through(place)
+  expect ((moved.to - moved.from) - (cut.to - cut.from)).length() < 0.01
+
+  // Going by way of the place is no further than going straight.
+  expect (place - moved.from).length() + (moved.to - place).length()
+    < (cut.to - cut.from).length() + 0.01
+}
