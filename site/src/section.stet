@@ -11,10 +11,13 @@ pub const samples_in_core = 128
 
 pub data Cut { from: Vec2 = vec2(6, 80), to: Vec2 = vec2(154, 80) }
 
-// Moves the cut sideways until it passes through a place.
+// Moves the cut sideways until it passes through a place, or centers it on one that's beyond its
+// ends.
 pub fn Cut.through(self, place: Vec2) -> Cut {
-  sideways = (@to - @from).normalize_or_zero().perpendicular()
-  shift = sideways * (place - @from).dot(sideways)
+  (span, offset) = (@to - @from, place - @from)
+  sideways = span.normalize_or_zero().perpendicular()
+  is_beside = 0 < offset.dot(span) < span.length_squared()
+  shift = if is_beside { sideways * offset.dot(sideways) } else { offset - span / 2 }
   Cut { from: @from + shift, to: @to + shift }
 }
 
