@@ -216,3 +216,10 @@ test "keys choose tools, pause the ages and open the help" {
   tab.click("Close")
   expect not tab.is_visible("Things to try")
 }
+
+test "a right click on the sea's chart doesn't move the sea" {
+  tab = open_tab("/")
+  tab.point_at(css("#sea-chart"), 70.0, 100.0)
+  tab.right_click(css("#sea-chart"))
+  expect tab.texts(css("#sea-level")) == ["0 m"]
+}
