@@ -223,3 +223,12 @@ test "a right click on the sea's chart doesn't move the sea" {
   tab.right_click(css("#sea-chart"))
   expect tab.texts(css("#sea-level")) == ["0 m"]
 }
+
+test "a right click on any picture or dial changes nothing that the page says" {
+  tab = open_tab("/")
+  tab.resize(1200, 800)
+  target = css(each("#map", "#slice", "#sea-chart", "#swell-dial"))
+  before = tab.screen()
+  tab.right_click(target)
+  expect tab.screen() == before
+}
