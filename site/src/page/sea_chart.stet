@@ -65,7 +65,7 @@ pub view SeaChart() {
       viewBox="0 0 {width} {height}"
       role="img"
       aria-label="Sea level through the ages"
-      on.pointerdown={hold(event)}
+      on.pointerdown={if event.button == 0 { hold(event) }}
       on.pointermove={if @grip is not none { hold(event) }}
       on.pointerup={@grip = none}
       on.pointercancel={@grip = none}

@@ -19,6 +19,7 @@ pub view SwellDial() {
       role="img"
       aria-label="A compass that shows where the swell comes from"
       on.pointerdown={
+        if event.button != 0 { return }
         @is_held = true
         turn_toward(event)
       }
