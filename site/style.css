@@ -5,7 +5,7 @@ html, body { margin: 0; }
 .pictures { height: 100dvh; min-width: 0; }
 
 /* The two pictures, and the words that float over them. */
-.picture { position: relative; height: 100%; overflow: hidden; color: white; background: #0a3572; user-select: none; }
+.picture { container-type: size; position: relative; height: 100%; overflow: hidden; color: white; background: #0a3572; user-select: none; }
 .picture canvas { position: absolute; inset: 0; width: 100%; height: 100%; }
 #map { touch-action: none; cursor: crosshair; }
 .no-gpu { position: absolute; top: 45%; left: 50%; translate: -50%; }
@@ -77,7 +77,20 @@ aside .budget { gap: 0.2rem; }
   main { grid-template-columns: 1fr; }
   .pictures { height: 86dvh; }
   aside { height: auto; }
+}
+
+/* On a small map the tools lie in a row. On a very short one, they take the bottom for themselves. */
+@container (max-width: 26rem) or (max-height: 26.5rem) {
   .tools { grid-template-columns: minmax(0, 1fr); }
   .tools .segmented { display: flex; width: max-content; max-width: none; }
   .tools button { padding-inline: 0.5rem; }
+}
+@container (max-height: 20rem) {
+  .caption .wide-only { display: none; }
+}
+@container (max-height: 16rem) {
+  #hint { display: none; }
+  .caption { gap: 0; padding-block: 0.25rem; }
+  .caption h2 { font-size: 1.1rem; }
+  .zoom { position: absolute; top: 3.5rem; right: 0; }
 }

@@ -23,11 +23,13 @@ pub view MapView() {
     ></canvas>
     <Caption/>
     <Toolbar/>
-    <buttons.Buttons
-      can_zoom_in={hand.viewpoint.zoom < closest_zoom}
-      can_zoom_out={hand.viewpoint != viewpoint.Viewpoint {}}
-      on.zoom={hand.zoom_by(value)}
-    />
+    <div class="zoom">
+      <buttons.Buttons
+        can_zoom_in={hand.viewpoint.zoom < closest_zoom}
+        can_zoom_out={hand.viewpoint != viewpoint.Viewpoint {}}
+        on.zoom={hand.zoom_by(value)}
+      />
+    </div>
     if stage.has_gpu == false {
       <p class="alert no-gpu">"This page needs a browser that has WebGPU."</p>
     }
