@@ -1,5 +1,7 @@
 // All that a mouse can do on the map and the sea's chart, done by the keys alone.
-import test_tabs { BrowserTab, css, open_tab }
+import test_tabs { BrowserTab, TestColor, css, open_tab, wait }
+import ./looking { across_map, is_hue, look, map_color, open_world }
+import ./page/hand { Tool }
 
 with test_tabs
 
@@ -24,4 +26,80 @@ test "a slice can be drawn" {
   press_times(tab, "right", 10)
   tab.key_up("space")
   expect tab.has_text(css(".span"), "1.8 km across")
+}
+
+// Leaves the map and comes back, and aims this many cells east and south of its middle.
+fn aim_at(tab: BrowserTab, place: (Int, Int)) {
+  tab.press("tab")
+  tab.press("shift+tab")
+  press_times(tab, if place.0 > 0 { "right" } else { "left" }, place.0.abs() / 3)
+  press_times(tab, if place.1 > 0 { "down" } else { "up" }, place.1.abs() / 3)
+}
+
+fn hold_space(tab: BrowserTab, time: Duration) {
+  tab.key_down("space")
+  wait(time)
+  tab.key_up("space")
+  look(tab)
+}
+
+const purple = TestColor { r: 197, g: 140, b: 255, a: 255 }
+
+// A tool that's added later has to be given an arm here.
+test "every tool can be aimed and used" {
+  set_time_limit(5m)
+  tab = open_world()
+  tab.press("p")
+  tab_to(tab, css("#map"))
+  for tool in Tool.all {
+    tab.press("{Int(tool) + 1}")
+    match tool {
+      :lava => {
+        aim_at(tab, (42, 39))
+        hold_space(tab, 2s)
+        expect across_map(tab, (38, 39), (46, 39)).lacks([:lava]) == []
+      }
+      :dig => {
+        expect is_hue(map_color(tab, (30, -9)), :green)
+        aim_at(tab, (30, -9))
+        hold_space(tab, 2s)
+        expect map_color(tab, (30, -9)).b > 120
+      }
+      :storm => {
+        line = across_map(tab, (-10, -21), (4, -21))
+        expect line.lacks([:foam]) == [:foam]
+        aim_at(tab, (-3, -21))
+        tab.press("enter")
+        tab.press("p")
+        tab.press("f")
+        look(tab)
+        tab.press("p")
+        expect line.lacks([:foam]) == []
+      }
+      :slice => {
+        aim_at(tab, (0, 15))
+        hold_space(tab, 100ms)
+        expect map_color(tab, (74, 15)) == purple
+      }
+      :look => {
+        tab.press("right")
+        look(tab)
+        expect map_color(tab, (60, 15)) == purple
+      }
+    }
+  }
+}
+
+test "the sea of ages to come can be bent" {
+  tab = open_tab("/")
+  tab.click("Steady")
+  tab_to(tab, css("#sea-chart"))
+  press_times(tab, "right", 10)
+  press_times(tab, "down", 9)
+  tab.press("up")
+
+  // The chart is 0.64 high for each meter, and has 0 m at 39.
+  points = tab.attribute(css("#sea-chart polyline"), "points") else ""
+  expect points.contains(" 70,39.0 ") and points.contains(" 170,64.6 ")
+  expect tab.texts(css("#sea-level")) == ["0 m"]
 }
