@@ -7,7 +7,7 @@ html, body { margin: 0; }
 /* The two pictures, and the words that float over them. */
 .picture { container-type: size; position: relative; height: 100%; overflow: hidden; color: white; background: #0a3572; user-select: none; }
 .picture canvas { position: absolute; inset: 0; width: 100%; height: 100%; }
-#map { touch-action: none; cursor: crosshair; }
+#map { touch-action: none; cursor: crosshair; outline-offset: -3px; }
 .no-gpu { position: absolute; top: 45%; left: 50%; translate: -50%; }
 
 .caption { position: absolute; top: 0.75rem; left: 0.75rem; display: grid; gap: 0.25rem; max-width: 14rem; pointer-events: none; font-variant-numeric: tabular-nums; }
@@ -51,6 +51,8 @@ h1 { margin: 0; font: italic 1.35rem Georgia, "Liberation Serif", serif; color: 
 #sea-chart polyline { fill: none; stroke: #7fe6e6; stroke-width: 1.5; }
 #sea-chart line { stroke: #ffffff44; stroke-dasharray: 3; }
 #sea-chart circle { fill: white; stroke: #13688f; stroke-width: 2; }
+#sea-chart .handle { fill: none; stroke: #f6e7bd; }
+#sea-chart:not(:focus-visible) .handle { display: none; }
 #sea-chart text { fill: #a9bdd6; font-size: 10.5px; }
 
 aside .swell { grid-template-columns: 5rem 1fr; gap: 0 0.6rem; }

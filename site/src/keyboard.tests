@@ -103,3 +103,16 @@ test "the sea of ages to come can be bent" {
   expect points.contains(" 70,39.0 ") and points.contains(" 170,64.6 ")
   expect tab.texts(css("#sea-level")) == ["0 m"]
 }
+
+test "leaving the map with Space held puts the tool down" {
+  tab = open_tab("/")
+  tab.press("4")
+  tab_to(tab, css("#map"))
+  tab.key_down("space")
+  press_times(tab, "right", 10)
+  tab.press("tab")
+  tab.press("shift+tab")
+  press_times(tab, "down", 20)
+  tab.key_up("space")
+  expect tab.has_text(css(".span"), "1.8 km across")
+}

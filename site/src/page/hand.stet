@@ -1,6 +1,7 @@
 // What the viewer is doing on the map.
-import shading { Vec2, vec2 }
+import shading { Vec2, clamp, vec2 }
 import extra/gestures
+import ../grid
 import ../nature/shaping
 import ../nature/storm
 import ../picture/marks { Brush }
@@ -39,7 +40,8 @@ pub fn brush() -> Brush {
     :lava => Brush { at, radius: 3 }
     :dig => Brush { at, radius: shaping.digging_radius }
     :storm => Brush { at, radius: storm.wind_radius }
-    :slice | :look => Brush {}
+    :slice => Brush { at, radius: 2 }
+    :look => Brush {}
   }
 }
 
@@ -67,16 +69,25 @@ pub fn move(event: PointerEvent) {
   motion = @pointers.move(event) else return
   if @tool == :look or motion.pointer_count > 1 {
     move_map(motion, size_of(event))
-  } else if @tool == :slice and @pressed_at is some(from) and (to - from).length() >= shortest_cut {
-    @cut = Cut { from, to }
+  } else {
+    drag_to(to)
   }
 }
 
 pub fn lift(event: PointerEvent) {
-  is_tap = @pointers.lift(event)
-  if is_tap and @tool == :storm { @storms_called.push(place_of(event)) }
-  if is_tap and @tool == :slice { @cut = @cut.through(place_of(event)) }
+  if @pointers.lift(event) { tap(place_of(event)) }
   @pressed_at = none
+}
+
+fn drag_to(to: Vec2) {
+  if @tool == :slice and @pressed_at is some(from) and (to - from).length() >= shortest_cut {
+    @cut = Cut { from, to }
+  }
+}
+
+fn tap(place: Vec2) {
+  if @tool == :storm { @storms_called.push(place) }
+  if @tool == :slice { @cut = @cut.through(place) }
 }
 
 // Where the viewer has asked for storms since this was last called.
@@ -107,3 +118,52 @@ fn move_map(motion: gestures.Motion, size: Vec2) {
   (point, shift) = (vec2(F32(motion.x), F32(motion.y)), vec2(F32(motion.dx), F32(motion.dy)))
   @viewpoint = @viewpoint.moved(point, shift, F32(motion.scale), size)
 }
+
+// ## The keyboard, whose arrows stand in for the pointer, and Space or Enter for its button
+
+// An arrow moves the aim by this many cells of an unzoomed map.
+const aiming_step = 3
+
+// Whether Space or Enter is down, and the aim hasn't moved since.
+var is_key_tapping = false
+
+table way_of(key: Str) -> Vec2? {
+  "ArrowLeft"  => vec2(-1, 0)
+  "ArrowRight" => vec2(1, 0)
+  "ArrowUp"    => vec2(0, -1)
+  "ArrowDown"  => vec2(0, 1)
+  else         => none
+}
+
+fn is_button(event: KeyEvent) -> Bool { event.key == " " or event.key == "Enter" }
+
+fn aim() -> Vec2 { @pointing_at else @viewpoint.center }
+
+pub fn press_key(event: KeyEvent) {
+  if event.ctrl or event.alt or event.meta { return }
+  if is_button(event) {
+    if not event.repeat { (@pointing_at, @pressed_at, @is_key_tapping) = (aim(), aim(), true) }
+  } else if @tool != :look and way_of(event.key) is some(way) {
+    move_aim(way)
+  } else {
+    move_map(gestures.key(event, 100.0, 100.0) else return, vec2(100, 100))
+    put_down()
+  }
+
+  event.prevent_default()
+}
+
+fn move_aim(way: Vec2) {
+  to = (aim() + way * (aiming_step / @viewpoint.zoom)).map(axis => clamp(axis, 0, grid.side))
+  (@pointing_at, @viewpoint, @is_key_tapping) = (to, @viewpoint.showing(to), false)
+  drag_to(to)
+}
+
+pub fn lift_key(event: KeyEvent) {
+  if not is_button(event) { return }
+  if @is_key_tapping { tap(aim()) }
+  (@pressed_at, @is_key_tapping) = (none, false)
+}
+
+// The map doesn't hear a key being let go once it has lost the focus, so it calls this then.
+pub fn put_down() { (@pointing_at, @pressed_at, @is_key_tapping) = (none, none, false) }

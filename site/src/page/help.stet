@@ -47,6 +47,11 @@ pub view Help() {
         <li>"Turn up the swell, and watch the rim widen."</li>
         <li>"Pour lava on an old reef, wait until it's buried, and slice through it."</li>
       </ul>
+      <h3>"With the keyboard"</h3>
+      <p>
+        "Tab to the map, aim with the arrow keys, and hold Space as you would the mouse's button. On "
+        "the sea's chart, left and right choose an age, and up and down move its sea."
+      </p>
       <shortcuts.Sheet commands={commands}/>
       <button on.click={@is_open = false}>"Close"</button>
     </dialog.Dialog>

@@ -11,8 +11,9 @@ pub view MapView() {
   <section class="picture" aria-label="Map">
     <canvas
       id="map"
-      role="img"
-      aria-label="The island and its reef from above"
+      role="application"
+      tabindex="0"
+      aria-label="The island and its reef from above. The arrow keys aim, and Space uses the tool."
       on.mount={stage.show_map_on(element)}
       on.pointerdown={hand.press(event)}
       on.pointermove={hand.move(event)}
@@ -20,6 +21,9 @@ pub view MapView() {
       on.pointercancel={hand.cancel(event)}
       on.pointerleave={hand.leave()}
       on.wheel={hand.scroll(event)}
+      on.keydown={hand.press_key(event)}
+      on.keyup={hand.lift_key(event)}
+      on.blur={hand.put_down()}
     ></canvas>
     <Caption/>
     <Toolbar/>

@@ -11,6 +11,10 @@ const centuries_a_unit = 8.0
 const margin = 7.0
 const units_a_meter = (height - 2.0 * margin) / F64(highest_meters - lowest_meters)
 
+// An arrow key moves the handle this far along the chart, or the sea under it by this much.
+const units_a_key = 10.0
+const meters_a_key = 5.0
+
 fn y_of(meters: F64) -> F64 { margin + (F64(highest_meters) - meters) * units_a_meter }
 fn meters_at(y: F64) -> F64 { F64(highest_meters) - (y - margin) / units_a_meter }
 
@@ -31,6 +35,7 @@ fn curve() -> Text {
 
 pub view SeaChart() {
   var grip: (F64, F64)? = none
+  var handle_x = now_x
   live today = level_at(now_x).round().to_int_clamped(lowest_meters, highest_meters)
   live points = curve()
 
@@ -38,6 +43,19 @@ pub view SeaChart() {
     (x, meters) = (event.x * width / event.width, meters_at(event.y * height / event.height))
     @grip = (x, meters)
     pull(x, meters)
+  }
+
+  fn press(event: KeyEvent) {
+    if event.ctrl or event.alt or event.meta { return }
+    match event.key {
+      "ArrowLeft" => @handle_x = max(@handle_x - units_a_key, now_x)
+      "ArrowRight" => @handle_x = min(@handle_x + units_a_key, width)
+      "ArrowUp" => pull(@handle_x, level_at(@handle_x) + meters_a_key)
+      "ArrowDown" => pull(@handle_x, level_at(@handle_x) - meters_a_key)
+      else => return
+    }
+
+    event.prevent_default()
   }
 
   // A pointer that's held still keeps the sea where it is, as the centuries pass under it.
@@ -63,8 +81,10 @@ pub view SeaChart() {
     <svg
       id="sea-chart"
       viewBox="0 0 {width} {height}"
-      role="img"
-      aria-label="Sea level through the ages"
+      role="application"
+      tabindex="0"
+      aria-label="Sea level through the ages. The arrow keys choose an age, and move its sea."
+      on.keydown={press(event)}
       on.pointerdown={if event.button == 0 { hold(event) }}
       on.pointermove={if @grip is not none { hold(event) }}
       on.pointerup={@grip = none}
@@ -75,6 +95,7 @@ pub view SeaChart() {
       <polyline points={@points}/>
       <rect class="past" width={now_x} height={height}/>
       <circle cx={now_x} cy={y_of(level_at(now_x))} r="6"/>
+      <circle class="handle" cx={@handle_x} cy={y_of(level_at(@handle_x))} r="9"/>
       <text x="6" y="13">"past"</text>
       <text x={now_x + 10.0} y="13">"drag the sea, now or in ages to come"</text>
     </svg>

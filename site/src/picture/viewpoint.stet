@@ -29,6 +29,12 @@ pub fn Viewpoint.moved(self, point: Vec2, shift: Vec2, scale: F32, size: Vec2) -
   Viewpoint { center: center.map(axis => clamp(axis, 0, grid.side)), zoom: zoomed.zoom }
 }
 
+// Moves just far enough to have a place well inside the picture, whatever its shape.
+pub fn Viewpoint.showing(self, place: Vec2) -> Viewpoint {
+  reach = 0.45 * cells_in_view / @zoom
+  Viewpoint { center: @center.max(place - reach).min(place + reach), zoom: @zoom }
+}
+
 test "zooming keeps the same place under the pointer" {
   (point, size) = (vec2(300, 100), vec2(800, 600))
   zoomed = Viewpoint {}.moved(point, Vec2.zero(), 2, size)
@@ -40,4 +46,11 @@ test "a pinch that also moves takes the place that it held along with it" {
   (from, to, size) = (vec2(300, 100), vec2(340, 90), vec2(800, 600))
   pinched = Viewpoint {}.moved(to, to - from, 3, size)
   expect (pinched.place_under(to, size) - Viewpoint {}.place_under(from, size)).length() < 0.001
+}
+
+test "any place can be brought into view" (x: u8, y: u8) {
+  place = vec2(F32(x % 161), F32(y % 161))
+  camera = Viewpoint { zoom: F32(each(1, 2, 5)) }.showing(place).camera(vec2(600, 600))
+  share = (place - camera.top_left) / camera.size
+  expect 0.04 < share.x < 0.96 and 0.04 < share.y < 0.96
 }
