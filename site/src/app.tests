@@ -232,3 +232,28 @@ test "a right click on any picture or dial changes nothing that the page says" {
   tab.right_click(target)
   expect tab.screen() == before
 }
+
+test "steam blows downwind from lava, and clouds drift over the open sea" {
+  set_time_limit(5m)
+  tab = open_world()
+  tab.click("Pause")
+  tab.type("Swell from", "90")
+  look(tab)
+  (upwind, downwind) = (across_map(tab, (20, -8), (30, -8)), across_map(tab, (-26, -8), (-16, -8)))
+  (upwind_before, downwind_before) = (upwind.brightness(), downwind.brightness())
+  clouded = List
+    .filled_by(150, k => (80 + k % 5 * 5, k / 5 * 4 - 60))
+    .filter(place => map_color(tab, place).r > 150)
+
+  point_on_map(tab, (0, -8))
+  tab.pointer_down()
+  wait(1s)
+  look(tab)
+  expect downwind.brightness() > downwind_before + 200
+  expect upwind.brightness() < upwind_before + 200
+
+  tab.pointer_up()
+  wait(10s)
+  look(tab)
+  expect clouded.any(place => is_hue(map_color(tab, place), :ocean))
+}

@@ -102,7 +102,11 @@ pub fn cancel(event: PointerEvent) {
 
 pub fn scroll(event: PointerEvent) {
   event.prevent_default()
-  move_map(gestures.wheel(event, always_zooms: true), size_of(event))
+  @viewpoint = after_wheel(@viewpoint, event)
+}
+
+fn after_wheel(from: Viewpoint, event: PointerEvent) -> Viewpoint {
+  after_motion(from, gestures.wheel(event, always_zooms: true), size_of(event))
 }
 
 // A scale of 0 goes back to the whole island.
@@ -115,8 +119,12 @@ pub fn zoom_by(scale: F64) {
 }
 
 fn move_map(motion: gestures.Motion, size: Vec2) {
+  @viewpoint = after_motion(@viewpoint, motion, size)
+}
+
+fn after_motion(from: Viewpoint, motion: gestures.Motion, size: Vec2) -> Viewpoint {
   (point, shift) = (vec2(F32(motion.x), F32(motion.y)), vec2(F32(motion.dx), F32(motion.dy)))
-  @viewpoint = @viewpoint.moved(point, shift, F32(motion.scale), size)
+  from.moved(point, shift, F32(motion.scale), size)
 }
 
 // ## The keyboard, whose arrows stand in for the pointer, and Space or Enter for its button
@@ -142,7 +150,9 @@ fn aim() -> Vec2 { @pointing_at else @viewpoint.center }
 pub fn press_key(event: KeyEvent) {
   if event.ctrl or event.alt or event.meta { return }
   if is_button(event) {
-    if not event.repeat { (@pointing_at, @pressed_at, @is_key_tapping) = (aim(), aim(), true) }
+    if not event.repeat {
+      (@pointing_at, @pressed_at, @is_key_tapping) = (aim(), aim(), true)
+    }
   } else if @tool != :look and way_of(event.key) is some(way) {
     move_aim(way)
   } else {
@@ -166,4 +176,6 @@ pub fn lift_key(event: KeyEvent) {
 }
 
 // The map doesn't hear a key being let go once it has lost the focus, so it calls this then.
-pub fn put_down() { (@pointing_at, @pressed_at, @is_key_tapping) = (none, none, false) }
+pub fn put_down() {
+  (@pointing_at, @pressed_at, @is_key_tapping) = (none, none, false)
+}

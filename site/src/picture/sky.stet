@@ -6,8 +6,7 @@ import ./scene { Scene, mottle }
 const cloud_top = rgb(1, 1, 1)
 const cloud_base = rgb(0.3, 0.5, 0.78)
 
-// Clouds thin out over the island and as the viewer comes closer, so that they never hide it. Their
-// shadows still cross it.
+// Clouds thin out over the island, so that they never hide it. Their shadows still cross it.
 pub fn with_clouds(below: Rgb, place: Vec2, scene: Scene) -> Rgb {
   shade = smoothstep(0, 0.12, cloud(place - vec2(4, 4), scene))
   thickness = cloud(place, scene)
