@@ -9,22 +9,37 @@ A volcanic island sinks while its reef builds upward. Surf breaks the reef into 
 - **Shape the volcano** by pouring lava or digging, at any age, or send a **storm** against the reef.
 - **Drag the sea's level** on its chart, now or in ages to come. It eases back once you let go. A reef keeps up with a slow rise, and drowns under a sudden one that lasts.
 - **Turn the swell,** and set its force.
-- **Slice** along any line, to see the beds of basalt, reef, rubble and sand under it.
+- **Slice** along any line, to see the beds of basalt, reef, rubble and sand under it. A click moves the line there.
+
+The keyboard can do all of these. On the map, the arrows aim and Space presses, and on the sea's chart they choose an age and move its sea.
+
+## Questions for the owner
+
+The brief doesn't settle these.
+
+- **Should an island be kept?** A reload loses it, and "New volcano" replaces it and any hand-drawn sea without asking. It could ask first, or save the island.
+- **Is sand that has set into rock still smothering?** Here it isn't, so a lagoon's floor can recover. About a thousandth of the first island's coral lives on it. Otherwise such a cell would stay dead for good.
+- **Should rubble smother coral too?** Here only sand does, and about half of that coral lives on more than half a meter of loose rubble. Changing that would mean retuning the reef.
+- **Should what's dug out have a figure of its own?** It's counted under "Slid into the deep".
+- **Should the ages end?** They stop at year 1,200,000 with no notice. The ground and the sea can still be changed, but nothing grows and no storm comes.
 
 ## The rules, and what's proved
 
 The ground is kept in whole millimeters, and can only be changed through `site/src/rules/seabed.stet`. These are proved, for every call that returns:
 
-- **Mineral taken from the sea equals reef, rubble and sand, plus what has gone into the deep.** The first three totals are what the cells really hold, loose or buried, and none is ever negative. Mineral only reaches the deep by sliding over the map's edge, or by being dug out.
+- **Mineral taken from the sea equals reef, rubble and sand, plus what has gone into the deep.** The first three totals are what the cells really hold, loose or buried, and none is ever negative. Mineral only reaches the deep by sliding over the map's edge, or by being dug out. Where that edge lies is only tested.
 - **Coral grows only under water, within reach of light, and where sand doesn't smother it.** There it grows by just what's asked, up to the surface and never above it.
 - **That holds of each whole century, against that century's sea.** A cell gains reef only if it suited coral as the century began, with the sea at the level that the page's chart then gives for that century, however it has just been dragged. The page has no other way to let a century pass. After each frame that moves the world, even a paused one, its waterline is the chart's for the year that's shown.
+- **The chart's past is the sea that the coral grew in.** A century's coral grows as that century ends, and no drag or forecast changes a century before the one that's shown.
 - **Nothing else adds reef to a cell, or takes mineral from the sea.** That's claimed of every method of the seabed and of the world, so it covers any force or tool that's added later.
 - **Sediment moves by just what's asked,** or by all that there is, when it's carried, ground, spilled or set. Breaking rock, pouring lava and quarrying are as exact. None of them touches any other cell. Digging a cell always ends.
 - **The buried history is kept.** Beds lie in order of age, none is dated in the future, and none can be changed while another lies on it.
-- Bending the sea's curve from a given century on leaves all earlier ones alone.
+- A pull on the sea's curve gives the gripped century just the level that's asked for, and moves no other century past that level or away from it.
+- No tool leaves coral alive on ground that it has raised or lowered, and no storm outlasts the last century.
+- Settling the water between centuries changes nothing, unless the sea's level or the swell has been changed.
 - Rounding the mineral for the page keeps each figure within one of the truth, and the figures still add up.
 
-The brief gives no numbers. Here light reaches 60 m, and half a meter of loose sand smothers a cell. Sand that has set into rock still counts as sand, but coral can grow on it. Dragging the sea moves the present century's level too. Coral that has already grown in that century stays, so the chart's past can differ from the sea that it grew in.
+The brief gives no numbers. Here light reaches 60 m, and half a meter of loose sand smothers a cell. Sand that has set into rock still counts as sand in the figures. A bed that's worn or dug down keeps its dates, so the slice's ages within it can be out by up to 12,000 years.
 
 The proofs limit what the forces may do, and would all hold of a sea in which nothing grew or moved. They stop short of the pictures and the markup. None of these rules depends on a check at run time.
 
@@ -32,13 +47,14 @@ The proofs limit what the forces may do, and would all hold of a sea in which no
 
 - The limits of light and sand, at their edges.
 - How much is asked of the seabed, and where: waves, ebb, murk, the pace of coral, surf, slides, rain, storms and the viewer's tools. That murky water stops coral is one of these.
-- That living coral, as it's drawn, is only found where reef may grow, and that the water is drawn at the century's level.
-- The story. Four islands are followed from volcano to atoll to drowned seamount, under swells from the weakest to the strongest. Ice ages strand the first island's reef and then outrun it, and it recovers. With the weakest swell as well, a fifth island sinks while the sea is still warm. Other islands and settings aren't followed to their ends.
+- That living coral, as it's drawn, is only found where reef could grow in the century that has just ended, and that the water is drawn at the present one's level. So coral outlives a drag of the sea until a century passes.
+- That the frame rate doesn't change the story, given the same actions in the same centuries. How much lava is poured or ground is dug does go by the viewer's clock.
+- The story. Four islands are followed from volcano to atoll to drowned seamount, under swells from the weakest to the strongest. Ice ages strand the first island's reef and then outrun it, and it recovers. With the weakest swell as well, a fifth island sinks while the sea is still warm. None is captioned as a young volcano again once it has had a reef. Other islands and settings aren't followed to their ends.
 - What the page says. Its year, chapter, counts, sea level and mineral are compared with those of a twin, a world that the test runs beside it with the same sea and swell.
-- What's shown. Tests open the page on a software GPU, and look in both pictures for land, water, coral, sand, surf, lava, storms, currents, animals and the slice's age lines. On a grown reef the twin says where to look, so retuning doesn't mean finding pixels again. The tests of the young volcano do name places on the first island's coast.
-- Dragging, pinching and the wheel. A test can only turn the wheel over the map's middle, so zooming about any other point is tested by the pinch alone.
+- What's shown. Tests open the page on a software GPU, and look in both pictures for land, water, coral, sand, surf, lava, steam, clouds, storms, currents, animals and the slice's age lines. On a grown reef the twin says where to look, so retuning doesn't mean finding pixels again. The tests of the young volcano do name places on the first island's coast.
+- Dragging, pinching, the wheel and the keyboard, and that the first caption and the map's buttons fit windows from 360 by 380 pixels up.
 
-Clouds and steam were only checked by eye, and the page hasn't been run on a real GPU.
+The page hasn't been run on a real GPU.
 
 It's a toy, and its rates were tuned to make a good story. Terns, mantas and drifting specks are scenery, and change nothing.
 
