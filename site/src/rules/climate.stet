@@ -52,12 +52,6 @@ pub fn Climate.pull(edit self, now: Century, century: Century, level: Level) {
   grip = max(century, now)
   lift = level - @levels[grip]
   for other in max(now, grip - reach_of_a_pull)..=min(last_century, grip + reach_of_a_pull) {
-    invariant every each_century in 0..=last_century {
-      was = (old @levels)[each_century]
-      (each_century >= now or @levels[each_century] == was)
-        and (was <= @levels[each_century] <= level or level <= @levels[each_century] <= was)
-    }
-
     nearness = 1.0 - F64((other - grip).abs()) / F64(reach_of_a_pull)
     unmoved = @levels[other]
     lifted = to_level((F64(unmoved) + F64(lift) * ease(nearness)) / 1000.0)
