@@ -1,5 +1,6 @@
 import ./grid { millimeters }
 import ./nature/helpers { bare_seabed, from_middle, round_field }
+import ./nature/waves { Swell, Waves }
 
 // A volcano of this radius in a lagoon, whose rim is two meters down and has three islets on it.
 fn island(radius: F32) -> Seabed {
@@ -54,4 +55,40 @@ test "a film of new coral isn't yet a fringing reef" {
   var bed = bare_seabed(round_field(out => if out < 30 { -40 } else { 4 }))
   grid.each_cell(cell => { _ = bed.grow(cell, 100) })
   expect census_at(bed, 0).chapter == :volcano
+}
+
+// In meters below the top of a rim.
+type Depth = Int where 0 <= it <= 40
+
+// A ring of land, with a trench cut through it toward each point of the compass. A sill lies across
+// the middle of each, and a current runs from end to end. It returns the depths and the scour.
+fn trenched_ring(floor: Depth, sills: [Depth; 4]) -> (Field, Field) {
+  var depths = round_field(out => if out < 40 { F32(floor) } else if out < 50 { 0 } else { 300 })
+  var scour = grid.empty_field()
+  for k, (east, south) in [(1, 0), (0, 1), (-1, 0), (0, -1)] {
+    for out in 36..54 {
+      for aside in -2..=2 {
+        cell = from_middle(F32(out * east + aside * south), F32(out * south + aside * east))
+        depths[cell] = if out == 45 { F32(sills[k]) } else { max(depths[cell], 40) }
+        scour[cell] = 1
+      }
+    }
+  }
+
+  (depths, scour)
+}
+
+test "there's a pass for each gap that lets the sea into a lagoon, and no other" (
+  floor: Depth,
+  sills: [Depth; 4],
+  sea: Depth,
+  bearing: u8,
+  is_weak: Bool,
+) {
+  set_time_limit(3m)
+  (ground, scour) = trenched_ring(floor, sills)
+  depths = ground.map(depth => depth - F32(sea))
+  swell = Swell { from: F32(bearing) * 360 / 256, strength: if is_weak { 0.5 } else { 1.6 } }
+  census = Census(bare_seabed(depths), Waves(swell, depths).energy, scour)
+  expect census.passes == if floor > sea { sills.count(sill => sill > sea) } else { 0 }
 }

@@ -1,7 +1,9 @@
 // Passes on islands that have really grown, as the sea is dragged over them.
 import test_tabs { BrowserTab, css, wait }
+import ./grid { Cell, side }
 import ./looking { open_world }
-import ./rules/climate { Climate }
+import ./nature/waves { Swell }
+import ./rules/climate { Climate, Forecast }
 import ./world { World }
 
 fn caption_and_mineral(tab: BrowserTab) -> List<Text> { tab.texts(css("h2, #counts, #taken")) }
@@ -40,4 +42,55 @@ test "a stranded atoll has no passes, whether or not time runs" {
   chart.pull(3900, 3901, -100_000)
   world.step(chart)
   expect world.census().passes == 0
+}
+
+// Whether water from the map's corner could get to each cell.
+fn reach_of_the_sea(world: World) -> List<Bool> {
+  var is_reached = List.filled(grid.cell_count, false)
+  var frontier: List<Cell> = [0]
+  while frontier.pop() is some(cell) {
+    if is_reached[cell] or world.seabed.depth(cell) <= 0 { continue }
+    is_reached[cell] = true
+    for way in [1, -1, side, -side] {
+      if Cell.of(cell + way) is some(next) { frontier.push(next) }
+    }
+  }
+
+  is_reached
+}
+
+// Whether there's higher ground on all four sides of a cell, which is so in a lagoon's basin and
+// not on the island's flanks. This knows nothing of waves or currents.
+fn is_in_a_basin(world: World, cell: Cell) -> Bool {
+  (row, column, depth) = (cell / side, cell % side, world.seabed.depth(cell))
+  any_higher = [
+    any other in 0..column { world.seabed.depth(row * side + other) < depth - 5000 },
+    any other in column..side { world.seabed.depth(row * side + other) < depth - 5000 },
+    any other in 0..row { world.seabed.depth(other * side + column) < depth - 5000 },
+    any other in row..side { world.seabed.depth(other * side + column) < depth - 5000 },
+  ]
+
+  any_higher.all(is_higher => is_higher)
+}
+
+test "wherever the sea is dragged, no pass is counted unless it can get into a lagoon" {
+  set_time_limit(10m)
+  (seed, forecast, strength) = each((1, Forecast.gentle, 1.0), (3, Forecast.ice_ages, 0.5))
+  chart = Climate(forecast)
+  var world = World(u16(seed)), passes_seen = 0
+  world.swell = Swell { strength: F32(strength) }
+  for _ in 0..5 {
+    for _ in 0..400 { world.step(chart) }
+    basin = List.filled_by(grid.cell_count, cell => cell).filter(cell => is_in_a_basin(world, cell))
+    for meters in -100..=50 by 5 {
+      var dragged = copy chart
+      dragged.pull(world.century(), world.century(), meters * 1000)
+      world.settle_water(dragged)
+      (passes, is_reached) = (world.census().passes, reach_of_the_sea(world))
+      expect passes == 0 or basin.count(cell => is_reached[cell]) >= 100
+      passes_seen += passes
+    }
+  }
+
+  expect passes_seen > 0
 }
