@@ -13,6 +13,10 @@ A volcanic island sinks while its reef builds upward. Surf breaks the reef into 
 
 The keyboard can do all of these. On the map, the arrows aim and Space presses, and on the sea's chart they choose an age and move its sea.
 
+## The page's rules
+
+- **A pass is water that joins a lagoon to the open sea.** It's counted where the ebb has scoured a channel, part of it over 6 m deep, that's under water from end to end. A lagoon is at least a hundred cells of water that get under a fifth of the swell. So a dry lagoon has no passes, and nor has one that's cut off, or whose rim is too deep to shelter it. A gap that's dug while paused counts once the ebb has run through it. The counts are taken every 0.4 seconds, and at once when the sea is dragged.
+
 ## Questions for the owner
 
 The brief doesn't settle these.
@@ -50,6 +54,7 @@ The proofs limit what the forces may do, and would all hold of a sea in which no
 - That living coral, as it's drawn, is only found where reef could grow in the century that has just ended, and that the water is drawn at the present one's level. So coral outlives a drag of the sea until a century passes.
 - That the frame rate doesn't change the story, given the same actions in the same centuries. How much lava is poured or ground is dug does go by the viewer's clock.
 - The story. Four islands are followed from volcano to atoll to drowned seamount, under swells from the weakest to the strongest. Ice ages strand the first island's reef and then outrun it, and it recovers. With the weakest swell as well, a fifth island sinks while the sea is still warm. None is captioned as a young volcano again once it has had a reef. Other islands and settings aren't followed to their ends.
+- The count of passes. It's compared with the exact answer on drawn rims, and on grown islands at every level of the sea it has to be 0 unless water can get into a lagoon.
 - What the page says. Its year, chapter, counts, sea level and mineral are compared with those of a twin, a world that the test runs beside it with the same sea and swell.
 - What's shown. Tests open the page on a software GPU, and look in both pictures for land, water, coral, sand, surf, lava, steam, clouds, storms, currents, animals and the slice's age lines. On a grown reef the twin says where to look, so retuning doesn't mean finding pixels again. The tests of the young volcano do name places on the first island's coast.
 - Dragging, pinching, the wheel and the keyboard, and that the first caption and the map's buttons fit windows from 360 by 380 pixels up.

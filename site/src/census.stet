@@ -19,15 +19,55 @@ pub data Census { chapter: Chapter = :volcano, islets: Size = 0, passes: Size = 
 // `energy` is that of the waves, and `scour` that of the ebb.
 pub fn Census.new(bed: Seabed, energy: Field, scour: Field) -> Census {
   lands = patches(cell => bed.depth(cell) < 0)
-  channels = patches(cell => scour[cell] > 0.4 and meters(bed.depth(cell)) > 6)
   Census {
     chapter: chapter_of(Areas(bed, energy)),
     islets: lands.count(land => not land.any(cell => is_volcanic(bed, cell))),
-    passes: channels.size,
+    passes: count_passes(bed, energy, scour),
   }
 }
 
 fn is_volcanic(bed: Seabed, cell: Cell) -> Bool { bed.columns[cell].bedrock() == :basalt }
+
+// A pass is a current that runs deep, and has a lagoon at one end and the open sea at the other.
+// Scour alone won't do, since it lingers where the sea has been dragged away or lava has come.
+fn count_passes(bed: Seabed, energy: Field, scour: Field) -> Size {
+  waters = waters_of(bed, energy, scour)
+  patches(cell => waters[cell] == :current).count(
+    current => current.count(cell => meters(bed.depth(cell)) > 6) >= smallest_patch
+      and borders(current, cell => waters[cell] == :lagoon)
+      and borders(current, cell => waters[cell] == :open_sea)
+  )
+}
+
+// `sheltered` water is too small to be a lagoon, and `rough` water is cut off from the open sea.
+type Water = dry | current | sheltered | lagoon | rough | open_sea
+
+// Water is sheltered if it gets less than this share of the swell.
+const shelter = 0.2
+
+// This many cells are about a third of a square kilometer.
+const smallest_lagoon = 100
+
+fn waters_of(bed: Seabed, energy: Field, scour: Field) -> List<Water> {
+  swell = energy.max() else panic("the map has no cells")
+  var waters = List.filled_by(grid.cell_count, cell => {
+    if bed.depth(cell) <= 0 { return Water.dry }
+    if scour[cell] > 0.4 { return :current }
+    if energy[cell] < shelter * swell { :sheltered } else { :rough }
+  })
+
+  for patch in patches(cell => waters[cell] == :sheltered) {
+    if patch.size < smallest_lagoon { continue }
+    for cell in patch { waters[cell] = :lagoon }
+  }
+
+  for patch in patches(cell => waters[cell] == :rough) {
+    if not borders(patch, grid.is_in_the_deep) { continue }
+    for cell in patch { waters[cell] = :open_sea }
+  }
+
+  waters
+}
 
 // How many cells there are of each kind. `rim` is thick reef or sand near the surface, and `sunken`
 // lies deeper, but is too thick to be a young reef on its way up.
@@ -77,6 +117,13 @@ fn chapter_of(areas: Areas) -> Chapter {
 // Anything with fewer cells than this is too small to count.
 const smallest_patch = 5
 
+// From a cell to those that it touches.
+const ways = [1, -1, side, -side]
+
+fn borders(patch: [Cell], is_beside: fn(Cell) -> Bool) -> Bool {
+  patch.any(cell => ways.any(way => is_beside(cell + way)))
+}
+
 // Groups the cells that pass a test with those that they touch.
 fn patches(belongs: fn(Cell) -> Bool) -> List<List<Cell>> {
   var is_waiting = List.filled(grid.cell_count, false), found = List<List<Cell>>()
@@ -94,7 +141,7 @@ fn flood(edit is_waiting: List<Bool>, start: Cell) -> List<Cell> {
   while frontier.pop() is some(cell) {
     if not replace(edit is_waiting[cell], false) { continue }
     patch.push(cell)
-    for way in [1, -1, side, -side] { frontier.push(cell + way) }
+    for way in ways { frontier.push(cell + way) }
   }
 
   patch

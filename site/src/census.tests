@@ -1,3 +1,4 @@
+import shading { vec2 }
 import ./grid { millimeters }
 import ./nature/helpers { bare_seabed, from_middle, round_field }
 import ./nature/waves { Swell, Waves }
@@ -41,14 +42,21 @@ test "an atoll is stranded by a low sea, and drowned by a high one" {
   expect census_at(island(20), 30_000) == Census { chapter: :flooded }
 }
 
-test "a current counts as a pass only where it runs deep" {
+// The passes of an atoll whose only current is a round one, this far north of its middle.
+fn passes_with_current(north: F32, sea: Int = 0) -> Size {
   var bed = island(0), scour = grid.empty_field()
-  bed.set_waterline(0)
-  for middle in [from_middle(0, -45), from_middle(20, 0), from_middle(-20, 0)] {
-    grid.each_cell_near(grid.place_of(middle), 3, (cell, _) => { scour[cell] = 1 })
-  }
+  bed.set_waterline(sea * 1000)
+  grid.each_cell_near(grid.center - vec2(0, north), 3, (cell, _) => { scour[cell] = 1 })
+  Census(bed, round_field(out => if out < 45 { 0 } else { 1 }), scour).passes
+}
 
-  expect Census(bed, grid.empty_field(), scour).passes == 2
+test "a current counts as a pass only where it runs deep" {
+  expect passes_with_current(45) == 0
+  expect passes_with_current(45, sea: 5) == 1
+}
+
+test "a deep current isn't a pass if it lies wholly in the lagoon, or out at sea" {
+  expect passes_with_current(each(20, 60)) == 0
 }
 
 test "a film of new coral isn't yet a fringing reef" {

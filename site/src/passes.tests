@@ -18,12 +18,13 @@ test "a dry lagoon has no passes, and has them again once the sea is back" with 
   expect tab.texts(css("#year")) == ["Year 120,000"]
   expect caption_and_mineral(tab) == ["Barrier reef", "14 islets · 3 passes", "2,517"]
 
+  // The count follows within a frame.
   tab.type("Sea level", "-100")
-  wait(1s)
+  wait(100ms)
   expect caption_and_mineral(tab) == ["Stranded reef", "0 islets · 0 passes", "2,517"]
 
   tab.type("Sea level", "-1")
-  wait(1s)
+  wait(100ms)
   expect tab.has_text(css("#counts"), "· 3 passes")
 }
 

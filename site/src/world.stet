@@ -107,7 +107,7 @@ pub fn World.census(self) -> Census { Census(@seabed, @sea.waves.energy, @sea.eb
 
 pub fn World.meters_sunk(self) -> F32 { grid.meters(@seabed.century * sinking) }
 
-fn World.charted_waterline(self, chart: Climate) -> Int {
+pub fn World.charted_waterline(self, chart: Climate) -> Int {
   @seabed.century * sinking + chart.levels[@century()]
 }
 

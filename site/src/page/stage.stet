@@ -14,7 +14,8 @@ import ./settings
 // A slow machine lets the ages pass more slowly, so that the page still answers.
 const most_centuries_a_frame = 6.0
 
-// The figures on the page would be a blur if they changed with every frame.
+// The figures on the page would be a blur if they changed with every frame. They only do that while
+// the sea is being dragged.
 const milliseconds_between_counts = 400.0
 
 pub var has_gpu: Bool? = none
@@ -60,10 +61,11 @@ task play {
     if @has_gpu != true { continue }
 
     centuries_due += min(seconds * centuries_a_second(), most_centuries_a_frame)
+    is_sea_dragged = world.seabed.waterline != world.charted_waterline(settings.sea_levels)
     use_tool(edit world, F32(seconds))
     advance(edit world, edit centuries_due)
     paint(edit painter, world, seconds)
-    if now - counted_at >= milliseconds_between_counts {
+    if is_sea_dragged or now - counted_at >= milliseconds_between_counts {
       (@tally, @budget) = (world.census(), world.seabed.budget)
       counted_at = now
     }
