@@ -57,7 +57,8 @@ The proofs limit what the forces may do, and would all hold of a sea in which no
 - The count of passes. It's compared with the exact answer on drawn rims, and on grown islands at every level of the sea it has to be 0 unless water can get into a lagoon.
 - What the page says. Its year, chapter, counts, sea level and mineral are compared with those of a twin, a world that the test runs beside it with the same sea and swell.
 - What's shown. Tests open the page on a software GPU, and look in both pictures for land, water, coral, sand, surf, lava, steam, clouds, storms, currents, animals and the slice's age lines. On a grown reef the twin says where to look, so retuning doesn't mean finding pixels again. The tests of the young volcano do name places on the first island's coast.
-- Dragging, pinching, the wheel and the keyboard, and that the first caption and the map's buttons fit windows from 360 by 380 pixels up.
+- Dragging, pinching, the wheel and the keyboard.
+- That the caption, the hint and the map's buttons fit the map and keep apart, in windows from 360 by 380 pixels up. Every chapter's caption is tried, with the line about colder seas and without it, at four widths and at each height where the layout changes. Only a caption's story may take more than one line.
 
 The page hasn't been run on a real GPU.
 
@@ -65,6 +66,6 @@ It's a toy, and its rates were tuned to make a good story. Terns, mantas and dri
 
 ## The code
 
-In `site/src`, start with `world.stet`, which lets a century pass. `rules/` has the proved state, `nature/` has a module for each force, `picture/` has the shaders, and `page/` has the controls. The world runs on the CPU, and the GPU keeps a smoothed copy to draw from.
+In `site/src`, start with `world.stet`, which lets a century pass. `rules/` has the proved state, `nature/` has a module for each force, `picture/` has the shaders, and `page/` has the controls. The world runs on the CPU, and the GPU keeps a smoothed copy to draw from. Tests skip to a late year or a rare caption through the port in `page/opening.stet`.
 
 The page uses Stet's look, icons, panes, gestures, zoom buttons, dialog and shortcuts. It leaves out `Zoomable`, which zooms markup, since the map has to be drawn again to stay sharp. The tools choose a mode and not a panel, so they aren't tabs. Every control has a label or an obvious icon, and the caption tells the story, so there are no tooltips or toasts.

@@ -4,6 +4,7 @@ import ./nature/shaping
 import ./nature/slopes
 import ./page/help { Help }
 import ./page/map_view { MapView }
+import ./page/opening { Afresh, Opening }
 import ./page/panel { Panel }
 import ./page/settings
 import ./page/slice_view { SliceView }
@@ -11,6 +12,8 @@ import ./page/stage
 import ./rules/climate { Climate }
 import ./rules/seabed { Seabed }
 import ./world { World }
+
+with Opening = Afresh {}
 
 // No handler or task lets a century pass under any sea but the one on the page's chart.
 claim never uses World.step except [stage.pass_century]

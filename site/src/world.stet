@@ -44,8 +44,11 @@ pub spec fn waterline_in(century: Century, chart: Climate) -> Int {
   century * sinking + chart.levels[century]
 }
 
-pub fn World.new(seed: u16) -> World {
-  bare = Seabed(volcano.floors(seed))
+// A volcano that has no reef yet, and has sunk for this many centuries.
+pub fn World.new(seed: u16, century: Century = 0) -> World {
+  var bare = Seabed(volcano.floors(seed))
+  for _ in 0..century { bare.pass_century() }
+  bare.set_waterline(century * sinking)
   water = Sea(bare, Swell {})
   World { land: Land(water.depths), sea: water, seabed: bare, coral: Coral(seed), surf: Surf(seed) }
 }

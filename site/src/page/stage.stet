@@ -9,6 +9,7 @@ import ../rules/climate { Century }
 import ../rules/seabed { Budget, grows_fairly }
 import ../world { World, waterline_in }
 import ./hand
+import ./opening { Opening }
 import ./settings
 
 // A slow machine lets the ages pass more slowly, so that the page still answers.
@@ -47,8 +48,10 @@ task find_gpu {
 task play {
   restart on settings.island
 
-  var world = World(settings.island), painter: Painter? = none, losses_seen = @gpus_lost
-  @century = 0
+  start = Opening.start(settings.island)
+  var world = World(settings.island, start.century)
+  var painter: Painter? = none, losses_seen = @gpus_lost
+  (@century, @tally) = (start.century, start.tally)
   var last_frame = await Window.next_frame(), centuries_due = 0.0, counted_at = 0.0
   loop {
     now = await Window.next_frame()

@@ -1,0 +1,8 @@
+// Opens the first island late. Those that replace it start afresh.
+pub data Late { first: Start = Start {} }
+
+pub Late is Opening {
+  fn start(self, island: u16) -> Start {
+    if island == 1 { @first } else { Start {} }
+  }
+}
