@@ -16,6 +16,7 @@ The keyboard can do all of these. On the map, the arrows aim and Space presses, 
 ## The page's rules
 
 - **A pass is water that joins a lagoon to the open sea.** It's counted where the ebb has scoured a channel, part of it over 6 m deep, that's under water from end to end. A lagoon is at least a hundred cells of water that get under a fifth of the swell. So a dry lagoon has no passes, and nor has one that's cut off, or whose rim is too deep to shelter it. A gap that's dug while paused counts once the ebb has run through it. The counts are taken every 0.4 seconds, and at once when the sea is dragged.
+- **The ages end at year 1,200,000,** and "The ages have ended." then takes the place of the caption's story. Play, Fast, Storm and the forecasts are unavailable, Pause is lit, and Look replaces Storm if that was in hand. The chart stops at the present. Lava, Dig, Slice, Look, the swell and the present sea still work. New volcano makes everything available again, at the pace that was chosen before the end.
 
 ## Questions for the owner
 
@@ -25,7 +26,6 @@ The brief doesn't settle these.
 - **Is sand that has set into rock still smothering?** Here it isn't, so a lagoon's floor can recover. About a thousandth of the first island's coral lives on it. Otherwise such a cell would stay dead for good.
 - **Should rubble smother coral too?** Here only sand does, and about half of that coral lives on more than half a meter of loose rubble. Changing that would mean retuning the reef.
 - **Should what's dug out have a figure of its own?** It's counted under "Slid into the deep".
-- **Should the ages end?** They stop at year 1,200,000 with no notice. The ground and the sea can still be changed, but nothing grows and no storm comes.
 
 ## The rules, and what's proved
 
@@ -56,9 +56,10 @@ The proofs limit what the forces may do, and would all hold of a sea in which no
 - The story. Four islands are followed from volcano to atoll to drowned seamount, under swells from the weakest to the strongest. Ice ages strand the first island's reef and then outrun it, and it recovers. With the weakest swell as well, a fifth island sinks while the sea is still warm. None is captioned as a young volcano again once it has had a reef. Other islands and settings aren't followed to their ends.
 - The count of passes. It's compared with the exact answer on drawn rims, and on grown islands at every level of the sea it has to be 0 unless water can get into a lagoon.
 - What the page says. Its year, chapter, counts, sea level and mineral are compared with those of a twin, a world that the test runs beside it with the same sea and swell.
+- What the page offers once the ages have ended. The usual tests skip to the last few centuries, and `stet test --browser` also lives through them all.
 - What's shown. Tests open the page on a software GPU, and look in both pictures for land, water, coral, sand, surf, lava, steam, clouds, storms, currents, animals and the slice's age lines. On a grown reef the twin says where to look, so retuning doesn't mean finding pixels again. The tests of the young volcano do name places on the first island's coast.
 - Dragging, pinching, the wheel and the keyboard.
-- That the caption, the hint and the map's buttons fit the map and keep apart, in windows from 360 by 380 pixels up. Every chapter's caption is tried, with the line about colder seas and without it, at four widths and at each height where the layout changes. Only a caption's story may take more than one line.
+- That the caption, the hint and the map's buttons fit the map and keep apart, in windows from 360 by 380 pixels up. Every chapter's caption is tried, with the line about colder seas, without it and with the ending's notice, at four widths and at each height where the layout changes. Only a caption's story may take more than one line.
 
 The page hasn't been run on a real GPU.
 

@@ -14,6 +14,7 @@ html, body { margin: 0; }
 .caption h2 { margin: 0; font: 1.5rem/1.1 Georgia, "Liberation Serif", serif; text-shadow: 0 1px 6px #020a18; }
 .caption, #hint { padding: 0.5rem 0.7rem; border-radius: 0.5rem; background: #08142699; }
 #year, #counts { color: #f6e7bd; }
+#ending { font-weight: bold; }
 .tools { position: absolute; left: 0.75rem; bottom: 0.6rem; display: grid; justify-items: start; gap: 0.5rem; max-width: 14rem; pointer-events: none; }
 .tools .segmented { display: grid; height: auto; background: #081426cc; pointer-events: auto; }
 .tools button { justify-content: start; min-height: 2rem; }
@@ -92,7 +93,7 @@ aside .budget { gap: 0.2rem; }
 }
 @container (max-height: 16rem) {
   #hint { display: none; }
-  .caption { gap: 0; padding-block: 0.25rem; }
+  .caption { gap: 0; padding-block: 0.25rem; line-height: 1.3; }
   .caption h2 { font-size: 1.1rem; }
   .zoom { position: absolute; top: 3.5rem; right: 0; }
 }

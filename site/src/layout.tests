@@ -55,7 +55,7 @@ fn expect_to_fit_any_window(lines: [Text]) {
   tab = open_tab("/")
   expect tab.count(css("[aria-label=Map] button")) == 8
 
-  // Only the story may wrap. That leaves a line to spare for a viewer whose fonts are wider.
+  // Only the story may wrap, since the rest have to share the shortest map with the tools.
   expect tab.bounding_boxes(css(".caption > :not(.wide-only)")).all(line => line.height < 30.0)
 
   tab.press("2")  // Dig has the longest hint.
@@ -74,6 +74,7 @@ fn expect_to_fit_any_window(lines: [Text]) {
 }
 
 const long_counts = "100 islets · 100 passes"
+const ending = "The ages have ended."
 const colder_seas = "It has drifted into colder seas."
 
 fn with_long_counts(century: Century, chapter: Chapter) -> Start {
@@ -92,4 +93,11 @@ test "they also fit with the line about colder seas" {
   chapter = each(Chapter.all)
   Opening.first = with_long_counts(last_century - 1, chapter)
   expect_to_fit_any_window(["Year 1,199,900", chapter.title, colder_seas, long_counts])
+}
+
+test "and with the notice that the ages have ended" {
+  set_time_limit(10m)
+  chapter = each(Chapter.all)
+  Opening.first = with_long_counts(last_century, chapter)
+  expect_to_fit_any_window(["Year 1,200,000", chapter.title, ending, colder_seas, long_counts])
 }

@@ -43,6 +43,7 @@ test "left alone, a volcano becomes an atoll with islets and passes, and drowns 
   world.step(Climate(:gentle))
   expect world.century() == last_century and world.census() == Census { chapter: :drowned }
   expect world.coral.cover.all(cover => cover == 0)
+  expect (F64(world.seabed.budget.taken) * 3.6e-6).round() == 28_668.0
 
   // No more centuries will pass, so a storm would hang over the map for ever.
   expect world.storms.size == 0

@@ -7,6 +7,7 @@ import ../nature/storm
 import ../picture/marks { Brush }
 import ../picture/viewpoint { Viewpoint }
 import ../section { Cut }
+import ./stage
 
 // A cut has to be at least this many cells long.
 const shortest_cut = 6
@@ -45,7 +46,18 @@ pub fn brush() -> Brush {
   }
 }
 
-pub fn pick_up(chosen: Tool) { @tool = chosen }
+// A storm needs centuries to blow in.
+pub fn is_available(choice: Tool) -> Bool { choice != :storm or not stage.has_ended }
+
+pub fn pick_up(chosen: Tool) {
+  if is_available(chosen) { @tool = chosen }
+}
+
+task fall_back_to_looking {
+  run while not is_available(@tool)
+
+  @tool = :look
+}
 
 fn size_of(event: PointerEvent) -> Vec2 {
   vec2(F32(event.width), F32(event.height)).max(vec2(1, 1))

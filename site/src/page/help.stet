@@ -3,10 +3,11 @@ import widgets/dialog
 import widgets/shortcuts { Command }
 import ./hand { Tool }
 import ./settings { Pace }
+import ./stage
 
 type Shortcut = pick_up(Tool) | toggle(Pace) | explain
 
-const commands: List<Command<Shortcut>> = [
+const all_commands: List<Command<Shortcut>> = [
   Command { id: :pick_up(:lava), label: "Pour lava", keys: "1" },
   Command { id: :pick_up(:dig), label: "Dig", keys: "2" },
   Command { id: :pick_up(:storm), label: "Send a storm", keys: "3" },
@@ -17,13 +18,19 @@ const commands: List<Command<Shortcut>> = [
   Command { id: :explain, label: "Show this help", keys: "?" },
 ]
 
+live commands = all_commands.filter(command => match command.id {
+  :pick_up(tool) => hand.is_available(tool)
+  :toggle(_) => not stage.has_ended
+  :explain => true
+})
+
 var listener = shortcuts.Listener()
 var is_open = false
 
 pub fn open() { @is_open = true }
 
 pub fn press(key: KeyEvent) {
-  shortcut = @listener.press(key, commands) else return
+  shortcut = @listener.press(key, @commands) else return
   match shortcut {
     :pick_up(tool) => hand.pick_up(tool)
     :toggle(pace) => settings.set_pace(if settings.pace == pace { :steady } else { pace })
@@ -52,7 +59,7 @@ pub view Help() {
         "Tab to the map, aim with the arrow keys, and hold Space as you would the mouse's button. On "
         "the sea's chart, left and right choose an age, and up and down move its sea."
       </p>
-      <shortcuts.Sheet commands={commands}/>
+      <shortcuts.Sheet commands={@commands}/>
       <button on.click={@is_open = false}>"Close"</button>
     </dialog.Dialog>
   }

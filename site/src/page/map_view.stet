@@ -44,7 +44,12 @@ view Caption() {
   <div class="caption">
     <p id="year">"Year {(stage.century * 100).with_commas()}"</p>
     <h2>{stage.tally.chapter.title}</h2>
-    <p class="wide-only">{stage.tally.chapter.story}</p>
+    // The stories tell of coral that grows, or may recover, which it no longer can.
+    if stage.has_ended {
+      <p id="ending" role="status">"The ages have ended."</p>
+    } else {
+      <p class="wide-only">{stage.tally.chapter.story}</p>
+    }
     if stage.century >= coral.first_cold_century {
       <p>"It has drifted into colder seas."</p>
     }
@@ -58,7 +63,12 @@ view Toolbar() {
   <div class="tools">
     <div class="segmented" role="group" aria-label="Tool">
       for choice in Tool.all {
-        <button class="small" aria-pressed={hand.tool == choice} on.click={hand.pick_up(choice)}>
+        <button
+          class="small"
+          aria-pressed={hand.tool == choice}
+          disabled={not hand.is_available(choice)}
+          on.click={hand.pick_up(choice)}
+        >
           match choice {
             :lava => <Icon name={icons.flame}/>
             :dig => <Icon name={icons.shovel}/>

@@ -4,6 +4,7 @@ import ./budget_view { BudgetView }
 import ./help
 import ./sea_chart { SeaChart }
 import ./settings { Pace }
+import ./stage
 import ./swell_dial { SwellDial }
 
 pub view Panel() {
@@ -28,6 +29,7 @@ view TimeControls() {
       <button
         class="small"
         aria-pressed={settings.pace == choice}
+        disabled={stage.has_ended and choice != :paused}
         on.click={settings.set_pace(choice)}
       >
         match choice {

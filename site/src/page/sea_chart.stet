@@ -15,6 +15,9 @@ const units_a_meter = (height - 2.0 * margin) / F64(highest_meters - lowest_mete
 const units_a_key = 10.0
 const meters_a_key = 5.0
 
+// The curve stops at the present once there are no more ages to come.
+live last_x = if stage.has_ended { now_x } else { width }
+
 fn y_of(meters: F64) -> F64 { margin + (F64(highest_meters) - meters) * units_a_meter }
 fn meters_at(y: F64) -> F64 { F64(highest_meters) - (y - margin) / units_a_meter }
 
@@ -29,13 +32,15 @@ fn pull(x: F64, meters: F64) { settings.pull_sea(century_at(x), climate.to_level
 fn curve() -> Text {
   List
     .filled_by(141, k => F64(k) * width / 140.0)
+    .filter(x => x <= @last_x)
     .map(x => "{x},{y_of(level_at(x)).to_fixed(1)}")
     .join(" ")
 }
 
 pub view SeaChart() {
   var grip: (F64, F64)? = none
-  var handle_x = now_x
+  var chosen_x = now_x
+  live handle_x = min(@chosen_x, @last_x)
   live today = level_at(now_x).round().to_int_clamped(lowest_meters, highest_meters)
   live points = curve()
 
@@ -48,8 +53,8 @@ pub view SeaChart() {
   fn press(event: KeyEvent) {
     if event.ctrl or event.alt or event.meta { return }
     match event.key {
-      "ArrowLeft" => @handle_x = max(@handle_x - units_a_key, now_x)
-      "ArrowRight" => @handle_x = min(@handle_x + units_a_key, width)
+      "ArrowLeft" => @chosen_x = max(@handle_x - units_a_key, now_x)
+      "ArrowRight" => @chosen_x = min(@handle_x + units_a_key, @last_x)
       "ArrowUp" => pull(@handle_x, level_at(@handle_x) + meters_a_key)
       "ArrowDown" => pull(@handle_x, level_at(@handle_x) - meters_a_key)
       else => return
@@ -83,27 +88,36 @@ pub view SeaChart() {
       viewBox="0 0 {width} {height}"
       role="application"
       tabindex="0"
-      aria-label="Sea level through the ages. The arrow keys choose an age, and move its sea."
+      aria-label={
+        if stage.has_ended {
+          "Sea level through the ages. The up and down arrows move the present sea."
+        } else {
+          "Sea level through the ages. The arrow keys choose an age, and move its sea."
+        }
+      }
       on.keydown={press(event)}
       on.pointerdown={if event.button == 0 { hold(event) }}
       on.pointermove={if @grip is not none { hold(event) }}
       on.pointerup={@grip = none}
       on.pointercancel={@grip = none}
     >
-      <polygon class="water" points="0,{height} {@points} {width},{height}"/>
+      <polygon class="water" points="0,{height} {@points} {@last_x},{height}"/>
       <line x1="0" x2={width} y1={y_of(0.0)} y2={y_of(0.0)}/>
       <polyline points={@points}/>
       <rect class="past" width={now_x} height={height}/>
       <circle cx={now_x} cy={y_of(level_at(now_x))} r="6"/>
       <circle class="handle" cx={@handle_x} cy={y_of(level_at(@handle_x))} r="9"/>
       <text x="6" y="13">"past"</text>
-      <text x={now_x + 10.0} y="13">"drag the sea, now or in ages to come"</text>
+      <text x={now_x + 10.0} y="13">
+        if stage.has_ended { "drag the sea" } else { "drag the sea, now or in ages to come" }
+      </text>
     </svg>
     <div class="segmented" role="group" aria-label="Ages to come">
       for choice in Forecast.all {
         <button
           class="small"
           aria-pressed={settings.forecast == choice}
+          disabled={stage.has_ended}
           on.click={settings.set_forecast(choice)}
         >
           {choice.label}

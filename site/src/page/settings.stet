@@ -9,7 +9,10 @@ pub table Pace | label: Str | centuries_a_second: F64 {
   fast         | "Fast"     | 60.0
 }
 
-pub var pace = Pace.steady
+// This outlasts the end of the ages, so that the next island runs as the last one did.
+var chosen_pace = Pace.steady
+
+pub live pace = if stage.has_ended { Pace.paused } else { @chosen_pace }
 pub var swell_bearing = 60
 pub var swell_percent = 100
 pub live swell = Swell { from: F32(@swell_bearing), strength: F32(@swell_percent) / 100 }
@@ -21,7 +24,10 @@ pub var forecast: Forecast? = :gentle
 // The seed of the island that's wanted.
 pub var island: u16 = 1
 
-pub fn set_pace(chosen: Pace) { @pace = chosen }
+pub fn set_pace(chosen: Pace) {
+  if not stage.has_ended { @chosen_pace = chosen }
+}
+
 pub fn set_swell_bearing(degrees: Int) { @swell_bearing = degrees }
 pub fn set_swell_percent(percent: Int) { @swell_percent = percent }
 

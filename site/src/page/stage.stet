@@ -5,7 +5,7 @@ import ../census { Census }
 import ../picture/gauge { Gauge }
 import ../picture/map { Framing }
 import ../picture/painter { Painter }
-import ../rules/climate { Century }
+import ../rules/climate { Century, last_century }
 import ../rules/seabed { Budget, grows_fairly }
 import ../world { World, waterline_in }
 import ./hand
@@ -22,6 +22,7 @@ const milliseconds_between_counts = 400.0
 pub var has_gpu: Bool? = none
 var gpus_lost = 0
 pub var century: Century = 0
+pub live has_ended = @century == last_century
 pub var tally = Census {}
 pub var budget = Budget {}
 pub var gauge = Gauge {}

@@ -1,0 +1,125 @@
+// The page once the ages have ended.
+import test_tabs { BrowserTab, browser_only, css, open_tab, wait }
+import ./census { Census, Chapter }
+import ./looking { down_slice, is_hue, look, map_color, open_world, point_on_map }
+import ./page/opening { Late, Opening, Start }
+import ./rules/climate { last_century }
+
+with test_tabs, Opening = Late { first: Start { century: last_century } }
+
+const unavailable: List<Text> = ["Storm", "Play", "Fast", "Steady", "Gentle", "Ice ages"]
+
+fn pressed(tab: BrowserTab) -> List<Text> { tab.texts(css("[aria-pressed=true]:enabled")) }
+fn disabled(tab: BrowserTab) -> List<Text> { tab.texts(css("[aria-pressed]:disabled")) }
+
+// The caption's lines, apart from the counts.
+fn caption(tab: BrowserTab) -> List<Text> { tab.texts(css(".caption > :not(#counts)")) }
+
+fn last_caption(title: Str) -> List<Text> {
+  ["Year 1,200,000", title, "The ages have ended.", "It has drifted into colder seas."]
+}
+
+fn run_to_the_end(time: Duration) -> BrowserTab {
+  tab = open_world()
+  tab.click("Storm")
+  tab.click("Fast")
+  wait(time - 300ms)
+  expect disabled(tab) == [] and not tab.is_visible(css("#ending"))
+  wait(1s)
+  expect caption(tab) == last_caption("Drowned seamount")
+  expect disabled(tab) == unavailable and pressed(tab) == ["Look", "Pause"]
+  tab
+}
+
+fn expect_a_lava_island_that_stays_ended(tab: BrowserTab) {
+  tab.type("Sea level", "-100")
+  tab.press("1")
+  look(tab)
+  expect tab.texts(css("#sea-level")) == ["-100 m"]
+  expect is_hue(map_color(tab, (0, -4)), :ocean)
+
+  point_on_map(tab, (0, 0))
+  tab.pointer_down()
+  for _ in 0..12 {
+    wait(500ms)
+    expect caption(tab) == last_caption(tab.texts(css(".caption h2"))[0])
+  }
+
+  tab.pointer_up()
+  wait(4s)
+  look(tab)
+  expect caption(tab) == last_caption("Volcanic island")
+  expect is_hue(map_color(tab, (0, -4)), :basalt)
+  expect down_slice(tab, 0.5).lacks([:ocean]) == [:ocean]
+}
+
+fn expect_a_new_volcano_to_run_fast(tab: BrowserTab) {
+  for key in ["p", "f", "p"] { tab.press(key) }
+  tab.click("Pause")
+  tab.click("New volcano")
+  wait(1s)
+  expect tab.texts(css("#year, #ending")) == ["Year 6,000"]
+  expect disabled(tab) == [] and pressed(tab) == ["Lava", "Fast", "Gentle"]
+}
+
+test "the ages end with a notice, which stays through lava and goes with a new volcano" {
+  set_time_limit(10m)
+  Opening.first = Start { century: last_century - 60 }
+  tab = run_to_the_end(1s)
+  expect_a_lava_island_that_stays_ended(tab)
+  expect_a_new_volcano_to_run_fast(tab)
+}
+
+// This takes over ten minutes, so it's left to `stet test --browser`.
+test "the same goes for the first island, when it has lived through every century" {
+  browser_only()
+  set_time_limit(40m)
+  Opening.first = Start {}
+  tab = run_to_the_end(200s)
+  expect tab.texts(css("#taken")) == ["28,668"]
+  expect_a_lava_island_that_stays_ended(tab)
+  expect_a_new_volcano_to_run_fast(tab)
+}
+
+test "whatever the island has become, the last caption tells no story of coral" {
+  set_time_limit(3m)
+  chapter = each(Chapter.all)
+  Opening.first.tally = Census { chapter, islets: 1, passes: 2 }
+  tab = open_tab("/")
+  expect tab.texts(css(".caption > *")) == last_caption(chapter.title) + ["1 islet · 2 passes"]
+}
+
+test "no key brings back Storm, Play or Fast, and the other tools can still be chosen" {
+  tab = open_tab("/")
+  for (key, tool) in [
+    ("3", "Lava"), ("p", "Lava"), ("f", "Lava"), ("2", "Dig"), ("4", "Slice"), ("5", "Look"),
+  ] {
+    tab.press(key)
+    expect disabled(tab) == unavailable and pressed(tab) == [tool, "Pause"]
+  }
+
+  tab.press("?")
+  expect tab.texts(css("dialog dt"))
+    == ["Pour lava", "Dig", "Slice", "Look around", "Show this help"]
+}
+
+fn curve(tab: BrowserTab) -> Text { tab.attribute(css("#sea-chart polyline"), "points") else "" }
+
+test "the chart offers no ages to come, but the present sea and the swell can still be set" {
+  tab = open_tab("/")
+  tab.type("Sea level", "0")
+  tab.press_in(css("#sea-chart"), "right")
+  tab.press("down")
+  expect tab.texts(css("#sea-level, #sea-chart text")) == ["-5 m", "past", "drag the sea"]
+  expect curve(tab).ends_with(" 70,42.2")
+  expect tab.attribute(css("#sea-chart .handle"), "cx") == "70"
+
+  tab.point_at(css("#sea-chart"), 70.0, 7.0)
+  tab.pointer_down()
+  tab.pointer_up()
+  tab.type("Swell from", "270")
+  expect tab.texts(css("#sea-level, #swell-from")) == ["50 m", "W"]
+
+  tab.click("New volcano")
+  expect tab.has_text(css("#sea-chart"), "ages to come") and curve(tab).contains(" 280,")
+}
