@@ -17,12 +17,13 @@ The keyboard can do all of these. On the map, the arrows aim and Space presses, 
 
 - **A pass is water that joins a lagoon to the open sea.** It's counted where the ebb has scoured a channel, part of it over 6 m deep, that's under water from end to end. A lagoon is at least a hundred cells of water that get under a fifth of the swell. So a dry lagoon has no passes, and nor has one that's cut off, or whose rim is too deep to shelter it. A gap that's dug while paused counts once the ebb has run through it. The counts are taken every 0.4 seconds, and at once when the sea is dragged.
 - **The ages end at year 1,200,000,** and "The ages have ended." then takes the place of the caption's story. Play, Fast, Storm and the forecasts are unavailable, Pause is lit, and Look replaces Storm if that was in hand. The chart stops at the present. Lava, Dig, Slice, Look, the swell and the present sea still work. New volcano makes everything available again, at the pace that was chosen before the end.
+- **New volcano asks first,** and no century passes while it does. Keep or Escape leaves everything as it was. It doesn't ask once the ages have ended, or before year 10,000 if the viewer hasn't used Lava, Dig or Storm on this island or bent its sea by hand. Choosing a forecast isn't bending it, and doesn't undo having bent it.
 
 ## Questions for the owner
 
 The brief doesn't settle these.
 
-- **Should an island be kept?** A reload loses it, and "New volcano" replaces it and any hand-drawn sea without asking. It could ask first, or save the island.
+- **Should an island be kept?** A reload loses it.
 - **Is sand that has set into rock still smothering?** Here it isn't, so a lagoon's floor can recover. About a thousandth of the first island's coral lives on it. Otherwise such a cell would stay dead for good.
 - **Should rubble smother coral too?** Here only sand does, and about half of that coral lives on more than half a meter of loose rubble. Changing that would mean retuning the reef.
 - **Should what's dug out have a figure of its own?** It's counted under "Slid into the deep".
@@ -40,6 +41,7 @@ The ground is kept in whole millimeters, and can only be changed through `site/s
 - **The buried history is kept.** Beds lie in order of age, none is dated in the future, and none can be changed while another lies on it.
 - A pull on the sea's curve gives the gripped century just the level that's asked for, and moves no other century past that level or away from it.
 - No tool leaves coral alive on ground that it has raised or lowered, and no storm outlasts the last century.
+- **New volcano never replaces an island that's been worked on without a yes,** unless its ages have ended. Any tool that changes the ground or sends a storm marks the island for good, and so does any pull on its sea. That a mark is only cleared for a new island is only tested.
 - Settling the water between centuries changes nothing, unless the sea's level or the swell has been changed.
 - Rounding the mineral for the page keeps each figure within one of the truth, and the figures still add up.
 
@@ -57,6 +59,7 @@ The proofs limit what the forces may do, and would all hold of a sea in which no
 - The count of passes. It's compared with the exact answer on drawn rims, and on grown islands at every level of the sea it has to be 0 unless water can get into a lagoon.
 - What the page says. Its year, chapter, counts, sea level and mineral are compared with those of a twin, a world that the test runs beside it with the same sea and swell.
 - What the page offers once the ages have ended. The usual tests skip to the last few centuries, and `stet test --browser` also lives through them all.
+- That New volcano asks from year 10,000, doesn't ask when there's nothing to lose, and holds the ages while it asks.
 - What's shown. Tests open the page on a software GPU, and look in both pictures for land, water, coral, sand, surf, lava, steam, clouds, storms, currents, animals and the slice's age lines. On a grown reef the twin says where to look, so retuning doesn't mean finding pixels again. The tests of the young volcano do name places on the first island's coast.
 - Dragging, pinching, the wheel and the keyboard.
 - That the caption, the hint and the map's buttons fit the map and keep apart, in windows from 360 by 380 pixels up. Every chapter's caption is tried, with the line about colder seas, without it and with the ending's notice, at four widths and at each height where the layout changes. Only a caption's story may take more than one line.

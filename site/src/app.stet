@@ -1,5 +1,6 @@
 // The page.
 import extra/panes { Pane, Panes }
+import widgets/dialog
 import ./nature/shaping
 import ./nature/slopes
 import ./page/help { Help }
@@ -26,6 +27,13 @@ claim never uses Climate.follow except [settings.set_forecast]
 // Mineral only reaches the deep by sliding off the map's edge, or by being dug out.
 claim never uses Seabed.spill except [slopes.slide, shaping.dig]
 
+// The viewer's work is never lost without their yes, unless its ages have ended.
+claim before settings.raise_new_island() {
+  dialog.confirm returned true
+    or stage.has_ended
+    or not (stage.is_worked_on or settings.was_sea_bent)
+}
+
 const pictures = [Pane { label: "Map", least: 160 }, Pane { label: "Slice", size: 210, least: 90 }]
 
 view Page() {
@@ -39,5 +47,6 @@ view Page() {
     </div>
     <Panel/>
     <Help/>
+    <dialog.ConfirmDialog/>
   </main>
 }

@@ -160,6 +160,7 @@ test "the page tells the year, the island's chapter and a budget that adds up" {
   expect taken == reef + rubble + sand + deep and reef > sand > rubble > 0
 
   tab.click("New volcano")
+  tab.click("Replace")
   wait(1s)
   expect tab.texts(css("#year, h2, #taken")) == ["Year 0", "Volcanic island", "0"]
 }

@@ -26,6 +26,7 @@ pub type World {
   pub readonly coral: Coral,
   pub readonly land: Land,
   pub readonly storms: List<Storm> = [],
+  pub readonly is_worked_on: Bool = false,
   surf: Surf,
   pub swell: Swell = Swell {},
 }
@@ -38,6 +39,11 @@ pub type World {
   }
   // No tool leaves coral alive on ground that it has buried or taken away.
   claim every method except [step, blow_storms] { lives_undisturbed(@coral, old @seabed, @seabed) }
+  // Any tool that changes the ground or the weather leaves word of it, and that's never forgotten.
+  claim every method except [step, blow_storms, start_storm] {
+    @is_worked_on or (@seabed.columns == old @seabed.columns and identical(@storms, old @storms))
+  }
+  claim every method { @is_worked_on or not old @is_worked_on }
 
 // The height on the island at which the sea stands in a century, by the chart of its level.
 pub spec fn waterline_in(century: Century, chart: Climate) -> Int {
@@ -100,7 +106,7 @@ fn World.blow_storms(edit self) {
 }
 
 // One storm too many takes the place of the oldest.
-pub fn World.start_storm(edit self, place: Vec2) {
+fn World.start_storm(edit self, place: Vec2) {
   if @century() == last_century { return }
   if @storms.size == most_storms { _ = @storms.remove(0) }
   @storms.push(Storm(place))
@@ -135,11 +141,18 @@ pub fn World.settle_water(edit self, chart: Climate) {
 pub fn World.erupt(edit self, place: Vec2, seconds: F32) {
   shaping.erupt(edit @seabed, edit @land, edit @coral, place, seconds * 75)
   @sea.refresh(@seabed, @swell)
+  @is_worked_on = true
 }
 
 pub fn World.dig(edit self, place: Vec2, seconds: F32) {
   shaping.dig(edit @seabed, edit @land, edit @coral, place, seconds * 130)
   @sea.refresh(@seabed, @swell)
+  @is_worked_on = true
+}
+
+pub fn World.send_storm(edit self, place: Vec2) {
+  @start_storm(place)
+  @is_worked_on = true
 }
 
 pub fn World.cool(edit self, seconds: F32) { @land.cool(seconds) }

@@ -24,7 +24,7 @@ pub var tool = Tool.lava
 pub var viewpoint = Viewpoint {}
 pub var cut = Cut {}
 
-var storms_called = List<Vec2>()
+pub var storms_called = List<Vec2>()
 var pointers = gestures.Pointers.new()
 
 // Where on the map the pointer went down, for as long as it's held.

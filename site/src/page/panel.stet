@@ -15,7 +15,7 @@ pub view Panel() {
     <SwellDial/>
     <BudgetView/>
     <footer>
-      <button class="small" on.click={settings.raise_new_island()}>
+      <button class="small" on.click={settings.replace_island()}>
         <Icon name={icons.mountain}/>"New volcano"
       </button>
       <button class="small" on.click={help.open()}><Icon name={icons.info}/>"About"</button>

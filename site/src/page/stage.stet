@@ -23,6 +23,7 @@ pub var has_gpu: Bool? = none
 var gpus_lost = 0
 pub var century: Century = 0
 pub live has_ended = @century == last_century
+pub var is_worked_on = false
 pub var tally = Census {}
 pub var budget = Budget {}
 pub var gauge = Gauge {}
@@ -52,7 +53,8 @@ task play {
   start = Opening.start(settings.island)
   var world = World(settings.island, start.century)
   var painter: Painter? = none, losses_seen = @gpus_lost
-  (@century, @tally) = (start.century, start.tally)
+  (@century, @tally, @is_worked_on) = (start.century, start.tally, false)
+  _ = hand.take_storms()  // They were meant for the last island.
   var last_frame = await Window.next_frame(), centuries_due = 0.0, counted_at = 0.0
   loop {
     now = await Window.next_frame()
@@ -78,13 +80,14 @@ task play {
 
 // The first centuries go slowly, so that there's time to see the reef take hold.
 fn centuries_a_second() -> F64 {
+  if settings.replace_island.running { return 0.0 }
   full = settings.pace.centuries_a_second
   if settings.pace == :steady { min(full, 2.5 + F64(@century) / 12.0) } else { full }
 }
 
 fn use_tool(edit world: World, seconds: F32) {
   world.cool(seconds)
-  for target in hand.take_storms() { world.start_storm(target) }
+  for target in hand.take_storms() { world.send_storm(target) }
   place = hand.working_at else return
   match hand.tool {
     :lava => world.erupt(place, seconds)
@@ -109,6 +112,9 @@ fn advance(edit world: World, edit centuries_due: F64) {
   claim @century == world.seabed.century
   claim world.seabed.waterline == waterline_in(@century, settings.sea_levels)
 
+  // The page knows of any work that the viewer has done on it.
+  claim @is_worked_on == world.is_worked_on
+
   world.swell = settings.swell
   started_in = world.century()
   while centuries_due >= 1.0 {
@@ -122,7 +128,7 @@ fn advance(edit world: World, edit centuries_due: F64) {
   // The water answers the viewer even while no time passes.
   if world.century() == started_in { world.settle_water(settings.sea_levels) }
 
-  @century = world.century()
+  (@century, @is_worked_on) = (world.century(), world.is_worked_on)
 }
 
 fn paint(edit kept: Painter?, world: World, seconds: F64) {
