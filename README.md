@@ -13,22 +13,17 @@ A volcanic island sinks while its reef builds upward. Surf breaks the reef into 
 
 The keyboard can do all of these. On the map, the arrows aim and Space presses, and on the sea's chart they choose an age and move its sea.
 
-## The page's rules
+## Rules and limits
 
 - **A pass is water that joins a lagoon to the open sea.** It's counted where the ebb has scoured a channel, part of it over 6 m deep, that's under water from end to end. A lagoon is at least a hundred cells of water that get under a fifth of the swell. So a dry lagoon has no passes, and nor has one that's cut off, or whose rim is too deep to shelter it. A gap that's dug while paused counts once the ebb has run through it. The counts are taken every 0.4 seconds, and at once when the sea is dragged.
 - **The ages end at year 1,200,000,** and "The ages have ended." then takes the place of the caption's story. Play, Fast, Storm and the forecasts are unavailable, Pause is lit, and Look replaces Storm if that was in hand. The chart stops at the present. Lava, Dig, Slice, Look, the swell and the present sea still work. New volcano makes everything available again, at the pace that was chosen before the end.
 - **New volcano asks first,** and no century passes while it does. Keep or Escape leaves everything as it was. It doesn't ask once the ages have ended, or before year 10,000 if the viewer hasn't used Lava, Dig or Storm on this island or bent its sea by hand. Choosing a forecast isn't bending it, and doesn't undo having bent it.
+- **A reload starts afresh.** No island is saved.
+- **Light reaches 60 m, and half a meter of loose sand smothers a cell.** Only loose sand does, so coral can live on rubble, and on sand that has set into rock. That still counts as sand in the figures.
+- **What's dug out is tipped into the deep,** and is counted under "Slid into the deep".
+- **A bed that's worn or dug down keeps its dates,** so the slice's ages within it can be out by up to 12,000 years.
 
-## Questions for the owner
-
-The brief doesn't settle these.
-
-- **Should an island be kept?** A reload loses it.
-- **Is sand that has set into rock still smothering?** Here it isn't, so a lagoon's floor can recover. About a thousandth of the first island's coral lives on it. Otherwise such a cell would stay dead for good.
-- **Should rubble smother coral too?** Here only sand does, and about half of that coral lives on more than half a meter of loose rubble. Changing that would mean retuning the reef.
-- **Should what's dug out have a figure of its own?** It's counted under "Slid into the deep".
-
-## The rules, and what's proved
+## What's proved
 
 The ground is kept in whole millimeters, and can only be changed through `site/src/rules/seabed.stet`. These are proved, for every call that returns:
 
@@ -44,8 +39,6 @@ The ground is kept in whole millimeters, and can only be changed through `site/s
 - **New volcano never replaces an island that's been worked on without a yes,** unless its ages have ended. Any tool that changes the ground or sends a storm marks the island for good, and so does any pull on its sea. That a mark is only cleared for a new island is only tested.
 - Settling the water between centuries changes nothing, unless the sea's level or the swell has been changed.
 - Rounding the mineral for the page keeps each figure within one of the truth, and the figures still add up.
-
-The brief gives no numbers. Here light reaches 60 m, and half a meter of loose sand smothers a cell. Sand that has set into rock still counts as sand in the figures. A bed that's worn or dug down keeps its dates, so the slice's ages within it can be out by up to 12,000 years.
 
 The proofs limit what the forces may do, and would all hold of a sea in which nothing grew or moved. They stop short of the pictures and the markup. None of these rules depends on a check at run time.
 
