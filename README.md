@@ -36,7 +36,7 @@ The ground is kept in whole millimeters, and can only be changed through `site/s
 - **The buried history is kept.** Beds lie in order of age, none is dated in the future, and none can be changed while another lies on it.
 - A pull on the sea's curve gives the gripped century just the level that's asked for, and moves no other century past that level or away from it.
 - No tool leaves coral alive on ground that it has raised or lowered, and no storm outlasts the last century.
-- **New volcano never replaces an island that's been worked on without a yes,** unless its ages have ended. Any tool that changes the ground or sends a storm marks the island for good, and so does any pull on its sea. That a mark is only cleared for a new island is only tested.
+- **New volcano never replaces an island that's been worked on without a yes,** unless its ages have ended. Any tool that changes the ground or sends a storm marks the island as worked on, and so does any pull on its sea. That the page keeps those marks until there's a new island is only tested.
 - Settling the water between centuries changes nothing, unless the sea's level or the swell has been changed.
 - Rounding the mineral for the page keeps each figure within one of the truth, and the figures still add up.
 
@@ -49,7 +49,7 @@ The proofs limit what the forces may do, and would all hold of a sea in which no
 - That living coral, as it's drawn, is only found where reef could grow in the century that has just ended, and that the water is drawn at the present one's level. So coral outlives a drag of the sea until a century passes.
 - That the frame rate doesn't change the story, given the same actions in the same centuries. How much lava is poured or ground is dug does go by the viewer's clock.
 - The story. Four islands are followed from volcano to atoll to drowned seamount, under swells from the weakest to the strongest. Ice ages strand the first island's reef and then outrun it, and it recovers. With the weakest swell as well, a fifth island sinks while the sea is still warm. None is captioned as a young volcano again once it has had a reef. Other islands and settings aren't followed to their ends.
-- The count of passes. It's compared with the exact answer on drawn rims, and on grown islands at every level of the sea it has to be 0 unless water can get into a lagoon.
+- The count of passes. It's compared with the exact answer on drawn rims, and on two grown islands, with the sea dragged to every fifth meter, it has to be 0 unless water can get into a lagoon.
 - What the page says. Its year, chapter, counts, sea level and mineral are compared with those of a twin, a world that the test runs beside it with the same sea and swell.
 - What the page offers once the ages have ended. The usual tests skip to the last few centuries, and `stet test --browser` also lives through them all.
 - That New volcano asks from year 10,000, doesn't ask when there's nothing to lose, and holds the ages while it asks.

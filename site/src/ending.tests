@@ -32,8 +32,8 @@ fn run_to_the_end(time: Duration) -> BrowserTab {
 }
 
 fn expect_a_lava_island_that_stays_ended(tab: BrowserTab) {
+  tab.press("1")  // The focus was on Fast when that became unavailable.
   tab.type("Sea level", "-100")
-  tab.press("1")
   look(tab)
   expect tab.texts(css("#sea-level")) == ["-100 m"]
   expect is_hue(map_color(tab, (0, -4)), :ocean)
