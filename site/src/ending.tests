@@ -31,7 +31,7 @@ fn run_to_the_end(time: Duration) -> BrowserTab {
   tab
 }
 
-fn expect_a_lava_island_that_stays_ended(tab: BrowserTab) {
+fn expect_a_lava_island_that_stays_ended(tab: BrowserTab, title: Str) {
   tab.press("1")  // The focus was on Fast when that became unavailable.
   tab.type("Sea level", "-100")
   look(tab)
@@ -48,7 +48,7 @@ fn expect_a_lava_island_that_stays_ended(tab: BrowserTab) {
   tab.pointer_up()
   wait(4s)
   look(tab)
-  expect caption(tab) == last_caption("Volcanic island")
+  expect caption(tab) == last_caption(title)
   expect is_hue(map_color(tab, (0, -4)), :basalt)
   expect down_slice(tab, 0.5).lacks([:ocean]) == [:ocean]
 }
@@ -66,18 +66,18 @@ test "the ages end with a notice, which stays through lava and goes with a new v
   set_time_limit(10m)
   Opening.first = Start { century: last_century - 60 }
   tab = run_to_the_end(1s)
-  expect_a_lava_island_that_stays_ended(tab)
+  expect_a_lava_island_that_stays_ended(tab, "Volcanic island")
   expect_a_new_volcano_to_run_fast(tab)
 }
 
-// This takes over ten minutes, so it's left to `stet test --browser`.
+// This takes about ten minutes, so it's left to `stet test --browser`.
 test "the same goes for the first island, when it has lived through every century" {
   browser_only()
   set_time_limit(40m)
   Opening.first = Start {}
   tab = run_to_the_end(200s)
   expect tab.texts(css("#taken")) == ["28,668"]
-  expect_a_lava_island_that_stays_ended(tab)
+  expect_a_lava_island_that_stays_ended(tab, "Sunken reef")
   expect_a_new_volcano_to_run_fast(tab)
 }
 
