@@ -4,7 +4,7 @@ A volcanic island sinks while its reef builds upward. Surf breaks the reef into 
 
     stet run      # serves it at http://127.0.0.1:8080
     stet prove    # proves the rules
-    stet test     # takes several minutes, and needs Chromium
+    stet test     # takes ten to thirty minutes, and needs Chromium
 
 - **Shape the volcano** by pouring lava or digging, at any age, or send a **storm** against the reef.
 - **Drag the sea's level** on its chart, now or in ages to come. It eases back once you let go. A reef keeps up with a slow rise, and drowns under a sudden one that lasts.

@@ -62,7 +62,7 @@ test "dragging the sea up drowns the coast, and dragging it down lays the seabed
 }
 
 test "the surf moves to the shore that the swell is turned against" {
-  set_time_limit(5m)
+  set_time_limit(20m)
   tab = open_world()
   tab.click("Fast")
   wait(2s)

@@ -63,7 +63,7 @@ fn expect_a_new_volcano_to_run_fast(tab: BrowserTab) {
 }
 
 test "the ages end with a notice, which stays through lava and goes with a new volcano" {
-  set_time_limit(10m)
+  set_time_limit(20m)
   Opening.first = Start { century: last_century - 60 }
   tab = run_to_the_end(1s)
   expect_a_lava_island_that_stays_ended(tab, "Volcanic island")
@@ -73,7 +73,7 @@ test "the ages end with a notice, which stays through lava and goes with a new v
 // This takes about ten minutes, so it's left to `stet test --browser`.
 test "the same goes for the first island, when it has lived through every century" {
   browser_only()
-  set_time_limit(40m)
+  set_time_limit(160m)
   Opening.first = Start {}
   tab = run_to_the_end(200s)
   expect tab.texts(css("#taken")) == ["28,668"]

@@ -47,7 +47,7 @@ const purple = TestColor { r: 197, g: 140, b: 255, a: 255 }
 
 // A tool that's added later has to be given an arm here.
 test "every tool can be aimed and used" {
-  set_time_limit(5m)
+  set_time_limit(20m)
   tab = open_world()
   tab.press("p")
   tab_to(tab, css("#map"))

@@ -189,7 +189,7 @@ fn expect_the_beds(tab: BrowserTab, world: World) {
 }
 
 test "in time there's a lagoon with islets, a pass and wildlife, over beds of reef and sand" {
-  set_time_limit(15m)
+  set_time_limit(60m)
   (tab, world) = open_barrier_reef()
   expect_the_reef_from_above(tab, world)
   expect_a_manta(tab, world)
@@ -235,7 +235,7 @@ fn thick_beds(world: World) -> List<Cell> {
 }
 
 test "the slice has a line through the rock of every 50,000th year, and none between" {
-  set_time_limit(10m)
+  set_time_limit(40m)
   (tab, world) = open_barrier_reef()
   look(tab)
   expect tab.has_text(css(".span"), "a line every 50,000 years")

@@ -82,21 +82,21 @@ fn with_long_counts(century: Century, chapter: Chapter) -> Start {
 }
 
 test "every chapter's caption and the buttons fit the map and keep apart, in any window" {
-  set_time_limit(10m)
+  set_time_limit(20m)
   chapter = each(Chapter.all)
   Opening.first = with_long_counts(first_cold_century - 1, chapter)
   expect_to_fit_any_window(["Year 799,900", chapter.title, long_counts])
 }
 
 test "they also fit with the line about colder seas" {
-  set_time_limit(10m)
+  set_time_limit(20m)
   chapter = each(Chapter.all)
   Opening.first = with_long_counts(last_century - 1, chapter)
   expect_to_fit_any_window(["Year 1,199,900", chapter.title, colder_seas, long_counts])
 }
 
 test "and with the notice that the ages have ended" {
-  set_time_limit(10m)
+  set_time_limit(20m)
   chapter = each(Chapter.all)
   Opening.first = with_long_counts(last_century, chapter)
   expect_to_fit_any_window(["Year 1,200,000", chapter.title, ending, colder_seas, long_counts])

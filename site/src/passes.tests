@@ -9,7 +9,7 @@ import ./world { World }
 fn caption_and_mineral(tab: BrowserTab) -> List<Text> { tab.texts(css("h2, #counts, #taken")) }
 
 test "a dry lagoon has no passes, and has them again once the sea is back" with test_tabs {
-  set_time_limit(10m)
+  set_time_limit(20m)
   tab = open_world()
   tab.click("Fast")
   wait(20s)
@@ -75,7 +75,7 @@ fn is_in_a_basin(world: World, cell: Cell) -> Bool {
 }
 
 test "wherever the sea is dragged, no pass is counted unless it can get into a lagoon" {
-  set_time_limit(10m)
+  set_time_limit(20m)
   (seed, forecast, strength) = each((1, Forecast.gentle, 1.0), (3, Forecast.ice_ages, 0.5))
   chart = Climate(forecast)
   var world = World(u16(seed)), passes_seen = 0

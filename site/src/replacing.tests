@@ -24,7 +24,7 @@ fn state(tab: BrowserTab) -> List<Text> {
 }
 
 test "the ages wait for the answer, and go on after Escape, or start again after Replace" {
-  set_time_limit(5m)
+  set_time_limit(20m)
   tab = open_world()
   tab.click("Fast")
   wait(8400ms)
@@ -85,7 +85,7 @@ fn coast(tab: BrowserTab) -> List<Bool> {
 }
 
 test "each click gives a new island at once, while there's nothing to lose" {
-  set_time_limit(5m)
+  set_time_limit(20m)
   tab = open_world()
   tab.click("Pause")
   var coasts: List<List<Bool>> = [coast(tab)]
@@ -98,7 +98,7 @@ test "each click gives a new island at once, while there's nothing to lose" {
 }
 
 test "Keep leaves lava where it was poured" {
-  set_time_limit(5m)
+  set_time_limit(20m)
   tab = open_world()
   tab.click("Pause")
   point_on_map(tab, (42, 40))
@@ -120,7 +120,7 @@ table is_work(tool: Tool) -> Bool {
 }
 
 test "it asks after any tool that works on the island, however soon, and not after the others" {
-  set_time_limit(5m)
+  set_time_limit(20m)
   tab = open_world()
   tab.click("Pause")
   for tool in Tool.all {

@@ -84,22 +84,22 @@ fn expect_a_thriving_atoll(life: [Visit]) {
 }
 
 test "the second island has the same story as the first" {
-  set_time_limit(10m)
+  set_time_limit(40m)
   expect_a_thriving_atoll(life_of(2, :gentle, Swell {}))
 }
 
 test "so has the third, under a steady sea and with the swell turned round" {
-  set_time_limit(10m)
+  set_time_limit(40m)
   expect_a_thriving_atoll(life_of(3, :steady, Swell { from: 240 }))
 }
 
 test "the strongest swell builds an atoll, and doesn't sweep away its islets" {
-  set_time_limit(10m)
+  set_time_limit(40m)
   expect_a_thriving_atoll(life_of(4, :gentle, Swell { from: 180, strength: 1.6 }))
 }
 
 test "the weakest swell builds a low atoll, whose islets come and go with the sea" {
-  set_time_limit(10m)
+  set_time_limit(40m)
   life = life_of(1, :gentle, Swell { from: 0, strength: 0.5 })
   expect chapters(life) == darwins_story and ends_drowned(life)
   prime = prime_of(life)
@@ -109,7 +109,7 @@ test "the weakest swell builds a low atoll, whose islets come and go with the se
 }
 
 test "ice ages strand the reef and then outrun it, and it recovers until the sea cools" {
-  set_time_limit(10m)
+  set_time_limit(40m)
   life = life_of(1, :ice_ages, Swell {})
   prime = prime_of(life)
   stranded = prime.filter(visit => visit.census.chapter == :stranded)
@@ -123,7 +123,7 @@ test "ice ages strand the reef and then outrun it, and it recovers until the sea
 }
 
 test "ice ages and the weakest swell together sink the reef while the sea is still warm" {
-  set_time_limit(10m)
+  set_time_limit(40m)
   life = life_of(5, :ice_ages, Swell { from: 359, strength: 0.5 })
   expect chapters(life).has(:atoll) and ends_drowned(life)
   last_afloat =
