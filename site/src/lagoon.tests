@@ -178,7 +178,8 @@ fn slice_through(tab: BrowserTab, cell: Cell) -> F64 {
 }
 
 fn reef_in(world: World, cell: Cell) -> Int {
-  world.seabed.columns[cell].beds.sum(bed => if bed.material == :reef { bed.thickness } else { 0 })
+  world.seabed.columns[cell].rock.list()
+    .sum(bed => if bed.material == :reef { bed.thickness } else { 0 })
 }
 
 fn expect_the_beds(tab: BrowserTab, world: World) {
@@ -200,7 +201,7 @@ test "in time there's a lagoon with islets, a pass and wildlife, over beds of re
 
 // The height on the island of the rock that was laid in a century, in millimeters.
 fn height_in(column: Column, century: Int) -> Int {
-  column.floor + column.beds.sum(bed => if bed.ended <= century {
+  column.floor + column.rock.list().sum(bed => if bed.ended <= century {
     bed.thickness
   } else {
     bed.thickness * max(century - bed.began, 0) / max(bed.ended - bed.began, 1)
@@ -225,7 +226,8 @@ fn thick_beds(world: World) -> List<Cell> {
   cells_where(
     cell => corner_of(cell).1 == 0 and [cell, cell - grid.side].all(other => {
       column = world.seabed.columns[other]
-      rubble = column.beds.sum(bed => if bed.material == :rubble { bed.thickness } else { 0 })
+      rubble =
+        column.rock.list().sum(bed => if bed.material == :rubble { bed.thickness } else { 0 })
       rubble < 10_000
         and [0, 250, 500, 750].all(
           century => height_in(column, century + 250) - height_in(column, century) > 10_000

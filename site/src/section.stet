@@ -1,7 +1,8 @@
 // Reads the buried beds along a line across the map, for the slice to draw.
 import shading { Vec2, floor, mix, vec2 }
 import ./grid { meters }
-import ./rules/column { Bed, Column }
+import ./rules/column { Column }
+import ./rules/pile { Bed }
 import ./rules/seabed { Seabed }
 
 // A section is a row of cores, each of which is cut into equal samples from the volcano's floor up
@@ -55,7 +56,7 @@ fn add_column(edit core: [Sample], ground: Column, now: Size, weight: F32) {
   ]
 
   var height: F32 = 0
-  for bed in ground.beds { height = add_bed(edit core, bed, height, scale, weight) }
+  for bed in ground.rock.list() { height = add_bed(edit core, bed, height, scale, weight) }
   for bed in loose { height = add_bed(edit core, bed, height, scale, weight) }
 }
 

@@ -109,7 +109,7 @@ test "the mineral is all in the ground or the deep, whatever the viewer does" {
   in_the_ground = world.seabed.columns.sum(
     column => column.rubble
       + column.sand
-      + column.beds.filter(bed => bed.material != :basalt).sum(bed => bed.thickness)
+      + column.rock.list().filter(bed => bed.material != :basalt).sum(bed => bed.thickness)
   )
   expect 0 < world.seabed.budget.taken == in_the_ground + world.seabed.budget.deep
   expect world.sea.ebb.murk.all(murk => 0 <= murk <= 1)
@@ -175,7 +175,7 @@ test "no reef dates from a century in which the chart says that its place was dr
   world.settle_water(chart)
   for _ in 0..5 { world.step(chart) }
   expect world.seabed.columns.count(
-    column => column.beds.any(
+    column => column.rock.list().any(
       bed => bed.material == :reef and column.floor >= bed.ended * 80 + chart.levels[bed.ended]
     )
   ) == 0

@@ -1,37 +1,37 @@
 // The ground under one cell of the map: the volcano's floor, the beds of rock that have been laid
 // on it, and the loose rubble and sand on top. Heights and amounts are in whole millimeters, and
 // heights are measured on the island, so they stay the same as it sinks.
+import ./pile { Bed, Material, Pile }
 
-pub type Material = basalt | reef | rubble | sand
 pub type Sediment = rubble | sand
 
 // A bed is closed after this many centuries, so that a slice can tell the ages apart.
 const longest_bed = 120
 
-// `began` and `ended` are the centuries in which the bed's bottom and its top were laid.
-pub data Bed { material: Material, thickness: Size, began: Size, ended: Size }
-
 pub type Column {
   pub readonly floor: Int,
-  pub readonly beds: List<Bed> = [],
+  pub readonly rock: Pile = Pile(),
   pub readonly rock_top: Int,
   pub readonly rubble: Size = 0,
   pub readonly sand: Size = 0,
 }
-  claim @rock_top == @floor + @beds.sum(bed => bed.thickness)
+  claim @rock_top == @floor + @beds().sum(bed => bed.thickness)
   // Every bed has some rock in it, and none is younger than the one above it.
-  claim every bed in @beds { bed.thickness > 0 and bed.began <= bed.ended }
-  claim every index in 1..@beds.size { @beds[index - 1].ended <= @beds[index].began }
+  claim every bed in @beds() { bed.thickness > 0 and bed.began <= bed.ended }
+  claim every index in 1..@beds().size { @beds()[index - 1].ended <= @beds()[index].began }
+
+// From the bottom up.
+pub spec fn Column.beds(self) -> [Bed] { @rock.beds() }
 
 // No rock was laid after this century.
 pub spec fn Column.is_laid_by(self, century: Int) -> Bool {
-  every bed in @beds { bed.ended <= century }
+  every bed in @beds() { bed.ended <= century }
 }
 
 // Every bed that lay under another is still there, just as it was.
 pub spec fn keeps_buried(before: Column, after: Column) -> Bool {
-  every index in 0..before.beds.size - 1 {
-    index < after.beds.size and after.beds[index] == before.beds[index]
+  every index in 0..before.beds().size - 1 {
+    index < after.beds().size and after.beds()[index] == before.beds()[index]
   }
 }
 
@@ -39,7 +39,7 @@ pub fn Column.new(floor: Int) -> Column { Column { floor, rock_top: floor } }
 
 // What `top` returns, for claims, in which it can't overflow.
 pub spec fn Column.height(self) -> Int {
-  @floor + @beds.sum(bed => bed.thickness) + @rubble + @sand
+  @floor + @beds().sum(bed => bed.thickness) + @rubble + @sand
 }
 
 pub fn Column.top(self) -> Int {
@@ -53,11 +53,11 @@ pub fn Column.loose(self, sediment: Sediment) -> Size {
 }
 
 // The kind of rock that lies under the loose rubble and sand.
-pub fn Column.bedrock(self) -> Material { @beds.last()?.material else :basalt }
+pub fn Column.bedrock(self) -> Material { @rock.last()?.material else :basalt }
 
 // How much of a material the column holds, whether it's loose or buried.
 pub spec fn Column.holds(self, material: Material) -> Int {
-  @beds.sum(bed => if bed.material == material { bed.thickness } else { 0 })
+  @beds().sum(bed => if bed.material == material { bed.thickness } else { 0 })
     + (if material == :rubble { @rubble } else { 0 })
     + (if material == :sand { @sand } else { 0 })
 }
@@ -76,9 +76,11 @@ pub fn Column.take_loose(edit self, sediment: Sediment, wanted: Size) -> Size {
 // Adds rock on top of the beds, underneath whatever is loose.
 pub fn Column.lay(edit self, material: Material, amount: Size, century: Size) {
   proved require @is_laid_by(century)
-  claim @is_laid_by(century) and keeps_buried(old self, self) and @beds.size >= old @beds.size
+  claim @is_laid_by(century)
+    and keeps_buried(old self, self)
+    and @beds().size >= (old self).beds().size
   claim if amount > 0 {
-    @beds.last() is some(bed) and bed.material == material and bed.ended == century
+    @beds().last() is some(bed) and bed.material == material and bed.ended == century
   }
 
   claim every kind: Material {
@@ -90,12 +92,12 @@ pub fn Column.lay(edit self, material: Material, amount: Size, century: Size) {
 
   if amount == 0 { return }
   @rock_top += amount
-  last = @beds.size - 1
-  if last >= 0 and @beds[last].material == material and century - @beds[last].began < longest_bed {
-    @beds[last].thickness += amount
-    @beds[last].ended = century
+  if @rock.last() is some(last)
+      and last.material == material
+      and century - last.began < longest_bed {
+    @rock.resize_last(last.thickness + amount, century)
   } else {
-    @beds.push(Bed { material, thickness: amount, began: century, ended: century })
+    @rock.push(Bed { material, thickness: amount, began: century, ended: century })
   }
 }
 
@@ -110,21 +112,25 @@ pub fn Column.chip(edit self, wanted: Size) -> Size {
     @holds(kind) == (old self).holds(kind) - (if kind == old @bedrock() { result } else { 0 })
   }
 
-  claim result == min(wanted, (old @beds).last()?.thickness else 0)
+  claim result == min(wanted, (old self).beds().last()?.thickness else 0)
   claim @height() == (old self).height() - result
   claim @floor == old @floor and @rubble == old @rubble and @sand == old @sand
 
-  last = @beds.size - 1
-  if last < 0 { return 0 }
-  amount = min(wanted, @beds[last].thickness)
+  last = @rock.last() else return 0
+  amount = min(wanted, last.thickness)
   @rock_top -= amount
-  if amount == @beds[last].thickness { _ = @beds.pop() } else { @beds[last].thickness -= amount }
+  if amount == last.thickness {
+    @rock.pop()
+  } else {
+    @rock.resize_last(last.thickness - amount, last.ended)
+  }
+
   amount
 }
 
 // Raises or lowers the volcano itself, which can only be reached where no bed covers it.
 pub fn Column.move_floor(edit self, rise: Int) {
-  require @beds.is_empty()
+  require @rock.is_empty()
 
   @floor += rise
   @rock_top += rise

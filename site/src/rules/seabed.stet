@@ -1,6 +1,6 @@
 // The whole seabed, and the account of its mineral. Other modules can only change a Seabed through
 // these methods, so the rules here hold whatever the waves, the storms or the viewer ask for.
-import ./column { Column, Material, Sediment, keeps_buried }
+import ./column { Column, Sediment, keeps_buried }
 
 // Coral gets too little light below this depth, in millimeters.
 pub const light_reach = 60_000
@@ -90,7 +90,7 @@ spec fn gains_loose(before: Column, after: Column, sediment: Sediment, gain: Int
 }
 
 spec fn keeps_rock(before: Column, after: Column) -> Bool {
-  after.floor == before.floor and after.beds == before.beds
+  after.floor == before.floor and after.beds() == before.beds()
 }
 
 // The column holds as much reef, rubble and sand as it did, whether loose or buried.
@@ -154,8 +154,13 @@ pub fn Seabed.pass_century(edit self) {
 // come loose again, and basalt is too hard to break.
 pub fn Seabed.shatter(edit self, cell: Size, wanted: Size) {
   spec before = (old @columns)[cell]
-  spec rock = before.beds.last()?.material else :basalt
-  spec broken = if rock == :basalt { 0 } else { min(wanted, before.beds.last()?.thickness else 0) }
+  spec rock = before.beds().last()?.material else :basalt
+  spec broken = if rock == :basalt {
+    0
+  } else {
+    min(wanted, before.beds().last()?.thickness else 0)
+  }
+
   claim gains_loose(before, @columns[cell], if rock == :sand { :sand } else { :rubble }, broken)
   claim @columns[cell].holds(:reef)
     == before.holds(:reef) - (if rock == :reef { broken } else { 0 })
@@ -236,7 +241,7 @@ pub fn Seabed.pour_lava(edit self, cell: Size, amount: Size) {
   @cement(:rubble, cell, @columns[cell].rubble)
   @cement(:sand, cell, @columns[cell].sand)
   edit column = @columns[cell]
-  if column.beds.is_empty() {
+  if column.rock.is_empty() {
     column.move_floor(amount)
   } else {
     column.lay(:basalt, amount, @century)
@@ -246,7 +251,7 @@ pub fn Seabed.pour_lava(edit self, cell: Size, amount: Size) {
 // Takes away basalt, if that's the cell's highest rock. It holds none of the sea's mineral.
 pub fn Seabed.quarry(edit self, cell: Size, wanted: Size) {
   spec before = (old @columns)[cell]
-  spec cut = match before.beds.last() {
+  spec cut = match before.beds().last() {
     some(bed) => if bed.material == :basalt { min(wanted, bed.thickness) } else { 0 }
     none => wanted
   }
@@ -256,7 +261,7 @@ pub fn Seabed.quarry(edit self, cell: Size, wanted: Size) {
   claim keeps_mineral(before, @columns[cell]) and changes_only(old self, self, [cell])
 
   edit column = @columns[cell]
-  if column.beds.is_empty() {
+  if column.rock.is_empty() {
     column.move_floor(-wanted)
   } else if column.bedrock() == :basalt {
     _ = column.chip(wanted)

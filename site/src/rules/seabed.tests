@@ -32,7 +32,7 @@ test "mineral passes from reef to rubble, to sand, and into the deep" {
 test "lava seals sand under it, and quarrying uncovers it again" {
   var seabed = sandy_seabed(300)
   seabed.pour_lava(0, 2000)
-  expect seabed.columns[0].beds.map(bed => bed.material) == [:sand, :basalt]
+  expect seabed.columns[0].rock.list().map(bed => bed.material) == [:sand, :basalt]
   seabed.shatter(0, 9000)
   expect seabed.columns[0].rubble + seabed.columns[0].sand == 0
 
@@ -48,6 +48,6 @@ test "beds remember when they were laid" {
     seabed.pass_century()
   }
 
-  expect seabed.columns[0].beds.map(bed => (bed.thickness, bed.began, bed.ended))
+  expect seabed.columns[0].rock.list().map(bed => (bed.thickness, bed.began, bed.ended))
     == [(1200, 0, 119), (800, 120, 199)]
 }
