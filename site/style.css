@@ -36,10 +36,30 @@ aside footer { display: flex; gap: 0.5rem; margin-top: auto; }
 aside .segmented { display: flex; width: 100%; }
 .segmented { background: #11233f; }
 .segmented [aria-pressed="true"] { background: #13688f; }
-aside footer button { background: #1a3358; }
+aside footer button, .ways button { background: #1a3358; }
 aside button { flex: 1; }
 dialog { background: #11233f; }
 h1 { margin: 0; font: italic 1.35rem Georgia, "Liberation Serif", serif; color: #f6e7bd; }
+
+/* There's room for all 26 stops from the start, so that the sea's chart never moves under a drag. */
+aside #timeline { gap: 0.3rem; margin-top: -0.3rem; padding: 0; border: 0; }
+#timeline p { margin: 0; font-variant-numeric: tabular-nums; white-space: nowrap; }
+#stop-name { font-size: 0.75rem; }
+.stops { display: grid; grid-template: repeat(3, 1.75rem) / repeat(9, 1fr); gap: 2px; padding: 3px; border-radius: 0.5rem; background: #11233f; }
+.stops button { min-width: 0; min-height: 0; padding: 0; border-radius: 0.3rem; font-size: 0.65rem; text-align: center; color: #081426; background: var(--swatch); }
+.stops [aria-current="true"] { font-weight: bold; box-shadow: inset 0 0 0 2px #081426, 0 0 0 2px white; }
+.chapter-volcano { --swatch: #d9795b; }
+.chapter-fringing { --swatch: #8fc35a; }
+.chapter-barrier { --swatch: #f29cb0; }
+.chapter-almost_atoll { --swatch: #f2c14e; }
+.chapter-atoll { --swatch: #5fe0dc; }
+.chapter-stranded { --swatch: #f6efd8; }
+.chapter-flooded { --swatch: #b59cf0; }
+.chapter-drowning { --swatch: #5d9cf0; }
+.chapter-drowned { --swatch: #8793a8; }
+.ways { display: flex; gap: 0.5rem; }
+.tip { pointer-events: none; }
+aside svg[aria-disabled="true"] { opacity: 0.6; pointer-events: none; }
 
 .reading { display: grid; grid-template-columns: auto 1fr 3rem; align-items: center; gap: 0.5rem; }
 .reading > * { grid-column: auto; }

@@ -1,6 +1,8 @@
 // The page.
 import extra/panes { Pane, Panes }
 import widgets/dialog
+import widgets/tooltips
+import ./history { History }
 import ./nature/shaping
 import ./nature/slopes
 import ./page/help { Help }
@@ -17,12 +19,12 @@ import ./world { World }
 with Opening = Afresh {}
 
 // No handler or task lets a century pass under any sea but the one on the page's chart.
-claim never uses World.step except [stage.pass_century]
+claim never uses World.step except [History.pass_century]
 claim never uses Seabed.grow except [World.step]
 
 // The chart is only bent by these two, which claim that they leave its past alone.
-claim never uses Climate.pull except [settings.pull_sea, settings.set_forecast]
-claim never uses Climate.follow except [settings.set_forecast]
+claim never uses Climate.pull except [History.pull_sea, History.set_forecast]
+claim never uses Climate.follow except [History.set_forecast]
 
 // Mineral only reaches the deep by sliding off the map's edge, or by being dug out.
 claim never uses Seabed.spill except [slopes.slide, shaping.dig]
@@ -30,8 +32,8 @@ claim never uses Seabed.spill except [slopes.slide, shaping.dig]
 // The viewer's work is never lost without their yes, unless its ages have ended.
 claim before settings.raise_new_island() {
   dialog.confirm returned true
-    or stage.has_ended
-    or not (stage.is_worked_on or settings.was_sea_bent)
+    or settings.history.century == climate.last_century
+    or not (stage.is_worked_on or settings.history.choices.was_sea_bent)
 }
 
 const pictures = [Pane { label: "Map", least: 160 }, Pane { label: "Slice", size: 210, least: 90 }]
@@ -48,5 +50,6 @@ view Page() {
     <Panel/>
     <Help/>
     <dialog.ConfirmDialog/>
+    <tooltips.Tooltips popup_class="tip"/>
   </main>
 }

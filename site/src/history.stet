@@ -20,8 +20,7 @@ fn Choices.swell(self) -> Swell {
   Swell { from: F32(@swell_bearing), strength: F32(@swell_percent) / 100 }
 }
 
-// Brings a world's water up to date with these, while no time passes.
-pub fn Choices.settle_water(self, edit world: World) {
+fn Choices.settle_water(self, edit world: World) {
   world.swell = @swell()
   world.settle_water(@sea_levels)
 }
@@ -119,6 +118,13 @@ pub fn History.pass_century(edit self, edit world: World) {
   }
 
   @century = world.century()
+}
+
+// Brings the latest world's water up to date with the viewer's choices, while no time passes.
+pub fn History.settle_water(self, edit world: World) {
+  require @visiting is none and world.century() == @century
+
+  @choices.settle_water(edit world)
 }
 
 // ## The sea, which can't be changed while looking back

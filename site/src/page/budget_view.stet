@@ -1,7 +1,7 @@
 // Where the sea's mineral has gone. It's also the key to the slice's colors.
 import ../grid
 import ../rules/seabed { Budget }
-import ./stage
+import ./shown
 
 table Store | label: Str {
   reef      | "Reef"
@@ -53,12 +53,12 @@ expect volumes(Budget {
 }) == [18, 4, 12, 2]
 
 pub view BudgetView() {
-  live amounts = volumes(stage.budget)
+  live amounts = volumes(shown.budget)
 
   <section class="budget" aria-label="Mineral">
     <p>
       <span>"Mineral from the sea " <small class="muted">"million m³"</small></span>
-      <b id="taken">{volume(stage.budget.taken).with_commas()}</b>
+      <b id="taken">{volume(shown.budget.taken).with_commas()}</b>
     </p>
     <div class="bar">
       for store in Store.all {

@@ -7,7 +7,7 @@ import ../nature/storm
 import ../picture/marks { Brush }
 import ../picture/viewpoint { Viewpoint }
 import ../section { Cut }
-import ./stage
+import ./settings
 
 // A cut has to be at least this many cells long.
 const shortest_cut = 6
@@ -46,8 +46,13 @@ pub fn brush() -> Brush {
   }
 }
 
-// A storm needs centuries to blow in.
-pub fn is_available(choice: Tool) -> Bool { choice != :storm or not stage.has_ended }
+pub fn is_available(choice: Tool) -> Bool {
+  match choice {
+    :lava | :dig => not settings.is_looking_back
+    :storm => settings.can_time_pass  // It needs centuries to blow in.
+    :slice | :look => true
+  }
+}
 
 pub fn pick_up(chosen: Tool) {
   if is_available(chosen) { @tool = chosen }

@@ -3,7 +3,6 @@ import widgets/dialog
 import widgets/shortcuts { Command }
 import ./hand { Tool }
 import ./settings { Pace }
-import ./stage
 
 type Shortcut = pick_up(Tool) | toggle(Pace) | explain
 
@@ -20,7 +19,7 @@ const all_commands: List<Command<Shortcut>> = [
 
 live commands = all_commands.filter(command => match command.id {
   :pick_up(tool) => hand.is_available(tool)
-  :toggle(_) => not stage.has_ended
+  :toggle(_) => settings.can_time_pass
   :explain => true
 })
 

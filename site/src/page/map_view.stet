@@ -5,6 +5,7 @@ import extra/zoomable/buttons
 import ../nature/coral
 import ../picture/viewpoint { closest_zoom }
 import ./hand { Tool }
+import ./shown
 import ./stage
 
 pub view MapView() {
@@ -42,19 +43,19 @@ pub view MapView() {
 
 view Caption() {
   <div class="caption">
-    <p id="year">"Year {(stage.century * 100).with_commas()}"</p>
-    <h2>{stage.tally.chapter.title}</h2>
+    <p id="year">"Year {(shown.century * 100).with_commas()}"</p>
+    <h2>{shown.tally.chapter.title}</h2>
     // The stories tell of coral that grows, or may recover, which it no longer can.
-    if stage.has_ended {
+    if shown.has_ended {
       <p id="ending" role="status">"The ages have ended."</p>
     } else {
-      <p class="wide-only">{stage.tally.chapter.story}</p>
+      <p class="wide-only">{shown.tally.chapter.story}</p>
     }
-    if stage.century >= coral.first_cold_century {
+    if shown.century >= coral.first_cold_century {
       <p>"It has drifted into colder seas."</p>
     }
     <p id="counts">
-      "{stage.tally.islets.with_noun("islet", "islets")} · {stage.tally.passes.with_noun("pass", "passes")}"
+      "{shown.tally.islets.with_noun("islet", "islets")} · {shown.tally.passes.with_noun("pass", "passes")}"
     </p>
   </div>
 }

@@ -4,13 +4,14 @@ import ./budget_view { BudgetView }
 import ./help
 import ./sea_chart { SeaChart }
 import ./settings { Pace }
-import ./stage
 import ./swell_dial { SwellDial }
+import ./timeline { Timeline }
 
 pub view Panel() {
   <aside>
     <h1>"Keeping Up With the Sea"</h1>
     <TimeControls/>
+    <Timeline/>
     <SeaChart/>
     <SwellDial/>
     <BudgetView/>
@@ -29,7 +30,7 @@ view TimeControls() {
       <button
         class="small"
         aria-pressed={settings.pace == choice}
-        disabled={stage.has_ended and choice != :paused}
+        disabled={not settings.can_time_pass and choice != :paused}
         on.click={settings.set_pace(choice)}
       >
         match choice {

@@ -1,7 +1,7 @@
 // A chart of the sea's level, whose present and future can be dragged.
 import ../rules/climate { Century, Forecast, highest_meters, last_century, lowest_meters }
 import ./settings
-import ./stage
+import ./shown
 
 // The chart's own units. The present stays at `now_x`, and the ages slide past it.
 const width = 280.0
@@ -16,16 +16,16 @@ const units_a_key = 10.0
 const meters_a_key = 5.0
 
 // The curve stops at the present once there are no more ages to come.
-live last_x = if stage.has_ended { now_x } else { width }
+live last_x = if shown.has_ended { now_x } else { width }
 
 fn y_of(meters: F64) -> F64 { margin + (F64(highest_meters) - meters) * units_a_meter }
 fn meters_at(y: F64) -> F64 { F64(highest_meters) - (y - margin) / units_a_meter }
 
 fn century_at(x: F64) -> Century {
-  (F64(stage.century) + (x - now_x) * centuries_a_unit).to_int_clamped(0, last_century)
+  (F64(shown.century) + (x - now_x) * centuries_a_unit).to_int_clamped(0, last_century)
 }
 
-fn level_at(x: F64) -> F64 { F64(settings.sea_levels.levels[century_at(x)]) / 1000.0 }
+fn level_at(x: F64) -> F64 { F64(shown.choices.sea_levels.levels[century_at(x)]) / 1000.0 }
 
 fn pull(x: F64, meters: F64) { settings.pull_sea(century_at(x), climate.to_level(meters)) }
 
@@ -51,7 +51,7 @@ pub view SeaChart() {
   }
 
   fn press(event: KeyEvent) {
-    if event.ctrl or event.alt or event.meta { return }
+    if event.ctrl or event.alt or event.meta or settings.is_looking_back { return }
     match event.key {
       "ArrowLeft" => @chosen_x = max(@handle_x - units_a_key, now_x)
       "ArrowRight" => @chosen_x = min(@handle_x + units_a_key, @last_x)
@@ -65,7 +65,7 @@ pub view SeaChart() {
 
   // A pointer that's held still keeps the sea where it is, as the centuries pass under it.
   task keep_holding {
-    restart on stage.century
+    restart on shown.century
 
     if @grip is some((x, meters)) { pull(x, meters) }
   }
@@ -79,6 +79,7 @@ pub view SeaChart() {
         min={lowest_meters}
         max={highest_meters}
         value={Int(@today)}
+        disabled={settings.is_looking_back}
         on.input={pull(now_x, F64(value))}
       />
       <span id="sea-level">"{@today} m"</span>
@@ -88,15 +89,18 @@ pub view SeaChart() {
       viewBox="0 0 {width} {height}"
       role="application"
       tabindex="0"
+      aria-disabled={settings.is_looking_back}
       aria-label={
-        if stage.has_ended {
+        if settings.is_looking_back {
+          "Sea level through the ages, as it was then."
+        } else if shown.has_ended {
           "Sea level through the ages. The up and down arrows move the present sea."
         } else {
           "Sea level through the ages. The arrow keys choose an age, and move its sea."
         }
       }
       on.keydown={press(event)}
-      on.pointerdown={if event.button == 0 { hold(event) }}
+      on.pointerdown={if event.button == 0 and not settings.is_looking_back { hold(event) }}
       on.pointermove={if @grip is not none { hold(event) }}
       on.pointerup={@grip = none}
       on.pointercancel={@grip = none}
@@ -109,15 +113,21 @@ pub view SeaChart() {
       <circle class="handle" cx={@handle_x} cy={y_of(level_at(@handle_x))} r="9"/>
       <text x="6" y="13">"past"</text>
       <text x={now_x + 10.0} y="13">
-        if stage.has_ended { "drag the sea" } else { "drag the sea, now or in ages to come" }
+        if settings.is_looking_back {
+          "as it was then"
+        } else if shown.has_ended {
+          "drag the sea"
+        } else {
+          "drag the sea, now or in ages to come"
+        }
       </text>
     </svg>
     <div class="segmented" role="group" aria-label="Ages to come">
       for choice in Forecast.all {
         <button
           class="small"
-          aria-pressed={settings.forecast == choice}
-          disabled={stage.has_ended}
+          aria-pressed={shown.choices.forecast == choice}
+          disabled={not settings.can_time_pass}
           on.click={settings.set_forecast(choice)}
         >
           {choice.label}

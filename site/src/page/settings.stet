@@ -1,8 +1,10 @@
-// What the viewer has chosen for the world.
+// What the viewer has chosen for the world, and the history that it has had.
 import widgets/dialog
-import ../nature/waves { Swell }
-import ../rules/climate { Century, Climate, Forecast, Level }
+import ../history { Choices, History }
+import ../rules/climate { Century, Forecast, Level, last_century }
+import ../world { World }
 import ./hand
+import ./opening { Opening }
 import ./stage
 
 pub table Pace | label: Str | centuries_a_second: F64 {
@@ -11,57 +13,43 @@ pub table Pace | label: Str | centuries_a_second: F64 {
   fast         | "Fast"     | 60.0
 }
 
-// This outlasts the end of the ages, so that the next island runs as the last one did.
+// This outlasts looking back and the end of the ages, so that the next island runs as the last did.
 var chosen_pace = Pace.steady
 
-pub live pace = if stage.has_ended { Pace.paused } else { @chosen_pace }
-pub var swell_bearing = 60
-pub var swell_percent = 100
-pub live swell = Swell { from: F32(@swell_bearing), strength: F32(@swell_percent) / 100 }
-pub var sea_levels = Climate(:gentle)
-
-// This is none once the viewer has bent the curve by hand.
-pub var forecast: Forecast? = :gentle
-
-// Unlike `forecast`, this still remembers a drag after a forecast has been chosen.
-pub var was_sea_bent = false
+pub live pace = if @can_time_pass { @chosen_pace } else { Pace.paused }
 
 // The seed of the island that's wanted.
 pub var island: u16 = 1
 
+pub var history = first_history(1, Choices {})
+pub live is_looking_back = @history.visiting is not none
+pub live can_time_pass = not @is_looking_back and @history.century < last_century
+
+fn first_history(seed: u16, choices: Choices) -> History {
+  start = Opening.start(seed)
+  History(World(seed, start.century), start.tally, choices)
+}
+
 pub fn set_pace(chosen: Pace) {
-  if not stage.has_ended { @chosen_pace = chosen }
+  if @can_time_pass { @chosen_pace = chosen }
 }
 
-pub fn set_swell_bearing(degrees: Int) { @swell_bearing = degrees }
-pub fn set_swell_percent(percent: Int) { @swell_percent = percent }
-
-// The centuries that the island has lived through still have the sea that its coral grew in.
-spec fn keeps_the_past(before: Climate, after: Climate, now: Century) -> Bool {
-  every past in 0..now { after.levels[past] == before.levels[past] }
-}
-
-pub fn pull_sea(century: Century, level: Level) {
-  claim keeps_the_past(old @sea_levels, @sea_levels, stage.century)
-  claim @was_sea_bent
-
-  @sea_levels.pull(stage.century, century, level)
-  (@forecast, @was_sea_bent) = (none, true)
-}
-
-pub fn set_forecast(chosen: Forecast) {
-  claim keeps_the_past(old @sea_levels, @sea_levels, stage.century)
-
-  @sea_levels.follow(stage.century, chosen)
-  @forecast = chosen
-}
+pub fn set_swell_bearing(degrees: Int) { @history.set_swell_bearing(degrees) }
+pub fn set_swell_percent(percent: Int) { @history.set_swell_percent(percent) }
+pub fn pull_sea(century: Century, level: Level) { @history.pull_sea(century, level) }
+pub fn set_forecast(chosen: Forecast) { @history.set_forecast(chosen) }
+pub fn pass_century(edit world: World) { @history.pass_century(edit world) }
+pub fn look_back(stop: Size) { @history.visit(stop) }
+pub fn return_to_latest() { @history.visit(none) }
 
 // An island that has been left alone isn't worth asking about before this century.
 const first_century_worth_keeping = 100
 
 fn has_something_to_lose() -> Bool {
-  is_touched = stage.is_worked_on or not hand.storms_called.is_empty() or @was_sea_bent
-  not stage.has_ended and (is_touched or stage.century >= first_century_worth_keeping)
+  is_touched =
+    stage.is_worked_on or not hand.storms_called.is_empty() or @history.choices.was_sea_bent
+  @history.century < last_century
+    and (is_touched or @history.century >= first_century_worth_keeping)
 }
 
 // No century passes while this waits for an answer.
@@ -82,8 +70,6 @@ pub action replace_island() {
 }
 
 pub fn raise_new_island() {
-  kept = @forecast else Forecast.gentle
   @island = @island +% 1
-  @sea_levels = Climate(kept)
-  (@forecast, @was_sea_bent) = (kept, false)
+  @history = first_history(@island, @history.choices.for_next_island())
 }

@@ -5,12 +5,11 @@ import ../census { Census }
 import ../picture/gauge { Gauge }
 import ../picture/map { Framing }
 import ../picture/painter { Painter }
-import ../rules/climate { Century, last_century }
-import ../rules/seabed { Budget, grows_fairly }
+import ../rules/seabed { Budget }
 import ../world { World, waterline_in }
 import ./hand
-import ./opening { Opening }
 import ./settings
+import ./shown
 
 // A slow machine lets the ages pass more slowly, so that the page still answers.
 const most_centuries_a_frame = 6.0
@@ -21,11 +20,12 @@ const milliseconds_between_counts = 400.0
 
 pub var has_gpu: Bool? = none
 var gpus_lost = 0
-pub var century: Century = 0
-pub live has_ended = @century == last_century
+
+// These three are the latest world's, whichever moment is shown.
 pub var is_worked_on = false
 pub var tally = Census {}
 pub var budget = Budget {}
+
 pub var gauge = Gauge {}
 var slice_canvas: HTMLCanvasElement? = none
 var map_canvas: HTMLCanvasElement? = none
@@ -50,10 +50,10 @@ task find_gpu {
 task play {
   restart on settings.island
 
-  start = Opening.start(settings.island)
-  var world = World(settings.island, start.century)
-  var painter: Painter? = none, losses_seen = @gpus_lost
-  (@century, @tally, @is_worked_on) = (start.century, start.tally, false)
+  start = settings.history.last_stop()
+  var world = copy start.world
+  var painter: Painter? = none, losses_seen = @gpus_lost, stop_seen: Size? = none
+  (@tally, @budget, @is_worked_on) = (start.tally, world.seabed.budget, world.is_worked_on)
   _ = hand.take_storms()  // They were meant for the last island.
   var last_frame = await Window.next_frame(), centuries_due = 0.0, counted_at = 0.0
   loop {
@@ -66,8 +66,19 @@ task play {
     if replace(edit losses_seen, @gpus_lost) != @gpus_lost { painter = none }
     if @has_gpu != true { continue }
 
+    // A painter eases from one frame to the next, so another moment needs a new one.
+    if replace(edit stop_seen, settings.history.visiting) != settings.history.visiting {
+      painter = none
+    }
+
+    if shown.stop is some(stop) {
+      paint(edit painter, stop.world, seconds)
+      continue
+    }
+
     centuries_due += min(seconds * centuries_a_second(), most_centuries_a_frame)
-    is_sea_dragged = world.seabed.waterline != world.charted_waterline(settings.sea_levels)
+    is_sea_dragged =
+      world.seabed.waterline != world.charted_waterline(settings.history.choices.sea_levels)
     use_tool(edit world, F32(seconds))
     advance(edit world, edit centuries_due)
     paint(edit painter, world, seconds)
@@ -82,7 +93,11 @@ task play {
 fn centuries_a_second() -> F64 {
   if settings.replace_island.running { return 0.0 }
   full = settings.pace.centuries_a_second
-  if settings.pace == :steady { min(full, 2.5 + F64(@century) / 12.0) } else { full }
+  if settings.pace == :steady {
+    min(full, 2.5 + F64(settings.history.century) / 12.0)
+  } else {
+    full
+  }
 }
 
 fn use_tool(edit world: World, seconds: F32) {
@@ -96,39 +111,29 @@ fn use_tool(edit world: World, seconds: F32) {
   }
 }
 
-// app.stet claims that the page has no other way to let a century pass.
-fn pass_century(edit world: World) {
-  claim grows_fairly(
-    old world.seabed,
-    world.seabed,
-    waterline_in(old world.seabed.century, settings.sea_levels),
-  )
-
-  world.step(settings.sea_levels)
-}
-
 fn advance(edit world: World, edit centuries_due: F64) {
   // Whether or not any time passes, the world is left in the year and the sea that the page shows.
-  claim @century == world.seabed.century
-  claim world.seabed.waterline == waterline_in(@century, settings.sea_levels)
+  claim settings.history.century == world.seabed.century
+  claim world.seabed.waterline
+    == waterline_in(settings.history.century, settings.history.choices.sea_levels)
 
   // The page knows of any work that the viewer has done on it.
   claim @is_worked_on == world.is_worked_on
 
-  world.swell = settings.swell
   started_in = world.century()
   while centuries_due >= 1.0 {
     invariant world.seabed.century == started_in
-      or world.seabed.waterline == waterline_in(world.seabed.century, settings.sea_levels)
+      or world.seabed.waterline
+        == waterline_in(world.seabed.century, settings.history.choices.sea_levels)
 
-    pass_century(edit world)
+    settings.pass_century(edit world)
     centuries_due -= 1.0
   }
 
   // The water answers the viewer even while no time passes.
-  if world.century() == started_in { world.settle_water(settings.sea_levels) }
+  if world.century() == started_in { settings.history.settle_water(edit world) }
 
-  (@century, @is_worked_on) = (world.century(), world.is_worked_on)
+  @is_worked_on = world.is_worked_on
 }
 
 fn paint(edit kept: Painter?, world: World, seconds: F64) {

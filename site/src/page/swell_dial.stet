@@ -1,6 +1,7 @@
 // A compass and two sliders that set the prevailing swell.
 import math { tau }
 import ./settings
+import ./shown
 
 const compass_points = ["N", "NE", "E", "SE", "S", "SW", "W", "NW"]
 
@@ -18,6 +19,7 @@ pub view SwellDial() {
       viewBox="-50 -50 100 100"
       role="img"
       aria-label="A compass that shows where the swell comes from"
+      aria-disabled={settings.is_looking_back}
       on.pointerdown={
         if event.button != 0 { return }
         @is_held = true
@@ -29,10 +31,10 @@ pub view SwellDial() {
     >
       <circle class="face" r="42"/>
       <circle class="atoll" r="7"/>
-      <g transform="rotate({settings.swell_bearing})">
+      <g transform="rotate({shown.choices.swell_bearing})">
         <path
           d="M-22-31q22 9 44 0M-18-23q18 8 36 0M-13-16q13 6 26 0"
-          stroke-width={F64(settings.swell_percent) / 45.0}
+          stroke-width={F64(shown.choices.swell_percent) / 45.0}
         />
         <circle class="knob" cy="-42" r="7"/>
       </g>
@@ -44,10 +46,11 @@ pub view SwellDial() {
         aria-label="Swell from"
         min="0"
         max="359"
-        value={settings.swell_bearing}
+        value={shown.choices.swell_bearing}
+        disabled={settings.is_looking_back}
         on.input={settings.set_swell_bearing(value)}
       />
-      <span id="swell-from">{compass_points[(settings.swell_bearing + 22) / 45 % 8]}</span>
+      <span id="swell-from">{compass_points[(shown.choices.swell_bearing + 22) / 45 % 8]}</span>
     </label>
     <label class="reading">
       <span>"Force"</span>
@@ -56,10 +59,11 @@ pub view SwellDial() {
         aria-label="Force of the swell"
         min="50"
         max="160"
-        value={settings.swell_percent}
+        value={shown.choices.swell_percent}
+        disabled={settings.is_looking_back}
         on.input={settings.set_swell_percent(value)}
       />
-      <span id="swell-force">"{settings.swell_percent}%"</span>
+      <span id="swell-force">"{shown.choices.swell_percent}%"</span>
     </label>
   </section>
 }

@@ -1,0 +1,173 @@
+// The timeline: looking back, and going on from a stop.
+import test_tabs { BrowserTab, css, open_tab, wait }
+import ./looking { down_slice, drag_on_map, is_hue, look, map_color, open_world, point_on_map }
+import ./page/opening { Late, Opening, Start }
+
+with test_tabs, Opening = Late {}
+
+fn stop(year: Str) -> Text { css(".stops [aria-label^='Year {year} ·']") }
+
+fn stop_names(tab: BrowserTab) -> List<Text> {
+  List.filled_by(tab.count(css(".stops button")), index => tab.name_of(css("#stop-{index}")))
+}
+
+// The year, the chapter, the counts, the sea and the mineral.
+fn figures(tab: BrowserTab) -> List<Text> {
+  tab.texts(css("#year, h2, #counts, #sea-level, #taken"))
+}
+
+fn pressed(tab: BrowserTab) -> List<Text> { tab.texts(css("[aria-pressed=true]")) }
+fn status(tab: BrowserTab) -> Text { tab.texts(css("#looking-back"))[0] }
+
+fn curve(tab: BrowserTab) -> Text {
+  tab.attribute(css("#sea-chart polyline"), "points") else panic("the chart has no curve")
+}
+
+// Runs on Fast until the first frame that reaches a year.
+fn run_to(tab: BrowserTab, year: Int) {
+  tab.click("Fast")
+  loop {
+    now = tab.texts(css("#year"))[0].replace("Year ", "").replace(",", "").to_int()
+      else panic("no year")
+    if now >= year { return }
+    wait(100ms * max((year - now) / 600, 1))
+  }
+}
+
+fn pause(tab: BrowserTab) {
+  tab.click("Pause")
+  wait(500ms)
+}
+
+fn hold_on_map(tab: BrowserTab, place: (Int, Int), time: Duration) {
+  point_on_map(tab, place)
+  tab.pointer_down()
+  wait(time)
+  tab.pointer_up()
+}
+
+const first_stops: List<List<Text>> = [
+  ["Year 0", "Volcanic island", "0 islets · 0 passes", "0 m", "0"],
+  ["Year 10,000", "Fringing reef", "5 islets · 0 passes", "0 m", "208"],
+  ["Year 50,000", "Barrier reef", "13 islets · 0 passes", "-9 m", "803"],
+  ["Year 100,000", "Barrier reef", "14 islets · 3 passes", "2 m", "1,942"],
+]
+
+const year_120_000: List<Text> = [
+  "Year 120,000",
+  "Barrier reef",
+  "14 islets · 3 passes",
+  "-1 m",
+  "2,517",
+]
+
+fn expect_the_first_stops(tab: BrowserTab, count: Int) {
+  expect stop_names(tab) == first_stops[..count].map(row => "{row[0]} · {row[1]}")
+  for row in first_stops[..count] {
+    tab.click("{row[0]} · {row[1]}")
+    expect figures(tab) == row
+    wait(500ms)
+    expect figures(tab) == row and tab.texts(css("#stop-name")) == ["{row[0]} · {row[1]}"]
+  }
+}
+
+// Tries whatever could change the island, its sea or its pace, by pointer and by key.
+fn expect_the_controls_to_do_nothing(tab: BrowserTab) {
+  before = (tab.screen(), curve(tab))
+  expect tab.texts(css("[aria-pressed]:disabled"))
+    == ["Lava", "Dig", "Storm", "Play", "Fast", "Steady", "Gentle", "Ice ages"]
+  expect tab.count(css("aside input:disabled")) == 3
+    and tab.count(css("svg[aria-disabled=true]")) == 2
+  for target in [
+    "Lava", "Dig", "Storm", "Pause", "Play", "Fast", "Steady", "Ice ages", "Sea level",
+    "Swell from", "Force of the swell", css("#sea-chart"), css("#swell-dial"),
+  ] {
+    box = tab.bounding_box(target)
+    tab.point_at(css("main"), box.x + 10.0, box.y + 5.0)
+    tab.pointer_down()
+    tab.pointer_up()
+  }
+
+  for key in ["1", "2", "3", "p", "f", "up", "right", "down"] {
+    tab.press_in(css("#sea-chart"), key)
+  }
+
+  tab.press_in(css("#map"), "space")
+  hold_on_map(tab, (42, 40), 5s)
+  expect (tab.screen(), curve(tab)) == before
+}
+
+test "the stops show the island as it was, and it lives on as if nobody had looked" {
+  set_time_limit(40m)
+  tab = open_world()
+  run_to(tab, 120_000)
+  pause(tab)
+  expect_the_first_stops(tab, 4)
+  tab.click("Latest")
+  wait(1s)
+  expect figures(tab) == year_120_000 and pressed(tab) == ["Look", "Pause", "Gentle"]
+
+  tab.click("Lava")
+  tab.click("Fast")
+  tab.click(stop("50,000"))
+  expect status(tab) == "Looking back from year 120,000"
+  expect pressed(tab) == ["Look", "Pause", "Gentle"]
+  expect_the_controls_to_do_nothing(tab)
+  expect figures(tab) == first_stops[2]
+
+  tab.click("Slice")
+  drag_on_map(tab, (70, 30), (0, 30))
+  tab.click("Latest")
+  expect figures(tab) == year_120_000 and pressed(tab) == ["Slice", "Fast", "Gentle"]
+  expect status(tab) == "Choose a stop to look back" and tab.has_text(css(".span"), "4.2 km across")
+  wait(5s)
+  tab.click(stop("150,000"))
+  expect status(tab) == "Looking back from year 150,000" and pressed(tab)[0] == "Slice"
+  expect figures(tab)[2] == "14 islets · 3 passes" and figures(tab)[4] == "3,272"
+}
+
+test "the stops are the same at another pace and frame rate" {
+  set_time_limit(20m)
+  tab = open_world()
+  tab.set_frame_rate(7)
+  wait(19s)
+  expect_the_first_stops(tab, 2)
+  tab.click("Latest")
+  tab.set_frame_rate(13)
+  tab.click("Fast")
+  wait(7s)
+  expect_the_first_stops(tab, 3)
+}
+
+// Whether each picture has the lava that's poured in the open sea, where the slice ends.
+fn shows_lava(tab: BrowserTab) -> (Bool, Bool) {
+  tab.set_gpu_drawing(true)
+  wait(200ms)
+  tab.set_gpu_drawing(false)
+  (not is_hue(map_color(tab, (42, 43)), :ocean), down_slice(tab, 0.99).lacks([:ocean]) != [])
+}
+
+test "each stop has its own lava, swell and forecast, and nothing lingers from another" {
+  set_time_limit(20m)
+  tab = open_world()
+  tab.click("Pause")
+  hold_on_map(tab, (42, 40), 2500ms)
+  tab.click("Slice")
+  drag_on_map(tab, (0, 40), (42, 40))
+  run_to(tab, 60_000)
+  pause(tab)
+  tab.type("Swell from", "270")
+  tab.click("Ice ages")
+  latest = curve(tab)
+
+  tab.click(stop("0"))
+  expect shows_lava(tab) == (false, false)
+  tab.click(stop("10,000"))
+  expect shows_lava(tab) == (true, true)
+  tab.click(stop("50,000"))
+  expect tab.texts(css("#swell-from")) == ["NE"] and pressed(tab) == ["Slice", "Pause", "Gentle"]
+  expect curve(tab).contains(" 132,37.8 ")  // Gentle has 1.9 m in year 99,600.
+  tab.click("Latest")
+  expect tab.texts(css("#swell-from")) == ["W"] and pressed(tab) == ["Slice", "Pause", "Ice ages"]
+  expect curve(tab) == latest
+}
