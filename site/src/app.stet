@@ -36,6 +36,9 @@ claim before settings.raise_new_island() {
     or not (stage.is_worked_on or settings.history.choices.was_sea_bent)
 }
 
+// Nor is what came after a stop.
+claim before History.forget_later(_) { dialog.confirm returned true }
+
 const pictures = [Pane { label: "Map", least: 160 }, Pane { label: "Slice", size: 210, least: 90 }]
 
 view Page() {

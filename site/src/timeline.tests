@@ -1,9 +1,8 @@
 // The timeline: looking back, and going on from a stop.
 import test_tabs { BrowserTab, css, open_tab, wait }
-import ./looking { down_slice, drag_on_map, is_hue, look, map_color, open_world, point_on_map }
-import ./page/opening { Late, Opening, Start }
+import ./looking { down_slice, drag_on_map, is_hue, map_color, open_world, point_on_map }
 
-with test_tabs, Opening = Late {}
+with test_tabs
 
 fn stop(year: Str) -> Text { css(".stops [aria-label^='Year {year} ·']") }
 
@@ -170,4 +169,114 @@ test "each stop has its own lava, swell and forecast, and nothing lingers from a
   tab.click("Latest")
   expect tab.texts(css("#swell-from")) == ["W"] and pressed(tab) == ["Slice", "Pause", "Ice ages"]
   expect curve(tab) == latest
+}
+
+fn go_on_from(tab: BrowserTab, year: Str) {
+  tab.click(stop(year))
+  tab.click("Go on from here")
+  tab.click("Forget")
+}
+
+// The highest that the sea has been in the chart's past, in meters.
+fn highest_past_sea(tab: BrowserTab) -> F64 {
+  tops = curve(tab).split(' ').list()[..35].filter_map(point => (try point.cut(',').1).to_float())
+  (39.0 - (tops.min() else panic("the chart has no past"))) / 0.64
+}
+
+test "the ages can be tried another way from a stop, and then as they first went" {
+  set_time_limit(60m)
+  tab = open_world()
+  run_to(tab, 120_000)
+  tab.click(stop("100,000"))
+  for answer in ["escape", "enter"] {
+    tab.click("Go on from here")
+    expect tab.is_visible("Forget what happened after this?")
+    expect tab.texts(css("dialog button")) == ["Keep", "Forget"]
+    tab.press(answer)
+    wait(500ms)
+    expect status(tab) == "Looking back from year 120,000" and figures(tab) == first_stops[3]
+  }
+
+  tab.click("Latest")
+  pause(tab)
+  expect figures(tab) == year_120_000
+  tab.click("Play")
+  go_on_from(tab, "100,000")
+  wait(1s)
+  expect figures(tab) == first_stops[3] and pressed(tab) == ["Look", "Pause", "Gentle"]
+  expect status(tab) == "Choose a stop to look back"
+  expect tab.texts(css("main :disabled:not(.zoom *)")) == ["Go on from here", "Latest"]
+
+  tab.type("Sea level", "50")
+  wait(200ms)
+  expect figures(tab)[1] == "Sunken reef"
+  run_to(tab, 150_000)
+  tab.click(stop("150,000"))
+  expect figures(tab)[1..3] == ["Barrier reef", "6 islets · 3 passes"]
+    and figures(tab)[4] == "3,065"
+  expect highest_past_sea(tab) > 49.0
+  tab.click(stop("100,000"))
+  expect figures(tab) == first_stops[3] and pressed(tab) == ["Look", "Pause", "Gentle"]
+
+  go_on_from(tab, "100,000")
+  expect stop_names(tab).size == 4
+  run_to(tab, 150_000)
+  tab.click(stop("150,000"))
+  expect figures(tab)[2] == "14 islets · 3 passes" and figures(tab)[4] == "3,272"
+  expect highest_past_sea(tab) < 3.0
+}
+
+test "New volcano asks about the latest moment's lava, and not once that's been forgotten" {
+  set_time_limit(20m)
+  tab = open_world()
+  tab.click("Slice")
+  drag_on_map(tab, (0, 40), (42, 40))
+  pause(tab)
+  tab.click("Lava")
+  hold_on_map(tab, (42, 40), 2500ms)
+  tab.type("Sea level", "-10")
+  expect shows_lava(tab) == (true, true)
+  tab.click(stop("0"))
+  tab.click("New volcano")
+  tab.click("Keep")
+  expect status(tab).starts_with("Looking back from year") and figures(tab) == first_stops[0]
+
+  go_on_from(tab, "0")
+  expect shows_lava(tab) == (false, false)
+  tab.click("New volcano")
+  expect not tab.is_visible("Replace this island?")
+  expect stop_names(tab) == ["Year 0 · Volcanic island"]
+}
+
+test "a storm that was sent just before looking back is kept or forgotten with the rest" {
+  set_time_limit(20m)
+  tab = open_world()
+  tab.click("Pause")
+  for is_forgotten in [false, true] {
+    tab.click("Storm")
+    hold_on_map(tab, (20, 20), 0ms)
+    tab.click(stop("0"))
+    wait(200ms)
+    if is_forgotten { go_on_from(tab, "0") } else { tab.click("Latest") }
+    wait(200ms)
+    tab.click("New volcano")
+    expect tab.is_visible("Replace this island?") != is_forgotten
+    if not is_forgotten { tab.click("Replace") }
+    wait(200ms)
+  }
+}
+
+test "looking back isn't work, and a new island takes the latest settings, whichever are shown" {
+  set_time_limit(3m)
+  tab = open_tab("/")
+  tab.click("Ice ages")
+  tab.click("Fast")
+  tab.type("Swell from", "270")
+  tab.click(stop("0"))
+  expect pressed(tab) + tab.texts(css("#swell-from")) == ["Look", "Pause", "Gentle", "NE"]
+  tab.click("New volcano")
+  expect pressed(tab) + tab.texts(css("#swell-from")) == ["Look", "Fast", "Ice ages", "W"]
+  expect status(tab) == "Choose a stop to look back"
+  tab.click(stop("0"))
+  expect pressed(tab) + tab.texts(css("#swell-from")) == ["Look", "Pause", "Ice ages", "W"]
 }

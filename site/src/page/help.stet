@@ -52,11 +52,13 @@ pub view Help() {
         <li>"Drop the sea to strand the reef. Then raise it slowly, or all at once."</li>
         <li>"Turn up the swell, and watch the rim widen."</li>
         <li>"Pour lava on an old reef, wait until it's buried, and slice through it."</li>
+        <li>"Choose a stop on the timeline, and go on from there with another sea."</li>
       </ul>
       <h3>"With the keyboard"</h3>
       <p>
         "Tab to the map, aim with the arrow keys, and hold Space as you would the mouse's button. On "
-        "the sea's chart, left and right choose an age, and up and down move its sea."
+        "the sea's chart, left and right choose an age, and up and down move its sea. On the "
+        "timeline, left and right choose a stop."
       </p>
       <shortcuts.Sheet commands={@commands}/>
       <button on.click={@is_open = false}>"Close"</button>

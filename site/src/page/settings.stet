@@ -21,6 +21,9 @@ pub live pace = if @can_time_pass { @chosen_pace } else { Pace.paused }
 // The seed of the island that's wanted.
 pub var island: u16 = 1
 
+// How many times the viewer has gone on from a stop.
+pub var retries = 0
+
 pub var history = first_history(1, Choices {})
 pub live is_looking_back = @history.visiting is not none
 pub live can_time_pass = not @is_looking_back and @history.century < last_century
@@ -41,6 +44,20 @@ pub fn set_forecast(chosen: Forecast) { @history.set_forecast(chosen) }
 pub fn pass_century(edit world: World) { @history.pass_century(edit world) }
 pub fn look_back(stop: Size) { @history.visit(stop) }
 pub fn return_to_latest() { @history.visit(none) }
+
+pub action go_on_from_here() {
+  skip if running
+
+  is_agreed = await dialog.confirm(
+    "Forget what happened after this?",
+    accept: "Forget",
+    decline: "Keep",
+    is_destructive: true,
+  )
+  if not is_agreed { return }
+  @history.forget_later()
+  (@chosen_pace, @retries) = (:paused, @retries + 1)
+}
 
 // An island that has been left alone isn't worth asking about before this century.
 const first_century_worth_keeping = 100

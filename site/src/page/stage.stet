@@ -47,14 +47,15 @@ task find_gpu {
   }
 }
 
+// A new island starts from its last stop, and so does one whose later history has been forgotten.
 task play {
-  restart on settings.island
+  restart on settings.island, settings.retries
 
   start = settings.history.last_stop()
   var world = copy start.world
   var painter: Painter? = none, losses_seen = @gpus_lost, stop_seen: Size? = none
   (@tally, @budget, @is_worked_on) = (start.tally, world.seabed.budget, world.is_worked_on)
-  _ = hand.take_storms()  // They were meant for the last island.
+  _ = hand.take_storms()  // They were meant for the last world.
   var last_frame = await Window.next_frame(), centuries_due = 0.0, counted_at = 0.0
   loop {
     now = await Window.next_frame()

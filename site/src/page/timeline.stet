@@ -1,4 +1,4 @@
-// The stops of the island's life, and the way back to its latest moment.
+// The stops of the island's life, and the two ways on from the one that's shown.
 import widgets/list_keys
 import ../history { Stop }
 import ./settings
@@ -50,6 +50,13 @@ pub view Timeline() {
       if shown.stop is some(stop) { {name_of(stop.value)} } else { "In thousands of years" }
     </p>
     <div class="ways">
+      <button
+        class="small"
+        disabled={not settings.is_looking_back}
+        on.click={settings.go_on_from_here()}
+      >
+        "Go on from here"
+      </button>
       <button
         class="small"
         disabled={not settings.is_looking_back}
