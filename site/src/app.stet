@@ -29,11 +29,12 @@ claim never uses Climate.follow except [History.set_forecast]
 // Mineral only reaches the deep by sliding off the map's edge, or by being dug out.
 claim never uses Seabed.spill except [slopes.slide, shaping.dig]
 
-// The viewer's work is never lost without their yes, unless its ages have ended.
+// The viewer's work is never lost without their yes, and nor is an island of 10,000 years or more.
 claim before settings.raise_new_island() {
   dialog.confirm returned true
-    or settings.history.century == climate.last_century
-    or not (stage.is_worked_on or settings.history.choices.was_sea_bent)
+    or not (stage.is_worked_on
+      or settings.history.choices.was_sea_bent
+      or settings.history.century >= 100)
 }
 
 // Nor is what came after a stop.

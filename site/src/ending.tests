@@ -57,6 +57,7 @@ fn expect_a_new_volcano_to_run_fast(tab: BrowserTab) {
   for key in ["p", "f", "p"] { tab.press(key) }
   tab.click("Pause")
   tab.click("New volcano")
+  tab.click("Replace")
   wait(1s)
   expect tab.texts(css("#year, #ending")) == ["Year 6,000"]
   expect disabled(tab) == [] and pressed(tab) == ["Lava", "Fast", "Gentle"]
@@ -121,5 +122,6 @@ test "the chart offers no ages to come, but the present sea and the swell can st
   expect tab.texts(css("#sea-level, #swell-from")) == ["50 m", "W"]
 
   tab.click("New volcano")
+  tab.click("Replace")
   expect tab.has_text(css("#sea-chart"), "ages to come") and curve(tab).contains(" 280,")
 }

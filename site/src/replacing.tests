@@ -68,12 +68,11 @@ test "a stray key or click while it asks changes nothing, and Enter keeps the is
   expect state(tab) == before
 }
 
-test "an untouched island is asked about from year 10,000, and none is once the ages have ended" {
+test "an untouched island is asked about from year 10,000, even once the ages have ended" {
   set_time_limit(3m)
-  (century, asks) = each((99, false), (100, true), (last_century - 1, true), (last_century, false))
+  (century, asks) = each((99, false), (100, true), (last_century - 1, true), (last_century, true))
   Opening.first = Start { century }
   tab = open_tab("/")
-  if century == last_century { tab.type("Sea level", "-30") }
   expect asks_to_replace(tab) == asks
   expect tab.texts(css("#year")) == ["Year 0"]
 }

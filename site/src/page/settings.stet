@@ -65,8 +65,7 @@ const first_century_worth_keeping = 100
 fn has_something_to_lose() -> Bool {
   is_touched =
     stage.is_worked_on or not hand.storms_called.is_empty() or @history.choices.was_sea_bent
-  @history.century < last_century
-    and (is_touched or @history.century >= first_century_worth_keeping)
+  is_touched or @history.century >= first_century_worth_keeping
 }
 
 // No century passes while this waits for an answer.
