@@ -46,17 +46,8 @@ aside #timeline { gap: 0.3rem; margin-top: -0.3rem; padding: 0; border: 0; }
 #timeline p { margin: 0; font-variant-numeric: tabular-nums; white-space: nowrap; }
 #stop-name { font-size: 0.75rem; }
 .stops { display: grid; grid-template: repeat(3, 1.75rem) / repeat(9, 1fr); gap: 2px; padding: 3px; border-radius: 0.5rem; background: #11233f; }
-.stops button { min-width: 0; min-height: 0; padding: 0; border-radius: 0.3rem; font-size: 0.65rem; text-align: center; color: #081426; background: var(--swatch); }
+.stops button { min-width: 0; min-height: 0; padding: 0; border-radius: 0.3rem; font-size: 0.65rem; text-align: center; color: #081426; }
 .stops [aria-current="true"] { font-weight: bold; box-shadow: inset 0 0 0 2px #081426, 0 0 0 2px white; }
-.chapter-volcano { --swatch: #d9795b; }
-.chapter-fringing { --swatch: #8fc35a; }
-.chapter-barrier { --swatch: #f29cb0; }
-.chapter-almost_atoll { --swatch: #f2c14e; }
-.chapter-atoll { --swatch: #5fe0dc; }
-.chapter-stranded { --swatch: #f6efd8; }
-.chapter-flooded { --swatch: #b59cf0; }
-.chapter-drowning { --swatch: #5d9cf0; }
-.chapter-drowned { --swatch: #8793a8; }
 .ways { display: flex; gap: 0.5rem; }
 .tip { pointer-events: none; }
 aside svg[aria-disabled="true"] { opacity: 0.6; pointer-events: none; }

@@ -4,6 +4,7 @@ import ./census { Census, Chapter }
 import ./looking { down_slice, is_hue, look, map_color, open_world, point_on_map }
 import ./page/opening { Late, Opening, Start }
 import ./rules/climate { last_century }
+import ./timeline { figures, go_on_from, run_to, status, stop, stop_names }
 
 with test_tabs, Opening = Late { first: Start { century: last_century } }
 
@@ -69,6 +70,59 @@ test "the ages end with a notice, which stays through lava and goes with a new v
   tab = run_to_the_end(1s)
   expect_a_lava_island_that_stays_ended(tab, "Volcanic island")
   expect_a_new_volcano_to_run_fast(tab)
+}
+
+test "an ended island's earlier stops have no ending, and the ages run again from them" {
+  set_time_limit(20m)
+  Opening.first = Start { century: 3500 }
+  Opening.later = [Start { century: last_century - 60 }]
+  tab = open_world()
+  tab.click("Fast")
+  wait(1s)
+  tab.click(stop("1,200,000"))
+  expect caption(tab) == last_caption("Drowned seamount")
+    and curve(tab).contains(" 70,")
+    and not curve(tab).contains(" 72,")
+  expect_to_look_back_from_the_end(tab)
+  go_on_from(tab, "350,000")
+  expect disabled(tab) == [] and pressed(tab) == ["Look", "Pause", "Gentle"]
+  tab.click("Fast")
+  wait(1s)
+  expect tab.texts(css("#year, #ending")) == ["Year 356,000"] and stop_names(tab).size == 1
+}
+
+fn expect_to_look_back_from_the_end(tab: BrowserTab) {
+  tab.click(stop("350,000"))
+  expect status(tab) == "Looking back from year 1,200,000"
+  expect tab.texts(css(".caption > :not(h2, .wide-only, #counts)")) == ["Year 350,000"]
+  expect curve(tab).contains(" 280,")
+  tab.click("Latest")
+  expect caption(tab) == last_caption("Drowned seamount") and disabled(tab) == unavailable
+  tab.click("New volcano")
+  tab.click("Keep")
+}
+
+// A whole life took this many bytes before it had stops.
+const memory_without_stops = 135_650_000
+
+// This takes about a quarter of an hour, so it's left to `stet test --browser`.
+test "a whole life's 26 stops fit in three times its memory, and it can go on from one of them" {
+  browser_only()
+  set_time_limit(160m)
+  Opening.first = Start {}
+  tab = run_to_the_end(200s)
+  expect stop_names(tab).size == 26 and figures(tab)[4] == "28,668"
+  tab.click(stop("1,150,000"))
+  look(tab)
+  expect tab.memory() <= 3 * memory_without_stops
+
+  tab.click(stop("350,000"))
+  expect figures(tab)[1..3] == ["Atoll", "12 islets · 6 passes"] and figures(tab)[4] == "9,459"
+  expect_to_look_back_from_the_end(tab)
+  go_on_from(tab, "350,000")
+  run_to(tab, 400_000)
+  tab.click(stop("400,000"))
+  expect figures(tab)[2] == "6 islets · 3 passes" and figures(tab)[4] == "11,047"
 }
 
 // This takes about ten minutes, so it's left to `stet test --browser`.

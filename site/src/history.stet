@@ -93,6 +93,14 @@ pub fn History.new(take world: World, tally: Census, choices: Choices) -> Histor
   History { century: world.century(), choices, stops: [Frozen.of(Stop(world, tally, choices))] }
 }
 
+// Makes a later world the latest, with a stop of its own. It's for page/opening.stet.
+pub fn History.skip_to(edit self, take world: World, tally: Census) {
+  require @visiting is none and world.century() >= @century
+
+  @century = world.century()
+  @stops.push(Frozen.of(Stop(world, tally, @choices)))
+}
+
 // Lets a century pass for the latest world, and keeps a copy if it arrives at a stop.
 pub fn History.pass_century(edit self, edit world: World) {
   require @visiting is none and world.century() == @century

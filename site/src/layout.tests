@@ -1,9 +1,10 @@
-// What floats over the map has to fit it, whatever the window's size.
-import test_tabs { BoundingBox, BrowserTab, css, open_tab, role }
+// What floats over the map has to fit it, and the timeline its panel, whatever the window's size.
+import test_tabs { BoundingBox, BrowserTab, css, open_blank_tab, open_tab, role }
 import ./census { Census, Chapter }
 import ./nature/coral { first_cold_century }
 import ./page/opening { Late, Opening, Start }
 import ./rules/climate { Century, last_century }
+import ./timeline { status }
 
 with test_tabs, Opening = Late {}
 
@@ -100,4 +101,73 @@ test "and with the notice that the ages have ended" {
   chapter = each(Chapter.all)
   Opening.first = with_long_counts(last_century, chapter)
   expect_to_fit_any_window(["Year 1,200,000", chapter.title, ending, colder_seas, long_counts])
+}
+
+fn expect_to_look_back_at(tab: BrowserTab, start: Start) {
+  (year, title) = ("Year {(start.century * 100).with_commas()}", start.tally.chapter.title)
+  expect tab.texts(css("#year, h2, #stop-name")) == [year, title, "{year} · {title}"]
+  expect tab.name_of(css(".stops [aria-current=true]")) == "{year} · {title}"
+  expect not tab.overflows_horizontally(css("#stop-name"))
+}
+
+fn expect_the_timeline_to_fit(tab: BrowserTab) {
+  expect status(tab) == "Looking back from year 1,200,000"
+  boxes = tab.bounding_boxes(css("#timeline, #timeline :is(p, button)"))
+  (whole, parts) = (boxes[0], boxes[1..])
+  expect parts.size == 30 and not tab.overflows_horizontally(css("html"))
+  for k, part in parts {
+    expect is_inside(part, whole) and not parts[..k].any(other => other.overlaps(part))
+  }
+
+  for target in [css("aside"), css("#looking-back"), "Go on from here", "Latest", css("#stop-25")] {
+    expect not tab.overflows_horizontally(target)
+  }
+
+  // They're all large enough for a finger.
+  expect tab.bounding_boxes(css("#timeline button")).all(box => min(box.width, box.height) >= 24.0)
+}
+
+test "each of 26 stops can be chosen by finger and by keyboard, and the timeline fits" {
+  set_time_limit(20m)
+  (width, height) = each((360, 380), (390, 844), (1280, 800))
+  starts = ([0, 100] + List.filled_by(24, k => (k + 1) * 500)).map(century => Start {
+    century,
+    tally: Census { chapter: Chapter.all[century / 500 % Chapter.all.size] },
+  })
+
+  (Opening.first, Opening.later) = (starts[0], starts[1..])
+  tab = open_blank_tab()
+  tab.add_touch_screen()
+  tab.resize(width, height)
+  tab.visit("/")
+  for index, start in starts {
+    tab.tap(css("#stop-{index}"))
+    expect_to_look_back_at(tab, start)
+  }
+
+  expect_the_timeline_to_fit(tab)
+  tab.tap("Latest")
+  tab.press_in("Pause", "tab")
+  tab.press("enter")
+  for start in reverse starts {
+    expect_to_look_back_at(tab, start)
+    tab.press("left")
+  }
+
+  for (key, index) in [("right", 1), ("end", 25), ("home", 0)] {
+    tab.press(key)
+    expect_to_look_back_at(tab, starts[index])
+  }
+
+  tab.press("tab")
+  expect tab.is_focused("Go on from here")
+}
+
+test "each chapter's stops have a color of their own" {
+  set_time_limit(5m)
+  Opening.later = Chapter.all.map(chapter => Start { tally: Census { chapter } })
+  tab = open_tab("/")
+  colors =
+    List.filled_by(Chapter.all.size + 1, k => tab.attribute(css("#stop-{k}"), "style") else "")
+  expect Set.of(colors).size == Chapter.all.size and colors[0] == colors[1]
 }

@@ -4,26 +4,26 @@ import ./looking { down_slice, drag_on_map, is_hue, map_color, open_world, point
 
 with test_tabs
 
-fn stop(year: Str) -> Text { css(".stops [aria-label^='Year {year} ·']") }
+pub fn stop(year: Str) -> Text { css(".stops [aria-label^='Year {year} ·']") }
 
-fn stop_names(tab: BrowserTab) -> List<Text> {
+pub fn stop_names(tab: BrowserTab) -> List<Text> {
   List.filled_by(tab.count(css(".stops button")), index => tab.name_of(css("#stop-{index}")))
 }
 
 // The year, the chapter, the counts, the sea and the mineral.
-fn figures(tab: BrowserTab) -> List<Text> {
+pub fn figures(tab: BrowserTab) -> List<Text> {
   tab.texts(css("#year, h2, #counts, #sea-level, #taken"))
 }
 
 fn pressed(tab: BrowserTab) -> List<Text> { tab.texts(css("[aria-pressed=true]")) }
-fn status(tab: BrowserTab) -> Text { tab.texts(css("#looking-back"))[0] }
+pub fn status(tab: BrowserTab) -> Text { tab.texts(css("#looking-back"))[0] }
 
 fn curve(tab: BrowserTab) -> Text {
   tab.attribute(css("#sea-chart polyline"), "points") else panic("the chart has no curve")
 }
 
 // Runs on Fast until the first frame that reaches a year.
-fn run_to(tab: BrowserTab, year: Int) {
+pub fn run_to(tab: BrowserTab, year: Int) {
   tab.click("Fast")
   loop {
     now = tab.texts(css("#year"))[0].replace("Year ", "").replace(",", "").to_int()
@@ -171,7 +171,7 @@ test "each stop has its own lava, swell and forecast, and nothing lingers from a
   expect curve(tab) == latest
 }
 
-fn go_on_from(tab: BrowserTab, year: Str) {
+pub fn go_on_from(tab: BrowserTab, year: Str) {
   tab.click(stop(year))
   tab.click("Go on from here")
   tab.click("Forget")

@@ -9,10 +9,14 @@ pub data Start { century: Century = 0, tally: Census = Census {} }
 
 pub port Opening {
   start(island: u16) pure -> Start
+
+  // The later moments that it skips straight on to, each of which leaves a stop.
+  skips(island: u16) pure -> List<Start>
 }
 
 pub data Afresh {}
 
 pub Afresh is Opening {
   fn start(self, _island: u16) -> Start { Start {} }
+  fn skips(self, _island: u16) -> List<Start> { [] }
 }

@@ -30,7 +30,9 @@ pub live can_time_pass = not @is_looking_back and @history.century < last_centur
 
 fn first_history(seed: u16, choices: Choices) -> History {
   start = Opening.start(seed)
-  History(World(seed, start.century), start.tally, choices)
+  var opened = History(World(seed, start.century), start.tally, choices)
+  for later in Opening.skips(seed) { opened.skip_to(World(seed, later.century), later.tally) }
+  opened
 }
 
 pub fn set_pace(chosen: Pace) {

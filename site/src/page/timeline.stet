@@ -1,8 +1,21 @@
 // The stops of the island's life, and the two ways on from the one that's shown.
 import widgets/list_keys
+import ../census { Chapter }
 import ../history { Stop }
 import ./settings
 import ./shown
+
+table color_of(chapter: Chapter) -> Literal {
+  :volcano      => "#d9795b"
+  :fringing     => "#8fc35a"
+  :barrier      => "#f29cb0"
+  :almost_atoll => "#f2c14e"
+  :atoll        => "#5fe0dc"
+  :stranded     => "#f6efd8"
+  :flooded      => "#b59cf0"
+  :drowning     => "#5d9cf0"
+  :drowned      => "#8793a8"
+}
 
 fn name_of(stop: Stop) -> Text {
   "Year {(stop.world.century() * 100).with_commas()} · {stop.tally.chapter.title}"
@@ -34,7 +47,8 @@ pub view Timeline() {
       for index, stop in @stops key index {
         <button
           id="stop-{index}"
-          class="plain chapter-{stop.tally.chapter.name}"
+          class="plain"
+          style.background-color={color_of(stop.tally.chapter)}
           aria-label={name_of(stop.value)}
           aria-current={@visiting == index}
           data-tip={name_of(stop.value)}
