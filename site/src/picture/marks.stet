@@ -6,15 +6,19 @@ import ../section { Cut }
 const start_color = srgb(0xffc83c)
 const end_color = srgb(0xc58cff)
 
-// A dashed line with a dot at each end. `pixel` is a CSS pixel's width in cells.
+const dash_color = srgb(0xf0f0f0)
+const casing_color = srgb(0x081426)
+
+// A dashed line with a dot at each end. Its pale dashes lie in a dark casing, so that one or the
+// other stands out on any ground. `pixel` is a CSS pixel's width in cells.
 pub fn with_cut(behind: Rgb, cut: Cut, place: Vec2, pixel: F32) -> Rgb {
   (span, offset) = ((cut.to - cut.from) / pixel, (place - cut.from) / pixel)
   along = saturate(offset.dot(span) / max(span.length_squared(), 1))
   distance = (offset - span * along).length()
   dashes = smoothstep(-0.4, 0, sin(along * span.length() * 0.6))
   lined = behind
-    .mix(black, smoothstep(2.5, 0, distance) * dashes * 0.3)
-    .mix(white, smoothstep(1.1, 0.2, distance) * dashes * 0.7)
+    .mix(casing_color, smoothstep(2.4, 1.6, distance))
+    .mix(dash_color, smoothstep(1.1, 0.6, distance) * dashes)
   with_dot(with_dot(lined, start_color, offset.length()), end_color, (offset - span).length())
 }
 
