@@ -20,9 +20,13 @@ html, body { margin: 0; }
 .tools button { justify-content: start; min-height: 2rem; }
 .picture p { margin: 0; font-size: 0.8rem; text-shadow: 0 1px 3px #020a18, 0 0 8px #020a18; }
 
-.slice span { position: absolute; padding: 0 0.35rem; border-radius: 0.5rem; font-size: 0.7rem; background: #06152b99; }
+.slice span, .key { position: absolute; padding: 0 0.35rem; border-radius: 0.5rem; font-size: 0.7rem; background: #06152b99; }
 .slice .height { left: 0.3rem; translate: 0 -50%; }
 .slice .span { right: 1.5rem; bottom: 0.25rem; }
+.slice .uneven { top: 0.25rem; right: 0.3rem; }
+.key { right: 1.5rem; bottom: 1.5rem; display: flex; gap: 0.6rem; margin: 0; list-style: none; }
+.key li { display: flex; align-items: center; gap: 0.3rem; margin: 0; }
+.key .store::before { padding: 0.3rem; outline: 1px solid #ffffff99; }
 .slice::before, .slice::after { content: ""; position: absolute; z-index: 1; bottom: 0.45rem; padding: 5px; border-radius: 50%; }
 .slice::before { left: 0.5rem; background: #ffc83c; }
 .slice::after { right: 0.5rem; background: #c58cff; }
@@ -82,6 +86,8 @@ aside .budget { gap: 0.2rem; }
 .budget .bar div, .store::before { background: var(--swatch); }
 .store::before { content: ""; padding: 0.35rem; border-radius: 0.2rem; }
 .store b { font-weight: normal; }
+.store-coral { --swatch: #ff5c8a; }
+.store-basalt { --swatch: #4a3f47; }
 .store-reef { --swatch: #e58a78; }
 .store-rubble { --swatch: #9d8468; }
 .store-sand { --swatch: #f6e7bd; }

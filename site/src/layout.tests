@@ -171,3 +171,18 @@ test "each chapter's stops have a color of their own" {
     List.filled_by(Chapter.all.size + 1, k => tab.attribute(css("#stop-{k}"), "style") else "")
   expect Set.of(colors).size == Chapter.all.size and colors[0] == colors[1]
 }
+
+test "the slice has a key and says that its scale is uneven, and its labels keep apart" {
+  set_time_limit(5m)
+  tab = open_tab("/")
+  for (width, height) in [(360, 380), (390, 844), (1280, 800)] {
+    tab.resize(width, height)
+    expect tab.texts(css(".key li")) == ["Living coral", "Basalt"]
+    expect tab.has_text(css(".slice"), "Uneven scale: heights are stretched")
+    boxes = tab.bounding_boxes(css("#slice, .slice :is(span, .key)"))
+    for part in boxes[1..] {
+      expect is_inside(part, boxes[0])
+      expect boxes[1..].count(other => other.overlaps(part)) == 1
+    }
+  }
+}

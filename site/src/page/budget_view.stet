@@ -1,4 +1,4 @@
-// Where the sea's mineral has gone. It's also the key to the slice's colors.
+// Where the sea's mineral has gone. It's also the key to the colors of the slice's beds.
 import ../grid
 import ../rules/seabed { Budget }
 import ./shown

@@ -1,4 +1,4 @@
-// The slice, with its scale.
+// The slice, with its scale and its key.
 import browser
 import ../grid
 import ./hand
@@ -22,6 +22,11 @@ pub view SliceView() {
         <span class="height" style.top="{percent}%">"{height} m"</span>
       }
     }
+    <span class="uneven">"Uneven scale: heights are stretched near sea level"</span>
+    <ul class="key" aria-label="Key">
+      <li class="store store-coral">"Living coral"</li>
+      <li class="store store-basalt">"Basalt"</li>
+    </ul>
     <span class="span">"{@kilometers.to_fixed(1)} km across, with a line every 50,000 years"</span>
   </section>
 }

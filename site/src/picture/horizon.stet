@@ -10,7 +10,7 @@ const high_sky = srgb(0x6fb4e6)
 const low_sky = srgb(0xdff1f5)
 const shallows = srgb(0x35c8d4)
 const abyss = srgb(0x071c44)
-const living_coral = srgb(0xff5c8a)
+const living_coral = srgb(0xff5c8a)  // The slice's key has this too, in style.css.
 const leaves = srgb(0x2c8040)
 const bark = srgb(0x6b5238)
 

@@ -11,7 +11,7 @@ import ./horizon { Palm, Point }
 import ./scene { mottle }
 import ./survey { Maps, Spot }
 
-// The key beside the slice has the last three of these colors too, in style.css.
+// The keys on the slice and beside it have these colors too, in style.css.
 const basalt = srgb(0x4a3f47)
 const reef = srgb(0xe58a78)
 const rubble = srgb(0x9d8468)
