@@ -100,10 +100,16 @@ aside .budget { gap: 0.2rem; }
 }
 
 /* On a small map the tools lie in a row. On a very short one, they take the bottom for themselves. */
-@container (max-width: 26rem) or (max-height: 26.5rem) {
+@container (max-width: 30rem) or (max-height: 26.5rem) {
   .tools { grid-template-columns: minmax(0, 1fr); }
   .tools .segmented { display: flex; width: max-content; max-width: none; }
   .tools button { padding-inline: 0.5rem; }
+}
+/* On an upright phone, picture/viewpoint.stet keeps the island above the tools' 100 pixels. */
+@container (max-width: 30rem) {
+  .caption, #hint { gap: 0; padding-block: 0.25rem; line-height: 1.3; }
+  .caption h2 { font-size: 1.25rem; }
+  .tools { gap: 0.35rem; }
 }
 @container (max-height: 20rem) {
   .caption .wide-only { display: none; }

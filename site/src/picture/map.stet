@@ -43,14 +43,15 @@ pub fn Scenery.draw(
 ) {
   g.resize_to_display(canvas, most_pixels: 2_000_000)
   frame = g.Frame.new(canvas)
-  camera = framing.viewpoint.camera(vec2(F32(frame.width), F32(frame.height)))
+  size = vec2(F32(canvas.client_width), F32(canvas.client_height)).max(vec2(1, 1))
+  camera = framing.viewpoint.camera(size)
   cyclones = world.storms.map(storm => Cyclone { at: storm.at, fury: storm.fury() })
   scene = Scene {
     time,
     blown: @blown,
     heading: world.swell.heading(),
     swell: world.swell.strength,
-    pixel: camera.size.x / F32(max(canvas.client_width, 1)),
+    pixel: camera.size.x / size.x,
   }
 
   frame.render_to_screen(water.ocean, (edit pass) => {
