@@ -20,6 +20,7 @@ with Opening = Afresh {}
 
 // No handler or task lets a century pass under any sea but the one on the page's chart.
 claim never uses World.step except [History.pass_century]
+claim never uses History.pass_century except [settings.pass_century]
 claim never uses Seabed.grow except [World.step]
 
 // The chart is only bent by these two, which claim that they leave its past alone.
@@ -39,6 +40,12 @@ claim before settings.raise_new_island() {
 
 // Nor is what came after a stop.
 claim before History.forget_later(_) { dialog.confirm returned true }
+
+// No tool touches the latest world while a stop is shown.
+claim before stage.use_tool(_, _) { settings.history.visiting is none }
+claim never uses World.erupt except [stage.use_tool]
+claim never uses World.dig except [stage.use_tool]
+claim never uses World.send_storm except [stage.use_tool]
 
 const pictures = [Pane { label: "Map", least: 160 }, Pane { label: "Slice", size: 210, least: 90 }]
 

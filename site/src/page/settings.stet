@@ -2,7 +2,8 @@
 import widgets/dialog
 import ../history { Choices, History }
 import ../rules/climate { Century, Forecast, Level, last_century }
-import ../world { World }
+import ../rules/seabed { grows_fairly }
+import ../world { World, waterline_in }
 import ./hand
 import ./opening { Opening }
 import ./stage
@@ -43,9 +44,19 @@ pub fn set_swell_bearing(degrees: Int) { @history.set_swell_bearing(degrees) }
 pub fn set_swell_percent(percent: Int) { @history.set_swell_percent(percent) }
 pub fn pull_sea(century: Century, level: Level) { @history.pull_sea(century, level) }
 pub fn set_forecast(chosen: Forecast) { @history.set_forecast(chosen) }
-pub fn pass_century(edit world: World) { @history.pass_century(edit world) }
 pub fn look_back(stop: Size) { @history.visit(stop) }
 pub fn return_to_latest() { @history.visit(none) }
+
+// app.stet claims that the page has no other way to let a century pass.
+pub fn pass_century(edit world: World) {
+  claim grows_fairly(
+    old world.seabed,
+    world.seabed,
+    waterline_in(old world.seabed.century, @history.choices.sea_levels),
+  )
+
+  @history.pass_century(edit world)
+}
 
 pub action go_on_from_here() {
   skip if running

@@ -33,9 +33,13 @@ pub spec fn Pile.beds(self) -> [Bed] {
 }
 
 pub fn Pile.list(self) -> List<Bed> {
+  claim result == @beds()
+
   var beds = List<Bed>()
   var next = @highest.map(layer => Frozen.of(layer))
   while next is some(layer) {
+    invariant (next?.beds() else []) + beds.reversed() == @beds()
+
     beds.push(layer.bed())
     next = layer.below
   }
