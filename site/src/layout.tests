@@ -178,7 +178,7 @@ test "the slice has a key and says that its scale is uneven, and its labels keep
   for (width, height) in [(360, 380), (390, 844), (1280, 800)] {
     tab.resize(width, height)
     expect tab.texts(css(".key li")) == ["Living coral", "Basalt"]
-    expect tab.has_text(css(".slice"), "Uneven scale: heights are stretched")
+    expect tab.has_text(css(".slice"), "Uneven scale of heights")
     boxes = tab.bounding_boxes(css("#slice, .slice :is(span, .key)"))
     for part in boxes[1..] {
       expect is_inside(part, boxes[0])

@@ -22,7 +22,7 @@ pub view SliceView() {
         <span class="height" style.top="{percent}%">"{height} m"</span>
       }
     }
-    <span class="uneven">"Uneven scale: heights are stretched near sea level"</span>
+    <span class="uneven">"Uneven scale of heights"</span>
     <ul class="key" aria-label="Key">
       <li class="store store-coral">"Living coral"</li>
       <li class="store store-basalt">"Basalt"</li>
