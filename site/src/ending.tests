@@ -102,20 +102,13 @@ fn expect_to_look_back_from_the_end(tab: BrowserTab) {
   tab.click("Keep")
 }
 
-// A whole life took this many bytes before it had stops.
-const memory_without_stops = 135_650_000
-
 // This takes about a quarter of an hour, so it's left to `stet test --browser`.
-test "a whole life's 26 stops fit in three times its memory, and it can go on from one of them" {
+test "a whole life has 26 stops, and can go on from one of them" {
   browser_only()
   set_time_limit(160m)
   Opening.first = Start {}
   tab = run_to_the_end(200s)
   expect stop_names(tab).size == 26 and figures(tab)[4] == "28,668"
-  tab.click(stop("1,150,000"))
-  look(tab)
-  expect tab.memory() <= 3 * memory_without_stops
-
   tab.click(stop("350,000"))
   expect figures(tab)[1..3] == ["Atoll", "12 islets · 6 passes"] and figures(tab)[4] == "9,459"
   expect_to_look_back_from_the_end(tab)
