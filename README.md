@@ -4,7 +4,7 @@ A volcanic island sinks while its reef builds upward. Surf breaks the reef into 
 
     stet run      # serves it at http://127.0.0.1:8080
     stet prove    # proves the rules
-    stet test     # takes ten to thirty minutes, and needs Chromium
+    stet test     # takes twenty to forty minutes, and needs Chromium
 
 - **Shape the volcano** by pouring lava or digging, at any age, or send a **storm** against the reef.
 - **Drag the sea's level** on its chart, now or in ages to come. It eases back once you let go. A reef keeps up with a slow rise, and drowns under a sudden one that lasts.
@@ -22,10 +22,22 @@ The keyboard can do all of these. On the map, the arrows aim and Space presses. 
 - **Looking back changes nothing.** No century passes, no lava cools, and Pause is lit. Play, Fast, Lava, Dig, Storm, the sea, the forecasts and the swell are unavailable. Look replaces any tool but Slice, and stays in hand afterward. The zoom and the slice's line stay where they are. Latest returns to the island as it was left, with its sea, swell and pace.
 - **Go on from here asks first.** Keep or Escape goes on looking back. Forget makes that stop the latest moment, paused, and drops the later stops and all that was done since the island arrived there. The stop itself stays as it was. An ended island's ages can run again in this way.
 - **New volcano asks first,** and no century passes while it does. Keep or Escape leaves everything as it was. It only doesn't ask before year 10,000, if the viewer hasn't used Lava, Dig or Storm on this island or bent its sea by hand. Choosing a forecast isn't bending it, and doesn't undo having bent it. Looking back isn't work, and nor is work that's been forgotten. It goes by the latest moment, whichever is shown, both for that and for the forecast, swell and pace that carry over. A new island has only its year 0.
-- **A reload starts afresh.** No island is saved.
+- **A reload starts afresh.** No island is saved, and nor are its stops.
 - **Light reaches 60 m, and half a meter of loose sand smothers a cell.** Only loose sand does, so coral can live on rubble, and on sand that has set into rock. That still counts as sand in the figures.
 - **What's dug out is tipped into the deep,** and is counted under "Slid into the deep".
 - **A bed that's worn or dug down keeps its dates,** so the slice's ages within it can be out by up to 12,000 years.
+
+## What the timeline costs
+
+A stop is a whole copy of the world. Copies share their buried beds, so each adds about 4 MB, and nothing has to be rebuilt to show it. These were measured by hand, on the built page in Chromium, for the first island's whole life on Fast. The GPU was a software one, which ran its loops but didn't draw.
+
+| | Without the timeline | With 26 stops |
+|-|-|-|
+| Memory at year 1,200,000, once garbage is collected | 137 MB | 261 MB, or 1.9 times as much, and no more while looking back |
+| Time to get there, side by side on one machine | 546 s | 544 s |
+| From choosing a stop until the GPU has it | | 0.3 s as a rule, and 0.9 s at worst |
+
+The limit of three times is taken against that whole life. A reef that grows little has less to share: under ice ages and the weakest swell, the same island takes 129 MB where it took 36 MB.
 
 ## What's proved
 
@@ -33,18 +45,21 @@ The ground is kept in whole millimeters, and can only be changed through `site/s
 
 - **Mineral taken from the sea equals reef, rubble and sand, plus what has gone into the deep.** The first three totals are what the cells really hold, loose or buried, and none is ever negative. Mineral only reaches the deep by sliding over the map's edge, or by being dug out. Where that edge lies is only tested.
 - **Coral grows only under water, within reach of light, and where sand doesn't smother it.** There it grows by just what's asked, up to the surface and never above it.
-- **That holds of each whole century, against that century's sea.** A cell gains reef only if it suited coral as the century began, with the sea at the level that the page's chart then gives for that century, however it has just been dragged. The page has no other way to let a century pass. After each frame that moves the world, even a paused one, its waterline is the chart's for the year that's shown.
-- **The chart's past is the sea that the coral grew in.** A century's coral grows as that century ends, and no drag or forecast changes a century before the one that's shown.
+- **That holds of each whole century, against that century's sea.** A cell gains reef only if it suited coral as the century began, with the sea at the level that the page's chart then gives for that century, however it has just been dragged. The page has no other way to let a century pass. After each frame that moves the world, even a paused one, its waterline is the chart's for the latest year, and a stop's is its own chart's.
+- **The chart's past is the sea that the coral grew in.** A century's coral grows as that century ends, and no drag or forecast changes a century before the latest. Each stop's chart has the same past as every later stop's and as the latest moment's, in any new history too.
 - **Nothing else adds reef to a cell, or takes mineral from the sea.** That's claimed of every method of the seabed and of the world, so it covers any force or tool that's added later.
 - **Sediment moves by just what's asked,** or by all that there is, when it's carried, ground, spilled or set. Breaking rock, pouring lava and quarrying are as exact. None of them touches any other cell. Digging a cell always ends.
 - **The buried history is kept.** Beds lie in order of age, none is dated in the future, and none can be changed while another lies on it.
 - A pull on the sea's curve gives the gripped century just the level that's asked for, and moves no other century past that level or away from it.
 - No tool leaves coral alive on ground that it has raised or lowered, and no storm outlasts the last century.
-- **New volcano never replaces an island that's been worked on without a yes,** unless its ages have ended. Any tool that changes the ground or sends a storm marks the island as worked on, and so does any pull on its sea. That the page keeps those marks until there's a new island is only tested.
+- **A stop is exactly the island that arrived in its year,** down to every buried bed, with the sea and swell that had been chosen. A passing century makes one for year 10,000 and each 50,000th year, and for no other. Nothing changes it afterward. It's a world like any other, so its mineral adds up. That the page draws it, and runs a copy of it after Forget, is only tested.
+- **Looking back changes nothing.** While a stop is shown, no century passes, no tool works on the latest island, and its sea, forecast and swell stay as they are. That its pace is kept is only tested.
+- **Later stops are only forgotten after a yes.** Forget keeps just those up to the one that's shown, and takes up that one's year, sea and swell.
+- **New volcano never replaces an island that's been worked on, or has reached year 10,000, without a yes.** Any tool that changes the ground or sends a storm marks the island as worked on, and so does any pull on its sea. That the page keeps those marks until the work is forgotten or there's a new island is only tested.
 - Settling the water between centuries changes nothing, unless the sea's level or the swell has been changed.
 - Rounding the mineral for the page keeps each figure within one of the truth, and the figures still add up.
 
-The proofs limit what the forces may do, and would all hold of a sea in which nothing grew or moved. They stop short of the pictures and the markup. None of these rules depends on a check at run time.
+The proofs limit what the forces may do, and would all hold of a sea in which nothing grew or moved. They stop short of the pictures and the markup. One thing is checked at run time, on every frame that moves the world: that no stop is shown, and that the world is in the history's latest year. The rules about the chart and the stops rest on that.
 
 ## What's only tested
 
@@ -55,11 +70,14 @@ The proofs limit what the forces may do, and would all hold of a sea in which no
 - The story. Four islands are followed from volcano to atoll to drowned seamount, under swells from the weakest to the strongest. Ice ages strand the first island's reef and then outrun it, and it recovers. With the weakest swell as well, a fifth island sinks while the sea is still warm. None is captioned as a young volcano again once it has had a reef. Other islands and settings aren't followed to their ends.
 - The count of passes. It's compared with the exact answer on drawn rims, and on two grown islands, with the sea dragged to every fifth meter, it has to be 0 unless water can get into a lagoon.
 - What the page says. Its year, chapter, counts, sea level and mineral are compared with those of a twin, a world that the test runs beside it with the same sea and swell.
-- What the page offers once the ages have ended. The usual tests skip to the last few centuries, and `stet test --browser` also lives through them all.
-- That New volcano asks from year 10,000, doesn't ask when there's nothing to lose, and holds the ages while it asks.
+- What the page offers once the ages have ended. The usual tests skip to the last few centuries, and `stet test --browser` also lives through them all, and goes on from one of their stops.
+- That a stop, left alone, lives on as it would have. It's compared, bed for bed, with a world that was never meddled with.
+- What the page shows and offers while looking back, after Latest and after Forget, and that all 26 stops can be chosen by finger and by keyboard.
+- That New volcano doesn't ask when there's nothing to lose, holds the ages while it asks, and carries over the latest moment's settings.
 - What's shown. Tests open the page on a software GPU, and look in both pictures for land, water, coral, sand, surf, lava, steam, clouds, storms, currents, animals and the slice's age lines. On a grown reef the twin says where to look, so retuning doesn't mean finding pixels again. The tests of the young volcano do name places on the first island's coast.
 - Dragging, pinching, the wheel and the keyboard.
 - That the caption, the hint and the map's buttons fit the map and keep apart, in windows from 360 by 380 pixels up. Every chapter's caption is tried, with the line about colder seas, without it and with the ending's notice, at four widths and at each height where the layout changes. Only a caption's story may take more than one line.
+- That the first island's rim at year 120,000 and the ends of the slice's line are clear of the tools on six upright phones. At 390 by 844 they're clear of the caption too, but on a short phone that covers a corner of the rim.
 
 The page hasn't been run on a real GPU.
 
@@ -67,6 +85,6 @@ It's a toy, and its rates were tuned to make a good story. Terns, mantas and dri
 
 ## The code
 
-In `site/src`, start with `world.stet`, which lets a century pass. `rules/` has the proved state, `nature/` has a module for each force, `picture/` has the shaders, and `page/` has the controls. The world runs on the CPU, and the GPU keeps a smoothed copy to draw from. Tests skip to a late year or a rare caption through the port in `page/opening.stet`.
+In `site/src`, start with `world.stet`, which lets a century pass, and `history.stet`, which keeps the stops and the sea. `rules/` has the proved state, `nature/` has a module for each force, `picture/` has the shaders, and `page/` has the controls. The world runs on the CPU, and the GPU keeps a smoothed copy to draw from. Tests skip to a late year or a rare caption through the port in `page/opening.stet`.
 
-The page uses Stet's look, icons, panes, gestures, zoom buttons, dialog and shortcuts. It leaves out `Zoomable`, which zooms markup, since the map has to be drawn again to stay sharp. The tools choose a mode and not a panel, so they aren't tabs. Every control has a label or an obvious icon, and the caption tells the story, so there are no tooltips or toasts.
+The page uses Stet's look, icons, panes, gestures, zoom buttons, dialog, shortcuts, tooltips and list keys. It leaves out `Zoomable`, which zooms markup, since the map has to be drawn again to stay sharp. The tools choose a mode and not a panel, so they aren't tabs. Nor are the stops, since none is chosen while the ages run, and each needs its own color and tooltip. `extra/undo` steps one version at a time, and forgets later ones without asking. The caption tells the story, so there are no toasts.
