@@ -7,6 +7,7 @@ A volcanic island sinks while its reef builds upward. Surf breaks the reef into 
     stet test     # takes twenty to forty minutes, and needs Chromium
 
 - **Shape the volcano** by pouring lava or digging, at any age, or send a **storm** against the reef.
+- **Heap up sand,** to raise an islet of your own or to fill a pass.
 - **Drag the sea's level** on its chart, now or in ages to come. It eases back once you let go. A reef keeps up with a slow rise, and drowns under a sudden one that lasts.
 - **Turn the swell,** and set its force.
 - **Slice** along any line, to see the beds of basalt, reef, rubble and sand under it. A click moves the line there.
@@ -14,17 +15,23 @@ A volcanic island sinks while its reef builds upward. Surf breaks the reef into 
 
 The keyboard can do all of these. On the map, the arrows aim and Space presses. On the sea's chart they choose an age and move its sea, and on the timeline they choose a stop.
 
+## An open question
+
+**May Sand take new mineral from the sea?** It's meant to work at any age, but the mineral has to add up, and only coral may take any from the sea. A new volcano has none, so those can't all hold. The two rules are kept: Sand brings back what has slid into the deep, and stops when that's used up. If it should never run out, one of those rules has to go.
+
 ## Rules and limits
 
 - **A pass is water that joins a lagoon to the open sea.** It's counted where the ebb has scoured a channel, part of it over 6 m deep, that's under water from end to end. A lagoon is at least a hundred cells of water that get under a fifth of the swell. So a dry lagoon has no passes, and nor has one that's cut off, or whose rim is too deep to shelter it. A gap that's dug while paused counts once the ebb has run through it. The counts are taken every 0.4 seconds, and at once when the sea is dragged.
-- **The ages end at year 1,200,000,** and "The ages have ended." then takes the place of the caption's story. Play, Fast, Storm and the forecasts are unavailable, Pause is lit, and Look replaces Storm if that was in hand. The chart stops at the present. Lava, Dig, Slice, Look, the swell and the present sea still work. New volcano makes everything available again, at the pace that was chosen before the end.
+- **The ages end at year 1,200,000,** and "The ages have ended." then takes the place of the caption's story. Play, Fast, Storm and the forecasts are unavailable, Pause is lit, and Look replaces Storm if that was in hand. The chart stops at the present. Lava, Dig, Sand, Slice, Look, the swell and the present sea still work. New volcano makes everything available again, at the pace that was chosen before the end.
 - **The timeline has a stop for year 0, year 10,000 and every 50,000th year** that the island has reached. A stop holds the island as it arrived in that year, before anything that the viewer did in it, with the sea's whole curve, the forecast and the swell. So the stop for year 1,200,000 has the ending's notice, and no other does.
-- **Looking back changes nothing.** No century passes, no lava cools, and Pause is lit. Play, Fast, Lava, Dig, Storm, the sea, the forecasts and the swell are unavailable. Look replaces any tool but Slice, and stays in hand afterward. The zoom and the slice's line stay where they are. Latest returns to the island as it was left, with its sea, swell and pace.
+- **Looking back changes nothing.** No century passes, no lava cools, and Pause is lit. Play, Fast, Lava, Dig, Sand, Storm, the sea, the forecasts and the swell are unavailable. Look replaces any tool but Slice, and stays in hand afterward. The zoom and the slice's line stay where they are. Latest returns to the island as it was left, with its sea, swell and pace.
 - **Go on from here asks first.** Keep or Escape goes on looking back. Forget makes that stop the latest moment, paused, and drops the later stops and all that was done since the island arrived there. The stop itself stays as it was. An ended island's ages can run again in this way.
-- **New volcano asks first,** and no century passes while it does. Keep or Escape leaves everything as it was. It only doesn't ask before year 10,000, if the viewer hasn't used Lava, Dig or Storm on this island or bent its sea by hand. Choosing a forecast isn't bending it, and doesn't undo having bent it. Looking back isn't work, and nor is work that's been forgotten. It goes by the latest moment, whichever is shown, both for that and for the forecast, swell and pace that carry over. A new island has only its year 0.
+- **New volcano asks first,** and no century passes while it does. Keep or Escape leaves everything as it was. It only doesn't ask before year 10,000, if the viewer hasn't used Lava, Dig, Sand or Storm on this island or bent its sea by hand. Choosing a forecast isn't bending it, and doesn't undo having bent it. Looking back isn't work, and nor is work that's been forgotten. It goes by the latest moment, whichever is shown, both for that and for the forecast, swell and pace that carry over. A new island has only its year 0.
 - **A reload starts afresh.** No island is saved, and nor are its stops.
 - **Light reaches 60 m, and half a meter of loose sand smothers a cell.** Only loose sand does, so coral can live on rubble, and on sand that has set into rock. That still counts as sand in the figures.
 - **What's dug out is tipped into the deep,** and is counted under "Slid into the deep".
+- **Sand heaps loose sand within 240 m of the pointer, up to 3 m above the present sea.** From 40 m of water that takes under two seconds. It leaves alone ground that's already that high, or under more than 60 m of water. It kills the coral and plants that it covers, and from then on it's like any other sand. Its key is 6. An island on which it isn't used lives as if there were no such tool.
+- **That sand comes out of the deep.** "Slid into the deep" falls by just what "Sand" gains, and the mineral from the sea stays the same. When the deep is empty, as it is in year 0, Sand heaps nothing, and its hint says why while it's held. Using it counts as work even then.
 - **A bed that's worn or dug down keeps its dates,** so the slice's ages within it can be out by up to 12,000 years.
 
 ## What the timeline costs
