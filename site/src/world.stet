@@ -150,6 +150,16 @@ pub fn World.dig(edit self, place: Vec2, seconds: F32) {
   @is_worked_on = true
 }
 
+pub fn World.heap_sand(edit self, place: Vec2, seconds: F32) {
+  // This has to outrun the surf, which on Fast can wash away nearly fifty meters in a second.
+  (rise, stock) = (seconds * 100, @seabed.budget.deep)
+  shaping.heap(edit @seabed, edit @land, edit @coral, place, rise)
+
+  // Working the waves out afresh shifts them a little, which could change the counts for nothing.
+  if @seabed.budget.deep != stock { @sea.refresh(@seabed, @swell) }
+  @is_worked_on = true
+}
+
 pub fn World.send_storm(edit self, place: Vec2) {
   @start_storm(place)
   @is_worked_on = true

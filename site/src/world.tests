@@ -87,12 +87,12 @@ test "a reef keeps up with a slow rise of the sea, and is drowned by a sudden on
 }
 
 test "the mineral is all in the ground or the deep, whatever the viewer does" {
-  set_time_limit(3m)
+  set_time_limit(5m)
   seed = each(2, 3, 4)
   var world = World(u16(seed)), dice = random.new(seed), chart = Climate(:steady), level = 0
-  for _ in 0..500 {
+  for _ in 0..750 {
     place = vec2(F32(dice.below(240) - 40), F32(dice.below(240) - 40))
-    match dice.below(12) {
+    match dice.below(18) {
       0 => level = dice.below(150_001) - 100_000
       1 => world.swell = Swell {
         from: F32(dice.below(360)),
@@ -100,6 +100,7 @@ test "the mineral is all in the ground or the deep, whatever the viewer does" {
       }
       2 => world.start_storm(place)
       3..=6 => world.dig(place, 0.25)
+      12..=17 => world.heap_sand(place, 0.25)
       else => world.erupt(place, 0.25)
     }
 
@@ -131,7 +132,7 @@ test "a faster screen, which has frames in which no century passes, makes the sa
 // Does any one of the things that a viewer can do, on the map or off it.
 fn meddle(edit world: World, edit chart: Climate, edit dice: random.Rng) {
   place = vec2(F32(dice.below(240) - 40), F32(dice.below(240) - 40))
-  match dice.below(12) {
+  match dice.below(15) {
     0 => chart.pull(world.century(), world.century(), dice.below(150_001) - 100_000)
     1 => world.swell = Swell {
       from: F32(dice.below(360)),
@@ -139,6 +140,7 @@ fn meddle(edit world: World, edit chart: Climate, edit dice: random.Rng) {
     }
     2 => world.start_storm(place)
     3..=6 => world.dig(place, 0.25)
+    12..=14 => world.heap_sand(place, 0.25)
     else => world.erupt(place, 0.25)
   }
 }
@@ -149,7 +151,7 @@ test "whatever the viewer does, the frames between centuries make no difference"
   var slow = World(u16(seed)), slow_chart = Climate(:gentle), slow_dice = random.new(seed)
   var fast = copy slow, fast_chart = copy slow_chart, fast_dice = random.new(seed)
   var frames = random.new(seed + 100)
-  for _ in 0..200 {
+  for _ in 0..250 {
     if frames.below(2) == 0 {
       meddle(edit slow, edit slow_chart, edit slow_dice)
       meddle(edit fast, edit fast_chart, edit fast_dice)
@@ -190,20 +192,64 @@ test "a barrier reef that the melting ice has flooded isn't called a young volca
   expect world.census().chapter == :flooded
 }
 
-test "coral doesn't live on through lava or digging" {
+test "coral doesn't live on through lava, digging or sand" {
   var world = World(1)
   live_until(edit world, 100)
   cell = living(world).max_by(other => grid.millimeters(world.coral.cover[other]))
     else panic("there's no coral")
   before = copy world
-  if each(true, false) {
-    world.erupt(grid.place_of(cell), 0.01)
-  } else {
-    world.dig(grid.place_of(cell), 0.1)
+  match each("lava", "dig", "sand") {
+    "lava" => world.erupt(grid.place_of(cell), 0.01)
+    "dig" => world.dig(grid.place_of(cell), 0.1)
+    else => world.heap_sand(grid.place_of(cell), 0.001)
   }
 
   expect world.seabed.depth(cell) != before.seabed.depth(cell)
   expect world.coral.cover[cell] == 0
   expect living(world)
     == living(before).filter(other => world.seabed.depth(other) == before.seabed.depth(other))
+}
+
+test "sand rises out of 40 m of water within two seconds, whether the ages are paused or running" {
+  set_time_limit(5m)
+  var grown = World(1), chart = Climate(:gentle)
+  live_until(edit grown, 1200)
+  place = grid.center + vec2(-11, -33)
+  cell = grid.cell_at(place)
+  expect grown.seabed.depth(cell) > 40_000
+  for centuries_a_second in [0, 20, 60] {
+    var world = copy grown
+    for frame in 0..120 {
+      while world.century() < 1200 + frame * centuries_a_second / 60 { world.step(chart) }
+      world.heap_sand(place, 1.0 / 60.0)
+    }
+
+    expect world.seabed.depth(cell) == -3000 and world.sea.depths[cell] == -3
+  }
+}
+
+test "sand buries the plants on a low shore" {
+  var world = World(1)
+  live_until(edit world, 100)
+  before = copy world
+  cells = List.filled_by(grid.cell_count, cell => cell)
+  shore = cells.first_where(cell => world.land.plants[cell] > 0.5 and world.sea.depths[cell] > -2)
+    else panic("there's no green shore")
+  world.heap_sand(grid.place_of(shore), 1)
+  expect world.land.plants[shore] == 0
+  for cell in cells {
+    is_buried = world.seabed.depth(cell) != before.seabed.depth(cell)
+    expect world.land.plants[cell] == (if is_buried { 0 } else { before.land.plants[cell] })
+  }
+}
+
+test "sand that has nowhere to lie, or that has run out, only marks the island as worked on" {
+  (century, place) =
+    each((100, grid.center), (100, vec2(150, 80)), (100, vec2(-500, 900)), (0, vec2(128, 72)))
+  var world = World(1)
+  live_until(edit world, century)
+  expect (-3 < world.sea.depths[grid.cell_at(place)] < 60) == (world.seabed.budget.deep == 0)
+  before = copy world
+  world.heap_sand(place, 0.25)
+  expect world == World { ..before, is_worked_on: true }
 }

@@ -7,6 +7,7 @@ import ./land { Land }
 
 pub const lava_radius = 20
 pub const digging_radius = 6
+pub const heaping_radius = 4
 
 // These are in meters from the sea's surface.
 const highest_vent = 400
@@ -76,5 +77,31 @@ fn strip(edit bed: Seabed, cell: Cell, amount: Size) {
     bed.spill(:rubble, cell, goal - bed.depth(cell))
     bed.quarry(cell, goal - bed.depth(cell))
     bed.shatter(cell, goal - bed.depth(cell))
+  }
+}
+
+// These are in millimeters from the sea's surface.
+const highest_heap = 3000
+const deepest_footing = 60_000
+
+// Raises the ground round a place by this many meters of sand. Only coral may take mineral from the
+// sea, so the sand comes out of the deep, and can run out.
+pub fn heap(edit bed: Seabed, edit land: Land, edit coral: Coral, place: Vec2, rise: F32) {
+  claim only_reshapes(old bed, bed) and lives_undisturbed(coral, old bed, bed)
+
+  var low = List<Cell>()
+  grid.each_cell_near(place, heaping_radius, (cell, _) => {
+    if -highest_heap < bed.depth(cell) <= deepest_footing { low.push(cell) }
+  })
+
+  for index, cell in low {
+    // The last of the sand is shared out, so that the heap doesn't grow on one side alone.
+    share = bed.budget.deep / (low.size - index)
+    amount = min(min(millimeters(rise), share), bed.depth(cell) + highest_heap)
+    if amount > 0 {
+      bed.dredge(cell, amount)
+      coral.kill(cell)
+      land.uproot(cell, 1)
+    }
   }
 }

@@ -30,9 +30,10 @@ pub type Seabed {
   // No rock is dated in the future.
   claim every column in @columns { column.is_laid_by(@century) }
   // These cover any method that's added later, so reef can't appear by a way that skips the rules
-  // of `grow`, and the deep can't be used to balance the budget.
+  // of `grow`, and mineral only enters the deep by `spill`, and only leaves it by `dredge`.
   claim every method except [grow] { grows_nothing(old self, self) }
-  claim every method except [spill] { @budget.deep == old @budget.deep }
+  claim every method except [spill] { @budget.deep <= old @budget.deep }
+  claim every method except [dredge] { @budget.deep >= old @budget.deep }
   claim every method except [set_waterline] { @waterline == old @waterline }
   claim every method except [pass_century] { @century == old @century }
   // History is never rewritten. A bed can only be changed once those above it have gone.
@@ -215,6 +216,20 @@ pub fn Seabed.spill(edit self, sediment: Sediment, cell: Size, wanted: Size) {
   amount = @columns[cell].take_loose(sediment, wanted)
   if sediment == :sand { @budget.sand -= amount } else { @budget.rubble -= amount }
   @budget.deep += amount
+}
+
+// Brings mineral back from the deep as loose sand: all that's wanted, or else all that there is.
+pub fn Seabed.dredge(edit self, cell: Size, wanted: Size) {
+  spec before = (old @columns)[cell]
+  spec raised = min(wanted, old @budget.deep)
+  claim gains_loose(before, @columns[cell], :sand, raised) and keeps_rock(before, @columns[cell])
+  claim @budget.deep == old @budget.deep - raised and @budget.sand == old @budget.sand + raised
+  claim changes_only(old self, self, [cell])
+
+  amount = min(wanted, @budget.deep)
+  @columns[cell].add_loose(:sand, amount)
+  @budget.deep -= amount
+  @budget.sand += amount
 }
 
 // Sets loose sediment into rock. It still counts as rubble or sand, but no longer smothers coral.

@@ -29,6 +29,15 @@ test "mineral passes from reef to rubble, to sand, and into the deep" {
   expect seabed.depth(0) == 9100
 }
 
+test "dredging brings back what's in the deep as sand, and no more" {
+  var seabed = sandy_seabed(300)
+  seabed.spill(:sand, 0, 250)
+  seabed.dredge(1, 100)
+  expect seabed.budget == Budget { taken: 300, sand: 150, deep: 150 }
+  seabed.dredge(1, 9000)
+  expect seabed.budget == Budget { taken: 300, sand: 300 } and seabed.columns[1].sand == 250
+}
+
 test "lava seals sand under it, and quarrying uncovers it again" {
   var seabed = sandy_seabed(300)
   seabed.pour_lava(0, 2000)
