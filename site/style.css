@@ -99,6 +99,10 @@ aside .budget { gap: 0.2rem; }
   aside { height: auto; }
 }
 
+/* Where a column of tools would reach the caption, they first close up. */
+@container (width > 30rem) and (26.5rem < height <= 28.6rem) {
+  .tools button { min-height: 1.65rem; height: 1.65rem; }
+}
 /* On a small map the tools lie in a row. On a very short one, they take the bottom for themselves. */
 @container (max-width: 30rem) or (max-height: 26.5rem) {
   .tools { grid-template-columns: minmax(0, 1fr); }
@@ -111,11 +115,18 @@ aside .budget { gap: 0.2rem; }
   .caption h2 { font-size: 1.25rem; }
   .tools { gap: 0.35rem; }
 }
+/* A narrow map only has room for the row if each name goes under its icon. */
+@container (max-width: 26rem) {
+  .tools button { flex-direction: column; justify-content: center; gap: 0; width: 3.2rem; padding: 0; font-size: 0.7rem; line-height: 1.2; }
+}
 @container (max-height: 20rem) {
   .caption .wide-only { display: none; }
 }
 @container (max-height: 16rem) {
   #hint { display: none; }
+  /* Sand's stays, in the gap under the zoom buttons. */
+  .tools { right: 0.5rem; max-width: none; }
+  #hint.for-sand { display: block; position: absolute; right: 0; bottom: calc(100% + 0.2rem); box-sizing: border-box; max-width: min(100cqw - 14rem, 14rem); padding: 0.25rem 0.4rem; font-size: 0.7rem; line-height: 1.3; }
   .caption { gap: 0; padding-block: 0.25rem; line-height: 1.3; }
   .caption h2 { font-size: 1.1rem; }
   .zoom { position: absolute; top: 3.5rem; right: 0; }

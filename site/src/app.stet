@@ -30,6 +30,9 @@ claim never uses Climate.follow except [History.set_forecast]
 // Mineral only reaches the deep by sliding off the map's edge, or by being dug out.
 claim never uses Seabed.spill except [slopes.slide, shaping.dig]
 
+// It only comes back by the viewer's hand, so an island that's left alone never gets any.
+claim never uses Seabed.dredge except [World.heap_sand]
+
 // The viewer's work is never lost without their yes, and nor is an island of 10,000 years or more.
 claim before settings.raise_new_island() {
   dialog.confirm returned true
@@ -45,6 +48,7 @@ claim before History.forget_later(_) { dialog.confirm returned true }
 claim before stage.use_tool(_, _) { settings.history.visiting is none }
 claim never uses World.erupt except [stage.use_tool]
 claim never uses World.dig except [stage.use_tool]
+claim never uses World.heap_sand except [stage.use_tool]
 claim never uses World.send_storm except [stage.use_tool]
 
 const pictures = [Pane { label: "Map", least: 160 }, Pane { label: "Slice", size: 210, least: 90 }]

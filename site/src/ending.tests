@@ -140,7 +140,8 @@ test "whatever the island has become, the last caption tells no story of coral" 
 test "no key brings back Storm, Play or Fast, and the other tools can still be chosen" {
   tab = open_tab("/")
   for (key, tool) in [
-    ("3", "Lava"), ("p", "Lava"), ("f", "Lava"), ("2", "Dig"), ("4", "Slice"), ("5", "Look"),
+    ("3", "Lava"), ("p", "Lava"), ("f", "Lava"), ("2", "Dig"), ("6", "Sand"), ("4", "Slice"),
+    ("5", "Look"),
   ] {
     tab.press(key)
     expect disabled(tab) == unavailable and pressed(tab) == [tool, "Pause"]
@@ -148,7 +149,7 @@ test "no key brings back Storm, Play or Fast, and the other tools can still be c
 
   tab.press("?")
   expect tab.texts(css("dialog dt"))
-    == ["Pour lava", "Dig", "Slice", "Look around", "Show this help"]
+    == ["Pour lava", "Dig", "Heap up sand", "Slice", "Look around", "Show this help"]
 }
 
 fn curve(tab: BrowserTab) -> Text { tab.attribute(css("#sea-chart polyline"), "points") else "" }

@@ -45,6 +45,15 @@ fn hold_space(tab: BrowserTab, time: Duration) {
 
 const purple = TestColor { r: 197, g: 140, b: 255, a: 255 }
 
+table key_for(tool: Tool) -> Str {
+  :lava  => "1"
+  :dig   => "2"
+  :storm => "3"
+  :slice => "4"
+  :look  => "5"
+  :sand  => "6"
+}
+
 // A tool that's added later has to be given an arm here.
 test "every tool can be aimed and used" {
   set_time_limit(20m)
@@ -52,7 +61,7 @@ test "every tool can be aimed and used" {
   tab.press("p")
   tab_to(tab, css("#map"))
   for tool in Tool.all {
-    tab.press("{Int(tool) + 1}")
+    tab.press(key_for(tool))
     match tool {
       :lava => {
         aim_at(tab, (42, 39))
@@ -64,6 +73,17 @@ test "every tool can be aimed and used" {
         aim_at(tab, (30, -9))
         hold_space(tab, 2s)
         expect map_color(tab, (30, -9)).b > 120
+      }
+      :sand => {
+        // The deep has no sand until the reef has grown for a while.
+        tab.press("f")
+        wait(1s)
+        tab.press("p")
+        aim_at(tab, (51, -9))
+        look(tab)
+        expect not is_hue(map_color(tab, (50, -9)), :sand)
+        hold_space(tab, 2s)
+        expect is_hue(map_color(tab, (50, -9)), :sand)
       }
       :storm => {
         line = across_map(tab, (-10, -21), (4, -21))

@@ -2,6 +2,7 @@
 import test_tabs { BoundingBox, BrowserTab, css, open_blank_tab, open_tab, role }
 import ./census { Census, Chapter }
 import ./nature/coral { first_cold_century }
+import ./page/hand { Tool }
 import ./page/opening { Late, Opening, Start }
 import ./rules/climate { Century, last_century }
 import ./timeline { status }
@@ -28,7 +29,7 @@ type Layout = List<(F64, F64)>
 fn expect_all_to_fit(tab: BrowserTab, lines: [Text]) -> Layout {
   boxes = tab.bounding_boxes(css("[aria-label=Map] :is(#map, .caption, #hint, button)"))
   (map, parts) = (boxes[0], boxes[1..])
-  expect parts.size >= 9  // The caption and eight buttons. The hint may be hidden.
+  expect parts.size >= 10  // The caption and nine buttons. The hint may be hidden.
   for k, part in parts {
     expect is_inside(part, map) and not parts[..k].any(other => other.overlaps(part))
   }
@@ -54,7 +55,7 @@ fn try_between(tab: BrowserTab, lines: [Text], short: Trial, tall: Trial) {
 
 fn expect_to_fit_any_window(lines: [Text]) {
   tab = open_tab("/")
-  expect tab.count(css("[aria-label=Map] button")) == 8
+  expect tab.count(css("[aria-label=Map] button")) == 9
 
   // Only the story may wrap, since the rest have to share the shortest map with the tools.
   expect tab.bounding_boxes(css(".caption > :not(.wide-only)")).all(line => line.height < 30.0)
@@ -65,12 +66,29 @@ fn expect_to_fit_any_window(lines: [Text]) {
     try_between(tab, lines, try_window(tab, lines, width, 380), try_window(tab, lines, width, 800))
   }
 
-  // This makes the map as short as it can be.
+  // This makes the map as short as it can be. Only Sand has a hint then.
   for width in widths {
     tab.resize(width, 780)
     tab.press_in(css("[role=separator]"), "home")
     expect tab.bounding_box(css("#map")).height < 170.0
-    _ = expect_all_to_fit(tab, lines)
+    for key in ["2", "6"] {
+      tab.press(key)
+      _ = expect_all_to_fit(tab, lines)
+    }
+  }
+}
+
+test "all six tools and Sand's hint fit the map, and keep apart from the caption and the zoom" {
+  set_time_limit(5m)
+  tab = open_tab("/")
+  tab.click("Sand")
+
+  // Below 348 pixels, any hint meets the zoom. From 417, each name is beside its icon.
+  for (width, height) in [(360, 380), (390, 844), (1280, 800), (348, 640), (417, 380), (417, 844)] {
+    _ = try_window(tab, ["Year 0", "Volcanic island", "0 islets · 0 passes"], width, height)
+    expect tab.texts(css(".tools button")) == ["Lava", "Dig", "Sand", "Storm", "Slice", "Look"]
+    expect tab.is_visible("Hold or drag to heap up an islet, or to fill a pass.")
+    expect Tool.all.all(tool => not tab.overflows_horizontally(tool.label))
   }
 }
 

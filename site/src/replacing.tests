@@ -114,8 +114,8 @@ test "Keep leaves lava where it was poured" {
 
 // A tool that's added later has to be given a row here.
 table is_work(tool: Tool) -> Bool {
-  :lava or :dig or :storm => true
-  :slice or :look         => false
+  :lava or :dig or :sand or :storm => true
+  :slice or :look                  => false
 }
 
 test "it asks after any tool that works on the island, however soon, and not after the others" {

@@ -74,11 +74,11 @@ fn expect_the_first_stops(tab: BrowserTab, count: Int) {
 fn expect_the_controls_to_do_nothing(tab: BrowserTab) {
   before = (tab.screen(), curve(tab))
   expect tab.texts(css("[aria-pressed]:disabled"))
-    == ["Lava", "Dig", "Storm", "Play", "Fast", "Steady", "Gentle", "Ice ages"]
+    == ["Lava", "Dig", "Sand", "Storm", "Play", "Fast", "Steady", "Gentle", "Ice ages"]
   expect tab.count(css("aside input:disabled")) == 3
     and tab.count(css("svg[aria-disabled=true]")) == 2
   for target in [
-    "Lava", "Dig", "Storm", "Pause", "Play", "Fast", "Steady", "Ice ages", "Sea level",
+    "Lava", "Dig", "Sand", "Storm", "Pause", "Play", "Fast", "Steady", "Ice ages", "Sea level",
     "Swell from", "Force of the swell", css("#sea-chart"), css("#swell-dial"),
   ] {
     box = tab.bounding_box(target)
@@ -87,7 +87,7 @@ fn expect_the_controls_to_do_nothing(tab: BrowserTab) {
     tab.pointer_up()
   }
 
-  for key in ["1", "2", "3", "p", "f", "up", "right", "down"] {
+  for key in ["1", "2", "3", "6", "p", "f", "up", "right", "down"] {
     tab.press_in(css("#sea-chart"), key)
   }
 

@@ -15,6 +15,7 @@ const shortest_cut = 6
 pub table Tool | label: Str | hint: Str {
   lava         | "Lava"     | "Hold on the map to pour lava, and drag to shape the volcano."
   dig          | "Dig"      | "Hold or drag to carve a valley, or to cut a pass through the reef."
+  sand         | "Sand"     | "Hold or drag to heap up an islet, or to fill a pass."
   storm        | "Storm"    | "Click the reef to send cyclones against it."
   slice        | "Slice"    | "Drag a line anywhere to see what's buried under it."
   look         | "Look"     | "Drag to move the map, and scroll or pinch to zoom."
@@ -40,6 +41,7 @@ pub fn brush() -> Brush {
   match @tool {
     :lava => Brush { at, radius: 3 }
     :dig => Brush { at, radius: shaping.digging_radius }
+    :sand => Brush { at, radius: shaping.heaping_radius }
     :storm => Brush { at, radius: storm.wind_radius }
     :slice => Brush { at, radius: 2 }
     :look => Brush {}
@@ -48,7 +50,7 @@ pub fn brush() -> Brush {
 
 pub fn is_available(choice: Tool) -> Bool {
   match choice {
-    :lava | :dig => not settings.is_looking_back
+    :lava | :dig | :sand => not settings.is_looking_back
     :storm => settings.can_time_pass  // It needs centuries to blow in.
     :slice | :look => true
   }

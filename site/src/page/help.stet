@@ -9,6 +9,7 @@ type Shortcut = pick_up(Tool) | toggle(Pace) | explain
 const all_commands: List<Command<Shortcut>> = [
   Command { id: :pick_up(:lava), label: "Pour lava", keys: "1" },
   Command { id: :pick_up(:dig), label: "Dig", keys: "2" },
+  Command { id: :pick_up(:sand), label: "Heap up sand", keys: "6" },
   Command { id: :pick_up(:storm), label: "Send a storm", keys: "3" },
   Command { id: :pick_up(:slice), label: "Slice", keys: "4" },
   Command { id: :pick_up(:look), label: "Look around", keys: "5" },
@@ -51,6 +52,7 @@ pub view Help() {
         <li>"Pause at the start, and reshape the volcano. The atoll will keep its outline."</li>
         <li>"Drop the sea to strand the reef. Then raise it slowly, or all at once."</li>
         <li>"Turn up the swell, and watch the rim widen."</li>
+        <li>"Fill a pass with sand. It's brought up from what has slid into the deep."</li>
         <li>"Pour lava on an old reef, wait until it's buried, and slice through it."</li>
         <li>"Choose a stop on the timeline, and go on from there with another sea."</li>
       </ul>

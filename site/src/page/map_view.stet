@@ -73,6 +73,7 @@ view Toolbar() {
           match choice {
             :lava => <Icon name={icons.flame}/>
             :dig => <Icon name={icons.shovel}/>
+            :sand => <Icon name={icons.tree_palm}/>
             :storm => <Icon name={icons.tornado}/>
             :slice => <Icon name={icons.slice}/>
             :look => <Icon name={icons.hand}/>
@@ -81,6 +82,6 @@ view Toolbar() {
         </button>
       }
     </div>
-    <p id="hint">{hand.tool.hint}</p>
+    <p id="hint" class.for-sand={hand.tool == :sand}>{hand.tool.hint}</p>
   </div>
 }

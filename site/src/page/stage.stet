@@ -108,6 +108,7 @@ fn use_tool(edit world: World, seconds: F32) {
   match hand.tool {
     :lava => world.erupt(place, seconds)
     :dig => world.dig(place, seconds)
+    :sand => world.heap_sand(place, seconds)
     :storm | :slice | :look => {}
   }
 }
