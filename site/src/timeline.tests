@@ -33,12 +33,12 @@ pub fn run_to(tab: BrowserTab, year: Int) {
   }
 }
 
-fn pause(tab: BrowserTab) {
+pub fn pause(tab: BrowserTab) {
   tab.click("Pause")
   wait(500ms)
 }
 
-fn hold_on_map(tab: BrowserTab, place: (Int, Int), time: Duration) {
+pub fn hold_on_map(tab: BrowserTab, place: (Int, Int), time: Duration) {
   point_on_map(tab, place)
   tab.pointer_down()
   wait(time)

@@ -47,6 +47,12 @@ test "left alone, a volcano becomes an atoll with islets and passes, and drowns 
 
   // No more centuries will pass, so a storm would hang over the map for ever.
   expect world.storms.size == 0
+
+  // Sand still works, once lava has given it somewhere shallow to lie.
+  middle = grid.cell_at(grid.center)
+  while world.seabed.depth(middle) > 60_000 { world.erupt(grid.center, 0.1) }
+  world.heap_sand(grid.center, 1)
+  expect world.seabed.depth(middle) == -3000
 }
 
 // The cells that have living coral on them.
@@ -226,6 +232,30 @@ test "sand rises out of 40 m of water within two seconds, whether the ages are p
 
     expect world.seabed.depth(cell) == -3000 and world.sea.depths[cell] == -3
   }
+}
+
+test "a heap in the lagoon is 480 m across, and five thousand years later is a sunken bank" {
+  set_time_limit(5m)
+  var world = World(1)
+  live_until(edit world, 1200)
+  place = grid.center + vec2(0, -36)
+  for _ in 0..30 { world.heap_sand(place, 0.1) }
+  middle = grid.cell_at(place)
+  for way in [1, grid.side] {
+    expect List
+        .filled_by(14, k => middle + (k - 7) * way)
+        .count(cell => world.seabed.depth(cell) == -3000)
+      == 8
+  }
+
+  live_until(edit world, 1250)
+  var around = List<Int>()
+  grid.each_cell_near(place, 8, (cell, distance) => {
+    if distance > 6 { around.push(world.seabed.depth(cell)) }
+  })
+
+  // The floor is uneven, and to the north it rises to the rim, so this takes its mean.
+  expect 0 < world.seabed.depth(middle) < around.sum() / around.size
 }
 
 test "sand buries the plants on a low shore" {

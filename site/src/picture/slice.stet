@@ -39,6 +39,7 @@ pub fn Slice.draw(self, canvas: HTMLCanvasElement, world: World, maps: Maps, tim
   g.resize_to_display(canvas, most_pixels: 1_000_000)
   size = vec2(F32(canvas.client_width), F32(canvas.client_height)).max(vec2(1, 1))
   (scale, waterline) = (Gauge.of(world), grid.meters(world.seabed.waterline))
+  now = F32(world.century()) / centuries_between_lines
   g.Frame.new(canvas).render_to_screen(black, (edit pass) => pass.fill(pixel => {
     spot = maps.spot(@cut.from.mix(@cut.to, pixel.uv.x))
     point = Point {
@@ -55,7 +56,7 @@ pub fn Slice.draw(self, canvas: HTMLCanvasElement, world: World, maps: Maps, tim
     palm_spot = maps.spot(@cut.from.mix(@cut.to, palm_x / size.x))
     palm = Palm { foot: vec2(palm_x, scale.place_of(palm_spot.height) * size.y), spot: palm_spot }
     outside = horizon.color(point, spot, palm, scale.place_of(0) * size.y, time)
-    outside.mix(@rock(point, core, one_dot), smoothstep(0.7, -0.7, point.lift))
+    outside.mix(@rock(point, core, one_dot, now), smoothstep(0.7, -0.7, point.lift))
   }))
 }
 
@@ -65,8 +66,9 @@ fn Slice.floor_at(self, along: F32) -> F32 {
   mix(@floors.items()[index], @floors.items()[index + 1], position - F32(index))
 }
 
-// `core` is a place in `beds`, and `one_dot` is how far up that a CSS pixel reaches.
-fn Slice.rock(self, point: Point, core: Vec2, one_dot: F32) -> Rgb {
+// `core` is a place in `beds`, and `one_dot` is how far up that a CSS pixel reaches. `now` is the
+// present, counted as its ages are.
+fn Slice.rock(self, point: Point, core: Vec2, one_dot: F32, now: F32) -> Rgb {
   grain = mottle(point.dot * 0.35)
   flows = noise(vec2(point.dot.x * 0.015, (point.height - @floor_at(core.x)) * 0.09))
   volcano = basalt * (0.45 + flows * 0.7 + grain * 0.4)
@@ -79,5 +81,8 @@ fn Slice.rock(self, point: Point, core: Vec2, one_dot: F32) -> Rgb {
     + volcano * saturate(1 - sample.r - sample.g - sample.b)
   aging = abs(@beds.sample(core + vec2(0, one_dot)).a - sample.a) + 0.001
   line = smoothstep(aging, 0, abs(fract(sample.a + 0.5) - 0.5)) * saturate(sample.a)
-  color * (1 - 0.5 * line)
+
+  // Loose sand all dates from the present, so in a line's own year a heap would be dark all through.
+  fresh_sand = sample.b * smoothstep(0.04, 0.02, now - sample.a)
+  color * (1 - 0.5 * line * (1 - fresh_sand))
 }
