@@ -205,3 +205,48 @@ test "a finger heaps sand too, and the ring shows its reach" {
   expect List.filled_by(7, k => map_color(tab, (66 + k, 30)).r > 150)
     == [false, false, false, false, true, false, false]
 }
+
+test "while the deep is empty, Sand heaps nothing, and its hint says why as long as it's held" {
+  set_time_limit(10m)
+  tab = open_world()
+  pause(tab)
+  tab.click("New volcano")
+  tab.click("Sand")
+  hint = tab.texts(css("#hint"))
+  point_on_map(tab, (0, 0))
+  tab.pointer_down()
+  wait(1s)
+  expect tab.texts(css("#hint")) == ["The deep has no sand to bring up just now."]
+  expect mineral(tab) == [0, 0, 0, 0, 0]
+  tab.pointer_up()
+  wait(200ms)
+  expect tab.texts(css("#hint")) == hint
+
+  // It takes no more room than the hint, even on the smallest map.
+  for (width, height) in [(360, 380), (390, 844)] {
+    tab.resize(width, height)
+    room = tab.bounding_box(css("#hint"))
+    tab.focus(css("#map"))
+    tab.key_down("space")
+    wait(200ms)
+    expect tab.texts(css("#hint")) != hint and tab.bounding_box(css("#hint")) == room
+    tab.key_up("space")
+    wait(200ms)
+  }
+}
+
+test "a young reef's sand runs out, with every figure still adding up" {
+  set_time_limit(10m)
+  tab = paused_at(4200)
+  [taken, reef, rubble, sand, deep] = mineral(tab) else panic("expected five figures")
+  tab.click("Sand")
+  point_on_map(tab, shallows)
+  tab.pointer_down()
+  for south in [-12, -6, 0] {
+    point_on_map(tab, (-55, south))
+    wait(1s)
+  }
+
+  expect deep > 0 and mineral(tab) == [taken, reef, rubble, sand + deep, 0]
+  expect tab.has_text(css("#hint"), "The deep has no sand")
+}

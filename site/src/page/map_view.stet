@@ -82,6 +82,12 @@ view Toolbar() {
         </button>
       }
     </div>
-    <p id="hint" class.for-sand={hand.tool == :sand}>{hand.tool.hint}</p>
+    <p id="hint" class.for-sand={hand.tool == :sand}>
+      if hand.tool == :sand and stage.is_out_of_sand {
+        "The deep has no sand to bring up just now."
+      } else {
+        {hand.tool.hint}
+      }
+    </p>
   </div>
 }

@@ -26,6 +26,9 @@ pub var is_worked_on = false
 pub var tally = Census {}
 pub var budget = Budget {}
 
+// Whether Sand is being held with none left in the deep.
+pub var is_out_of_sand = false
+
 pub var gauge = Gauge {}
 var slice_canvas: HTMLCanvasElement? = none
 var map_canvas: HTMLCanvasElement? = none
@@ -104,11 +107,15 @@ fn centuries_a_second() -> F64 {
 fn use_tool(edit world: World, seconds: F32) {
   world.cool(seconds)
   for target in hand.take_storms() { world.send_storm(target) }
+  @is_out_of_sand = false
   place = hand.working_at else return
   match hand.tool {
     :lava => world.erupt(place, seconds)
     :dig => world.dig(place, seconds)
-    :sand => world.heap_sand(place, seconds)
+    :sand => {
+      world.heap_sand(place, seconds)
+      @is_out_of_sand = world.seabed.budget.deep == 0
+    }
     :storm | :slice | :look => {}
   }
 }

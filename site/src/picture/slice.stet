@@ -82,7 +82,8 @@ fn Slice.rock(self, point: Point, core: Vec2, one_dot: F32, now: F32) -> Rgb {
   aging = abs(@beds.sample(core + vec2(0, one_dot)).a - sample.a) + 0.001
   line = smoothstep(aging, 0, abs(fract(sample.a + 0.5) - 0.5)) * saturate(sample.a)
 
-  // Loose sand all dates from the present, so in a line's own year a heap would be dark all through.
+  // Loose sand all dates from the present, so in a line's own year a heap would be dark all
+  // through.
   fresh_sand = sample.b * smoothstep(0.04, 0.02, now - sample.a)
   color * (1 - 0.5 * line * (1 - fresh_sand))
 }
