@@ -151,6 +151,8 @@ pub fn World.dig(edit self, place: Vec2, seconds: F32) {
 }
 
 pub fn World.heap_sand(edit self, place: Vec2, seconds: F32) {
+  claim shaping.only_heaps(old @seabed, @seabed, place) and @is_worked_on
+
   // This has to outrun the surf, which on Fast can wash away nearly fifty meters in a second.
   (rise, stock) = (seconds * 100, @seabed.budget.deep)
   shaping.heap(edit @seabed, edit @land, edit @coral, place, rise)

@@ -1,7 +1,7 @@
 // The viewer's ways of shaping the island.
 import shading { Vec2, noise, smoothstep }
 import ../grid { Cell, meters, millimeters }
-import ../rules/seabed { Seabed, changes_only, only_reshapes }
+import ../rules/seabed { Seabed, changes_only, keeps_rock, only_reshapes }
 import ./coral { Coral, lives_undisturbed }
 import ./land { Land }
 
@@ -84,17 +84,46 @@ fn strip(edit bed: Seabed, cell: Cell, amount: Size) {
 const highest_heap = 3000
 const deepest_footing = 60_000
 
+// Any cell that has changed is within 240 m of the place and was under no more than 60 m of water.
+// It has gained loose sand and nothing else, and is no more than 3 m above the sea.
+pub spec fn only_heaps(before: Seabed, after: Seabed, place: Vec2) -> Bool {
+  after.columns.size == before.columns.size and every cell in 0..after.columns.size {
+    (was, now) = (before.columns[cell], after.columns[cell])
+    now == was
+      or (is_in_ring(cell, place)
+        and is_shallow(before, cell)
+        and now.height() <= before.waterline + 3000
+        and now.sand > was.sand
+        and now.rubble == was.rubble
+        and keeps_rock(was, now))
+  }
+}
+
+spec fn is_shallow(bed: Seabed, cell: Int) -> Bool {
+  0 <= cell < bed.columns.size and bed.waterline - bed.columns[cell].height() <= 60_000
+}
+
+spec fn is_in_ring(cell: Int, place: Vec2) -> Bool {
+  0 <= cell < grid.cell_count and (grid.place_of(cell) - place).length() < 240 / grid.cell_meters
+}
+
 // Raises the ground round a place by this many meters of sand. Only coral may take mineral from the
 // sea, so the sand comes out of the deep, and can run out.
 pub fn heap(edit bed: Seabed, edit land: Land, edit coral: Coral, place: Vec2, rise: F32) {
   claim only_reshapes(old bed, bed) and lives_undisturbed(coral, old bed, bed)
+  claim only_heaps(old bed, bed, place)
+  claim bed.budget.sand + bed.budget.deep == old bed.budget.sand + old bed.budget.deep
 
   var low = List<Cell>()
   grid.each_cell_near(place, heaping_radius, (cell, _) => {
+    invariant every other in low { is_in_ring(other, place) and is_shallow(bed, other) }
+
     if -highest_heap < bed.depth(cell) <= deepest_footing { low.push(cell) }
   })
 
   for index, cell in low {
+    invariant only_heaps(old bed, bed, place)
+
     // The last of the sand is shared out, so that the heap doesn't grow on one side alone.
     share = bed.budget.deep / (low.size - index)
     amount = min(min(millimeters(rise), share), bed.depth(cell) + highest_heap)

@@ -90,7 +90,7 @@ spec fn gains_loose(before: Column, after: Column, sediment: Sediment, gain: Int
     and after.sand == before.sand + (if sediment == :sand { gain } else { 0 })
 }
 
-spec fn keeps_rock(before: Column, after: Column) -> Bool {
+pub spec fn keeps_rock(before: Column, after: Column) -> Bool {
   after.floor == before.floor and after.beds() == before.beds()
 }
 
