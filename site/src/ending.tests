@@ -4,7 +4,7 @@ import ./census { Census, Chapter }
 import ./looking { down_slice, is_hue, look, map_color, open_world, point_on_map }
 import ./page/opening { Late, Opening, Start }
 import ./rules/climate { last_century }
-import ./timeline { figures, go_on_from, run_to, status, stop, stop_names }
+import ./timeline { figures, go_on_from, hold_on_map, run_to, status, stop, stop_names }
 
 with test_tabs, Opening = Late { first: Start { century: last_century } }
 
@@ -126,6 +126,18 @@ test "the same goes for the first island, when it has lived through every centur
   tab = run_to_the_end(200s)
   expect tab.texts(css("#taken")) == ["28,668"]
   expect_a_lava_island_that_stays_ended(tab, "Sunken reef")
+
+  // The new cone falls sheer into deep water, so sand needs a bay to be dug for it.
+  tab.press("2")
+  hold_on_map(tab, (0, 15), 3s)
+  wait(500ms)
+  before = tab.texts(css(".budget .store-sand b"))
+  tab.press("6")
+  hold_on_map(tab, (0, 15), 1s)
+  wait(500ms)
+  expect tab.texts(css(".budget .store-sand b")) != before
+  expect tab.texts(css("#taken, #ending")) == ["The ages have ended.", "28,668"]
+  tab.press("1")
   expect_a_new_volcano_to_run_fast(tab)
 }
 
