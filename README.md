@@ -30,8 +30,8 @@ The keyboard can do all of these. On the map, the arrows aim and Space presses. 
 - **A reload starts afresh.** No island is saved, and nor are its stops.
 - **Light reaches 60 m, and half a meter of loose sand smothers a cell.** Only loose sand does, so coral can live on rubble, and on sand that has set into rock. That still counts as sand in the figures.
 - **What's dug out is tipped into the deep,** and is counted under "Slid into the deep".
-- **Sand heaps loose sand within 240 m of the pointer, up to 3 m above the present sea.** From 40 m of water that takes under two seconds. It leaves alone ground that's already that high, or under more than 60 m of water. It kills the coral and plants that it covers, and from then on it's like any other sand. Its key is 6. An island on which it isn't used lives as if there were no such tool.
-- **That sand comes out of the deep.** "Slid into the deep" falls by just what "Sand" gains, and the mineral from the sea stays the same. When the deep is empty, as it is in year 0, Sand heaps nothing, and its hint says why while it's held. Using it counts as work even then.
+- **Sand heaps loose sand within 240 m of the pointer, up to 3 m above the present sea.** From 40 m of water that takes under two seconds, though while the ages run the waves are already taking it away. It leaves alone ground that's already that high, or under more than 60 m of water. It kills the coral and plants that it covers, and from then on it's like any other sand. So on bare basalt it counts as part of the volcano, and not as an islet, until some has set into rock. Its key is 6. An island on which it isn't used lives as if there were no such tool.
+- **That sand comes out of the deep.** "Slid into the deep" falls by just what "Sand" gains, and the mineral from the sea stays the same. When the deep is empty, as it is in year 0, Sand heaps nothing, and its hint says why while it's held. Using it counts as work even then. A full heap from 40 m takes about 8 million m³, and the first island's deep has 11 by year 9,000, and 109 by year 120,000.
 - **A bed that's worn or dug down keeps its dates,** so the slice's ages within it can be out by up to 12,000 years.
 
 ## What the timeline costs
@@ -50,14 +50,15 @@ The limit of three times is taken against that whole life. A reef that grows lit
 
 The ground is kept in whole millimeters, and can only be changed through `site/src/rules/seabed.stet`. These are proved, for every call that returns:
 
-- **Mineral taken from the sea equals reef, rubble and sand, plus what has gone into the deep.** The first three totals are what the cells really hold, loose or buried, and none is ever negative. Mineral only reaches the deep by sliding over the map's edge, or by being dug out. Where that edge lies is only tested.
+- **Mineral taken from the sea equals reef, rubble and sand, plus what has gone into the deep.** The first three totals are what the cells really hold, loose or buried, and none is ever negative. Mineral only reaches the deep by sliding over the map's edge, or by being dug out. Where that edge lies is only tested. It only comes back by the Sand tool, as just that much loose sand.
 - **Coral grows only under water, within reach of light, and where sand doesn't smother it.** There it grows by just what's asked, up to the surface and never above it.
 - **That holds of each whole century, against that century's sea.** A cell gains reef only if it suited coral as the century began, with the sea at the level that the page's chart then gives for that century, however it has just been dragged. The page has no other way to let a century pass. After each frame that moves the world, even a paused one, its waterline is the chart's for the latest year, and a stop's is its own chart's.
 - **The chart's past is the sea that the coral grew in.** A century's coral grows as that century ends, and no drag or forecast changes a century before the latest. Each stop's chart has the same past as every later stop's and as the latest moment's, in any new history too.
 - **Nothing else adds reef to a cell, or takes mineral from the sea.** That's claimed of every method of the seabed and of the world, so it covers any force or tool that's added later.
-- **Sediment moves by just what's asked,** or by all that there is, when it's carried, ground, spilled or set. Breaking rock, pouring lava and quarrying are as exact. None of them touches any other cell. Digging a cell always ends.
+- **Sediment moves by just what's asked,** or by all that there is, when it's carried, ground, spilled, dredged or set. Breaking rock, pouring lava and quarrying are as exact. None of them touches any other cell. Digging a cell always ends.
 - **The buried history is kept.** Beds lie in order of age, none is dated in the future, and none can be changed while another lies on it.
 - A pull on the sea's curve gives the gripped century just the level that's asked for, and moves no other century past that level or away from it.
+- **Sand only raises ground within 240 m of where it's used, and never to more than 3 m above the sea.** It adds nothing but loose sand, lowers nothing, and leaves alone ground under more than 60 m of water. That it does raise all the rest, how quickly, and that it's used where the ring is drawn, are only tested.
 - No tool leaves coral alive on ground that it has raised or lowered, and no storm outlasts the last century.
 - **A stop is exactly the island that arrived in its year,** down to every buried bed, with the sea and swell that had been chosen. A passing century makes one for year 10,000 and each 50,000th year, and for no other. Nothing changes it afterward. It's a world like any other, so its mineral adds up. That the page draws it, and runs a copy of it after Forget, is only tested.
 - **Looking back changes nothing.** While a stop is shown, no century passes, no tool works on the latest island, and its sea, forecast and swell stay as they are. That its pace is kept is only tested.
@@ -75,6 +76,7 @@ The proofs limit what the forces may do, and would all hold of a sea in which no
 - That living coral, as it's drawn, is only found where reef could grow in the century that has just ended, and that the water is drawn at the present one's level. So coral outlives a drag of the sea until a century passes.
 - That the frame rate doesn't change the story, given the same actions in the same centuries. How much lava is poured or ground is dug does go by the viewer's clock.
 - The story. Four islands are followed from volcano to atoll to drowned seamount, under swells from the weakest to the strongest. Ice ages strand the first island's reef and then outrun it, and it recovers. With the weakest swell as well, a fifth island sinks while the sea is still warm. None is captioned as a young volcano again once it has had a reef. Other islands and settings aren't followed to their ends.
+- What Sand makes: an islet that's counted and drawn in both pictures, a pass that's closed, and a bank once the waves have had it. That an island lives as before without it is checked against the first island's figures.
 - The count of passes. It's compared with the exact answer on drawn rims, and on two grown islands, with the sea dragged to every fifth meter, it has to be 0 unless water can get into a lagoon.
 - What the page says. Its year, chapter, counts, sea level and mineral are compared with those of a twin, a world that the test runs beside it with the same sea and swell.
 - What the page offers once the ages have ended. The usual tests skip to the last few centuries, and `stet test --browser` also lives through them all, and goes on from one of their stops.
@@ -83,7 +85,7 @@ The proofs limit what the forces may do, and would all hold of a sea in which no
 - That New volcano doesn't ask when there's nothing to lose, holds the ages while it asks, and carries over the latest moment's settings.
 - What's shown. Tests open the page on a software GPU, and look in both pictures for land, water, coral, sand, surf, lava, steam, clouds, storms, currents, animals and the slice's age lines. On a grown reef the twin says where to look, so retuning doesn't mean finding pixels again. The tests of the young volcano do name places on the first island's coast.
 - Dragging, pinching, the wheel and the keyboard.
-- That the caption, the hint and the map's buttons fit the map and keep apart, in windows from 360 by 380 pixels up. Every chapter's caption is tried, with the line about colder seas, without it and with the ending's notice, at four widths and at each height where the layout changes. Only a caption's story may take more than one line.
+- That the caption, the hint and the map's buttons fit the map and keep apart, in windows from 360 by 380 pixels up. Every chapter's caption is tried, with the line about colder seas, without it and with the ending's notice, at four widths and at each height where the layout changes. Only a caption's story may take more than one line. The shortest maps show no hint but Sand's.
 - That the first island's rim at year 120,000 and the ends of the slice's line are clear of the tools on six upright phones. At 390 by 844 they're clear of the caption too, but on a short phone that covers a corner of the rim.
 
 The page hasn't been run on a real GPU.
