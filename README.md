@@ -74,7 +74,7 @@ The proofs limit what the forces may do, and would all hold of a sea in which no
 - The limits of light and sand, at their edges.
 - How much is asked of the seabed, and where: waves, ebb, murk, the pace of coral, surf, slides, rain, storms and the viewer's tools. That murky water stops coral is one of these.
 - That living coral, as it's drawn, is only found where reef could grow in the century that has just ended, and that the water is drawn at the present one's level. So coral outlives a drag of the sea until a century passes.
-- That the frame rate doesn't change the story, given the same actions in the same centuries. How much lava is poured or ground is dug does go by the viewer's clock.
+- That the frame rate doesn't change the story, given the same actions in the same centuries. How much lava is poured, ground is dug or sand is heaped does go by the viewer's clock.
 - The story. Four islands are followed from volcano to atoll to drowned seamount, under swells from the weakest to the strongest. Ice ages strand the first island's reef and then outrun it, and it recovers. With the weakest swell as well, a fifth island sinks while the sea is still warm. None is captioned as a young volcano again once it has had a reef. Other islands and settings aren't followed to their ends.
 - What Sand makes: an islet that's counted and drawn in both pictures, a pass that's closed, and a bank once the waves have had it. That an island lives as before without it is checked against the first island's figures.
 - The count of passes. It's compared with the exact answer on drawn rims, and on two grown islands, with the sea dragged to every fifth meter, it has to be 0 unless water can get into a lagoon.
