@@ -48,36 +48,39 @@ The limit of three times is taken against that whole life. A reef that grows lit
 
 ## What's proved
 
-The ground is kept in whole millimeters, and can only be changed through `site/src/rules/seabed.stet`. These are proved, for every call that returns:
+The ground is a grid of cells, each 60 m across, and its heights are kept in whole millimeters. These rules are proved:
 
-- **Mineral taken from the sea equals reef, rubble and sand, plus what has gone into the deep.** The first three totals are what the cells really hold, loose or buried, and none is ever negative. Mineral only reaches the deep by sliding over the map's edge, or by being dug out. Where that edge lies is only tested. It only comes back by the Sand tool, as just that much loose sand.
-- **Coral grows only under water, within reach of light, and where sand doesn't smother it.** There it grows by just what's asked, up to the surface and never above it.
-- **That holds of each whole century, against that century's sea.** A cell gains reef only if it suited coral as the century began, with the sea at the level that the page's chart then gives for that century, however it has just been dragged. The page has no other way to let a century pass. After each frame that moves the world, even a paused one, its waterline is the chart's for the latest year, and a stop's is its own chart's.
-- **The chart's past is the sea that the coral grew in.** A century's coral grows as that century ends, and no drag or forecast changes a century before the latest. Each stop's chart has the same past as every later stop's and as the latest moment's, in any new history too.
-- **Nothing else adds reef to a cell, or takes mineral from the sea.** That's claimed of every method of the seabed and of the world, so it covers any force or tool that's added later.
-- **Sediment moves by just what's asked,** or by all that there is, when it's carried, ground, spilled, dredged or set. Breaking rock, pouring lava and quarrying are as exact. None of them touches any other cell. Digging a cell always ends.
+- **Mineral taken from the sea equals reef, rubble and sand, plus what has gone into the deep.** The first three are what the ground really holds, loose or buried, and none is ever negative. The page rounds each figure by less than one, and they still add up.
+- **Mineral only reaches the deep by sliding over the map's edge, or by being dug out.** Only the Sand tool brings it back, as just that much loose sand. Where the edge lies is only tested.
+- **Coral grows only under water, within reach of light, and where sand doesn't smother it.** It never builds above the surface. Each century, it goes by the ground as that century began and by the chart's sea, even if that has just been dragged.
+- **Nothing but coral adds reef, or takes mineral from the sea.**
+- **The island's sea is the one on its chart,** whether it's running, paused or at a stop.
+- **The chart's past is the sea that the coral grew in.** No drag or forecast changes a century that's over. Every stop agrees with the later ones about the past, even after going on another way.
+- **Dragging the sea puts the century that's held at just that level.** Other centuries may come nearer to that level, but never pass it or move away from it.
+- **Rubble and sand arrive in just the amount that left.** Moving them, breaking rock, or pouring or digging in a cell changes only the cells concerned.
 - **The buried history is kept.** Beds lie in order of age, none is dated in the future, and none can be changed while another lies on it.
-- A pull on the sea's curve gives the gripped century just the level that's asked for, and moves no other century past that level or away from it.
-- **Sand only raises ground within 240 m of where it's used, and never to more than 3 m above the sea.** It adds nothing but loose sand, lowers nothing, and leaves alone ground under more than 60 m of water. That it does raise all the rest, how quickly, and that it's used where the ring is drawn, are only tested.
-- No tool leaves coral alive on ground that it has raised or lowered, and no storm outlasts the last century.
-- **A stop is exactly the island that arrived in its year,** down to every buried bed, with the sea and swell that had been chosen. A passing century makes one for year 10,000 and each 50,000th year, and for no other. Nothing changes it afterward. It's a world like any other, so its mineral adds up. That the page draws it, and runs a copy of it after Forget, is only tested.
-- **Looking back changes nothing.** While a stop is shown, no century passes, no tool works on the latest island, and its sea, forecast and swell stay as they are. That its pace is kept is only tested.
-- **Later stops are only forgotten after a yes.** Forget keeps just those up to the one that's shown, and takes up that one's year, sea and swell.
-- **New volcano never replaces an island that's been worked on, or has reached year 10,000, without a yes.** Any tool that changes the ground or sends a storm marks the island as worked on, and so does any pull on its sea. That the page keeps those marks until the work is forgotten or there's a new island is only tested.
-- Settling the water between centuries changes nothing, unless the sea's level or the swell has been changed.
-- Rounding the mineral for the page keeps each figure within one of the truth, and the figures still add up.
+- **Sand only raises ground within 240 m of where it's used, and never to more than 3 m above the sea.** It adds nothing but loose sand, lowers nothing, and leaves alone ground under more than 60 m of water. That it does raise the rest of the ground in its ring, and how quickly, is only tested.
+- **Lava, Dig and Sand kill the coral on any ground that they raise or lower.** Storm doesn't, so coral can live on where a storm has torn the reef.
+- **No storm outlasts the last century.**
+- **A stop is exactly the island that arrived in its year,** down to every buried bed, with the sea and swell that had been chosen. One is made in year 10,000 and each 50,000th year, and nothing changes it afterward. That year 0's stop is the new island, and that the ages go on from a stop's own island after Forget, is only tested.
+- **Looking back changes nothing.** While a stop is shown, no tool works on the latest island, and its year, sea, forecast and swell stay as they are. That its pace is kept is only tested.
+- **Go on from here only forgets after a yes.** It keeps just the stops up to the one that's shown, and takes up that one's year, sea and swell.
+- **New volcano never replaces an island that's been worked on, or has reached year 10,000, without a yes.** Changing its ground, sending a storm or dragging its sea marks it as worked on. That the page keeps that mark for as long as it should is only tested.
+- **Between centuries, the water doesn't shift by itself.** Bringing it up to date changes nothing unless the sea's level or the swell has changed.
 
-The proofs limit what the forces may do, and would all hold of a sea in which nothing grew or moved. They stop short of the pictures and the markup. One thing is checked at run time, on every frame that moves the world: that no stop is shown, and that the world is in the history's latest year. The rules about the chart and the stops rest on that.
+The proofs say what may happen, and not that it does: they'd all hold of a sea in which nothing grew or moved. They don't cover the pictures, the captions, the counts of islets and passes, or that a tool works where its ring is drawn.
+
+The rules about the chart and the stops rest on a check that's made as the page runs. Before it moves the island on, it checks that no stop is shown, and that the island is in the latest year.
 
 ## What's only tested
 
-- The limits of light and sand, at their edges.
+- That light ends at just 60 m, and that just half a meter of sand smothers coral.
 - How much is asked of the seabed, and where: waves, ebb, murk, the pace of coral, surf, slides, rain, storms and the viewer's tools. That murky water stops coral is one of these.
 - That living coral, as it's drawn, is only found where reef could grow in the century that has just ended, and that the water is drawn at the present one's level. So coral outlives a drag of the sea until a century passes.
 - That the frame rate doesn't change the story, given the same actions in the same centuries. How much lava is poured, ground is dug or sand is heaped does go by the viewer's clock.
 - The story. Four islands are followed from volcano to atoll to drowned seamount, under swells from the weakest to the strongest. Ice ages strand the first island's reef and then outrun it, and it recovers. With the weakest swell as well, a fifth island sinks while the sea is still warm. None is captioned as a young volcano again once it has had a reef. Other islands and settings aren't followed to their ends.
 - What Sand makes: an islet that's counted and drawn in both pictures, a pass that's closed, and a bank once the waves have had it. That an island lives as before without it is checked against the first island's figures.
-- The count of passes. It's compared with the exact answer on drawn rims, and on two grown islands, with the sea dragged to every fifth meter, it has to be 0 unless water can get into a lagoon.
+- The count of passes. It's compared with the exact answer on drawn rims, and on two grown islands, paused with the sea dragged to every fifth meter, it has to be 0 unless water can get into a lagoon.
 - What the page says. Its year, chapter, counts, sea level and mineral are compared with those of a twin, a world that the test runs beside it with the same sea and swell.
 - What the page offers once the ages have ended. The usual tests skip to the last few centuries, and `stet test --browser` also lives through them all, and goes on from one of their stops.
 - That a stop, left alone, lives on as it would have. It's compared, bed for bed, with a world that was never meddled with.
@@ -94,6 +97,6 @@ It's a toy, and its rates were tuned to make a good story. Terns, mantas and dri
 
 ## The code
 
-In `site/src`, start with `world.stet`, which lets a century pass, and `history.stet`, which keeps the stops and the sea. `rules/` has the proved state, `nature/` has a module for each force, `picture/` has the shaders, and `page/` has the controls. The world runs on the CPU, and the GPU keeps a smoothed copy to draw from. Tests skip to a late year or a rare caption through the port in `page/opening.stet`.
+In `site/src`, start with `world.stet`, which lets a century pass, and `history.stet`, which keeps the stops and the sea. `rules/` has the proved state, with the only ways to change the ground in `rules/seabed.stet`. `nature/` has a module for each force, `picture/` has the shaders, and `page/` has the controls. The world runs on the CPU, and the GPU keeps a smoothed copy to draw from. Tests skip to a late year or a rare caption through the port in `page/opening.stet`.
 
 The page uses Stet's look, icons, panes, gestures, zoom buttons, dialog, shortcuts, tooltips and list keys. It leaves out `Zoomable`, which zooms markup, since the map has to be drawn again to stay sharp. The tools choose a mode and not a panel, so they aren't tabs. Nor are the stops, since none is chosen while the ages run, and each needs its own color and tooltip. `extra/undo` steps one version at a time, and forgets later ones without asking. The caption tells the story, so there are no toasts.
