@@ -1,5 +1,36 @@
 # Reviews
 
+## 2027-01-09, of 589af65
+
+This review looked where the one below didn't, and found one more bug. The code hasn't changed since, so that one's bug is still open too. Each case starts from a fresh page, with the first island and the Gentle sea.
+
+### Bug: neighboring passes are counted as one, so digging a pass can lower the count
+
+**Input.** Go on from year 100,000, which has "14 islets · 3 passes". Still paused, drag Dig for one second across the rim between the two northwestern passes. Start 3,540 m west and 1,560 m north of the map's middle, and end 2,820 m west and 1,260 m north of it. Click Play, and pause at year 103,000.
+
+**Right answer.** "4 passes". The map shows four separate gaps in the rim, each with a current running through it. Reef stands between the three in the northwest, and an islet too between two of them. README.md says that a pass is water that joins a lagoon to the open sea, and that a dug gap "counts once the ebb has run through it".
+
+**What it did.** The caption says "15 islets · 2 passes", which is one fewer than before the digging. It says 4 until year 101,000, then 2 until year 106,000, and then 3.
+
+**With no tool at all.** Run to year 800,000, and choose that stop. It says "3 passes", and the map shows six gaps with currents. They're the same six that year 350,000 calls "6 passes".
+
+Whoever fixes this should know that the timeline's ticket gives "3 passes" for year 400,000, where the currents of neighboring gaps have run together as well.
+
+### For the owner to decide
+
+- **A sudden rise that lasts often doesn't drown the reef,** though README.md says that it does. Go on from year 10,000, set the sea to 50 m, and hold it at the chart's top on Fast. It's a "Sunken reef" at year 40,000, but a "Barrier reef" with 14 islets by year 70,000, on much the same outline. On the world alone, over half of the rim also came back from years 100,000 and 200,000, and none from 50,000 or 350,000. The test of this rule lowers the sea first, for a rise of 80 m.
+- **The caption promises a recovery that can't come.** Go on from year 1,150,000, and set the sea to -40 m. It says "Lower it, and the coral may recover.", but the sea is too cold by then. On the world alone, no coral lived in 30,000 years at -30, -50 or -70 m.
+- **Holding the "Sea level" slider doesn't hold the sea,** as holding the chart does. After four seconds on Fast with its thumb held at 50 m, the reading beside it was 4 m.
+- **The chart offers ages that never come.** At year 1,150,000 it draws a sea for 168,000 years ahead, with no sign that the ages end after 50,000.
+
+### What else was tried, and held
+
+- On the page, in Chromium with a software GPU: a whole life to year 1,200,000, with its 26 stops, and the figures of eleven of them. Then the sea, Lava, Dig and Sand on the ended island, and going on from a late stop.
+- Also on the page: letting go of the chart outside it or under About, the sea's slider by keyboard while running, five storms at once, and Lava and Slice by finger on a phone with doubled pixels, which was then turned on its side.
+- On the world alone: the chapter at every meter of the sea and twelve forces of the swell, in twelve ages. Also whole lives under each forecast, and twenty more islands to year 60,000. Nothing panicked.
+
+The page still hasn't been run on a real GPU, and its memory wasn't measured.
+
 ## 2027-01-09, of 593523c
 
 One bug was found. Each case starts from a fresh page, with the first island and the Gentle sea.
