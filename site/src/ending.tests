@@ -115,7 +115,7 @@ test "a whole life has 26 stops, and can go on from one of them" {
   go_on_from(tab, "350,000")
   run_to(tab, 400_000)
   tab.click(stop("400,000"))
-  expect figures(tab)[2] == "6 islets · 3 passes" and figures(tab)[4] == "11,047"
+  expect figures(tab)[2] == "6 islets · 6 passes" and figures(tab)[4] == "11,047"
 }
 
 // This takes about ten minutes, so it's left to `stet test --browser`.

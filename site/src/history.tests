@@ -34,6 +34,7 @@ test "a whole life has 26 stops, and its ages can run again from one of them" {
   stops = life.history.stops.map(stop => figures(stop.value))
   expect stops.map(stop => stop.0) == [0, 10_000] + List.filled_by(24, k => (k + 1) * 50_000)
   expect stops[8] == (350_000, Census { chapter: :atoll, islets: 12, passes: 6 }, 9459.0)
+  expect stops[17].0 == 800_000 and stops[17].1.passes == 6
   expect stops[25] == (1_200_000, Census { chapter: :drowned }, 28_668.0)
 
   first_time = life.history.stops[9]
@@ -41,7 +42,7 @@ test "a whole life has 26 stops, and its ages can run again from one of them" {
   expect life.history.stops.size == 9 and life.history.century == 3500
   life.live_until(4000)
   expect figures(life.history.stops[9].value)
-    == (400_000, Census { chapter: :atoll, islets: 6, passes: 3 }, 11_047.0)
+    == (400_000, Census { chapter: :atoll, islets: 6, passes: 6 }, 11_047.0)
   expect life.history.stops[9] == first_time
 }
 

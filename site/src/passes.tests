@@ -1,4 +1,5 @@
 // Passes on islands that have really grown, as the sea is dragged over them.
+import shading { vec2 }
 import test_tabs { BrowserTab, css, wait }
 import ./grid { Cell, side }
 import ./looking { open_world }
@@ -33,7 +34,7 @@ test "a stranded atoll has no passes, whether or not time runs" {
   var world = World(1), chart = Climate(:gentle)
   for _ in 0..3900 { world.step(chart) }
   atoll = world.census()
-  expect (atoll.chapter, atoll.islets, atoll.passes) == (:atoll, 8, 5)
+  expect (atoll.chapter, atoll.islets, atoll.passes) == (:atoll, 8, 6)
   expect (F64(world.seabed.budget.taken) * 3.6e-6).round() == 10_640.0
 
   chart.pull(3900, 3900, -100_000)
@@ -43,6 +44,21 @@ test "a stranded atoll has no passes, whether or not time runs" {
   chart.pull(3900, 3901, -100_000)
   world.step(chart)
   expect world.census().passes == 0
+}
+
+test "a pass that's dug between two others is a fourth, though their currents soon meet" {
+  set_time_limit(5m)
+  var world = World(1), chart = Climate(:gentle)
+  for _ in 0..1000 { world.step(chart) }
+  expect world.census().passes == 3
+  for tenth in 0..10 {
+    world.dig(grid.center + vec2(-59, -26).mix(vec2(-47, -21), F32(tenth) / 9), 0.1)
+  }
+
+  while world.century() < 1080 {
+    for _ in 0..10 { world.step(chart) }
+    expect world.census().passes == 4
+  }
 }
 
 // Whether water from the map's corner could get to each cell.
