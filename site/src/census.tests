@@ -1,4 +1,5 @@
-import shading { vec2 }
+import math { tau }
+import shading { direction, vec2 }
 import ./grid { millimeters }
 import ./nature/helpers { bare_seabed, from_middle, round_field }
 import ./nature/waves { Swell, Waves }
@@ -99,4 +100,47 @@ test "there's a pass for each gap that lets the sea into a lagoon, and no other"
   swell = Swell { from: F32(bearing) * 360 / 256, strength: if is_weak { 0.5 } else { 1.6 } }
   census = Census(bare_seabed(depths), Waves(swell, depths).energy, scour)
   expect census.passes == if floor > sea { sills.count(sill => sill > sea) } else { 0 }
+}
+
+// A rim has room for this many gaps, which are then about a kilometer apart.
+const slots = 16
+
+// A ring with a gap of each width, in cells. A current runs through each gap, and spreads along the
+// inside of the rim for `spread` cells. It returns the depths and the scour.
+fn gapped_ring(rim_depth: F32, widths: [Int], spread: F32) -> (Field, Field) {
+  var depths = round_field(out => if out < 40 { 30 } else if out < 50 { rim_depth } else { 300 })
+  var scour = grid.empty_field()
+  for k, width in widths {
+    if width == 0 { continue }
+    outward = direction(F32(k) * tau / slots)
+    for out in 38..=51 {
+      grid.each_cell_near(grid.center + outward * F32(out), F32(width) / 2, (cell, _) => {
+        (depths[cell], scour[cell]) = (max(depths[cell], 20), 1)
+      })
+    }
+
+    grid.each_cell_near(grid.center + outward * 38, spread, (cell, _) => {
+      if 30 < (grid.place_of(cell) - grid.center).length() < 40 { scour[cell] = 1 }
+    })
+  }
+
+  (depths, scour)
+}
+
+type GapWidth = Int where 3 <= it <= 8
+type Spread = Int where 0 <= it <= 80
+
+test "each gap in a rim is a pass, however far their currents run together in the lagoon" (
+  gaps: [GapWidth?; slots],
+  spread: Spread,
+  is_rim_dry: Bool,
+  bearing: u8,
+  is_weak: Bool,
+) {
+  set_time_limit(3m)
+  (depths, scour) =
+    gapped_ring(if is_rim_dry { -3 } else { 1 }, gaps.map(width => Int(width else 0)), F32(spread))
+  swell = Swell { from: F32(bearing) * 360 / 256, strength: if is_weak { 0.5 } else { 1.6 } }
+  census = Census(bare_seabed(depths), Waves(swell, depths).energy, scour)
+  expect census.passes == gaps.count(width => width is not none)
 }
