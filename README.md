@@ -22,6 +22,7 @@ The keyboard can do all of these. On the map, the arrows aim and Space presses. 
 ## Rules and limits
 
 - **A pass is water that joins a lagoon to the open sea.** It's counted where the ebb has scoured a channel, part of it over 6 m deep, that's under water from end to end. A lagoon is at least a hundred cells of water that get under a fifth of the swell. So a dry lagoon has no passes, and nor has one that's cut off, or whose rim is too deep to shelter it. A gap that's dug while paused counts once the ebb has run through it. The counts are taken every 0.4 seconds, and at once when the sea is dragged.
+- **Each mouth on the open sea is a pass,** even where its current joins others in the lagoon. A mouth is a stretch of the current that touches the open sea and gets at least 30% of the swell. So two gaps count as one if there's so little rim between them that their currents also join in that rough water.
 - **The ages end at year 1,200,000,** and "The ages have ended." then takes the place of the caption's story. Play, Fast, Storm and the forecasts are unavailable, Pause is lit, and Look replaces Storm if that was in hand. The chart stops at the present. Lava, Dig, Sand, Slice, Look, the swell and the present sea still work. New volcano makes everything available again, at the pace that was chosen before the end.
 - **The timeline has a stop for year 0, year 10,000 and every 50,000th year** that the island has reached. A stop holds the island as it arrived in that year, before anything that the viewer did in it, with the sea's whole curve, the forecast and the swell. So the stop for year 1,200,000 has the ending's notice, and no other does.
 - **Looking back changes nothing.** No century passes, no lava cools, and Pause is lit. Play, Fast, Lava, Dig, Sand, Storm, the sea, the forecasts and the swell are unavailable. Look replaces any tool but Slice, and stays in hand afterward. The zoom and the slice's line stay where they are. Latest returns to the island as it was left, with its sea, swell and pace.
@@ -80,7 +81,7 @@ The rules about the chart and the stops rest on a check that's made as the page 
 - That the frame rate doesn't change the story, given the same actions in the same centuries. How much lava is poured, ground is dug or sand is heaped does go by the viewer's clock.
 - The story. Four islands are followed from volcano to atoll to drowned seamount, under swells from the weakest to the strongest. Ice ages strand the first island's reef and then outrun it, and it recovers. With the weakest swell as well, a fifth island sinks while the sea is still warm. None is captioned as a young volcano again once it has had a reef. Other islands and settings aren't followed to their ends.
 - What Sand makes: an islet that's counted and drawn in both pictures, a pass that's closed, and a bank once the waves have had it. That an island lives as before without it is checked against the first island's figures.
-- The count of passes. It's compared with the exact answer on drawn rims, and on two grown islands, paused with the sea dragged to every fifth meter, it has to be 0 unless water can get into a lagoon.
+- The count of passes. It's compared with the exact answer on drawn rims, with up to sixteen gaps whose currents may meet. On two grown islands, paused with the sea dragged to every fifth meter, it has to be 0 unless water can get into a lagoon.
 - What the page says. Its year, chapter, counts, sea level and mineral are compared with those of a twin, a world that the test runs beside it with the same sea and swell.
 - What the page offers once the ages have ended. The usual tests skip to the last few centuries, and `stet test --browser` also lives through them all, and goes on from one of their stops.
 - That a stop, left alone, lives on as it would have. It's compared, bed for bed, with a world that was never meddled with.

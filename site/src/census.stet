@@ -28,16 +28,26 @@ pub fn Census.new(bed: Seabed, energy: Field, scour: Field) -> Census {
 
 fn is_volcanic(bed: Seabed, cell: Cell) -> Bool { bed.columns[cell].bedrock() == :basalt }
 
-// A pass is a current that runs deep, and has a lagoon at one end and the open sea at the other.
+// A pass has a current that runs deep, with a lagoon at one end and the open sea at the other.
 // Scour alone won't do, since it lingers where the sea has been dragged away or lava has come.
 fn count_passes(bed: Seabed, energy: Field, scour: Field) -> Size {
-  waters = waters_of(bed, energy, scour)
-  patches(cell => waters[cell] == :current).count(
+  swell = energy.max() else panic("the map has no cells")
+  waters = waters_of(bed, energy, scour, swell)
+  currents = patches(cell => waters[cell] == :current).filter(
     current => current.count(cell => meters(bed.depth(cell)) > 6) >= smallest_patch
       and borders(current, cell => waters[cell] == :lagoon)
       and borders(current, cell => waters[cell] == :open_sea)
   )
+
+  // Neighboring gaps can share a current in the lagoon, but each has its own mouth on the sea. A
+  // narrow gap's may be too small to find.
+  mouths = patches(cell => waters[cell] == :current and energy[cell] >= exposure * swell)
+    .filter(mouth => borders(mouth, cell => waters[cell] == :open_sea))
+  currents.sum(current => max(mouths.count(mouth => current.has(mouth[0])), 1))
 }
+
+// The mouth of a pass gets at least this share of the swell.
+const exposure = 0.3
 
 // `sheltered` water is too small to be a lagoon, and `rough` water is cut off from the open sea.
 type Water = dry | current | sheltered | lagoon | rough | open_sea
@@ -48,8 +58,7 @@ const shelter = 0.2
 // This many cells are about a third of a square kilometer.
 const smallest_lagoon = 100
 
-fn waters_of(bed: Seabed, energy: Field, scour: Field) -> List<Water> {
-  swell = energy.max() else panic("the map has no cells")
+fn waters_of(bed: Seabed, energy: Field, scour: Field, swell: F32) -> List<Water> {
   var waters = List.filled_by(grid.cell_count, cell => {
     if bed.depth(cell) <= 0 { return Water.dry }
     if scour[cell] > 0.4 { return :current }

@@ -114,7 +114,7 @@ test "a heap in the lagoon is an islet, which wears down to a bank, and can be f
   go_on_from(tab, "100,000")
   run_to(tab, 150_000)
   tab.click(stop("150,000"))
-  expect counts(tab) == "14 islets · 3 passes" and figures(tab)[4] == "3,272"
+  expect counts(tab) == "14 islets · 4 passes" and figures(tab)[4] == "3,272"
 }
 
 test "Sand does nothing to the summit or the open sea, and dragged across a pass it closes it" {

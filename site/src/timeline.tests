@@ -122,7 +122,7 @@ test "the stops show the island as it was, and it lives on as if nobody had look
   wait(5s)
   tab.click(stop("150,000"))
   expect status(tab) == "Looking back from year 150,000" and pressed(tab)[0] == "Slice"
-  expect figures(tab)[2] == "14 islets · 3 passes" and figures(tab)[4] == "3,272"
+  expect figures(tab)[2] == "14 islets · 4 passes" and figures(tab)[4] == "3,272"
 }
 
 test "the stops are the same at another pace and frame rate" {
@@ -222,7 +222,7 @@ test "the ages can be tried another way from a stop, and then as they first went
   expect stop_names(tab).size == 4
   run_to(tab, 150_000)
   tab.click(stop("150,000"))
-  expect figures(tab)[2] == "14 islets · 3 passes" and figures(tab)[4] == "3,272"
+  expect figures(tab)[2] == "14 islets · 4 passes" and figures(tab)[4] == "3,272"
   expect highest_past_sea(tab) < 3.0
 }
 
