@@ -10,7 +10,7 @@ with test_tabs, Opening = Late {}
 fn is_asking(tab: BrowserTab) -> Bool { tab.is_visible("Replace this island?") }
 
 // Clicks New volcano, and then Replace if it asks. Returns whether it did.
-fn asks_to_replace(tab: BrowserTab) -> Bool {
+pub fn asks_to_replace(tab: BrowserTab) -> Bool {
   tab.click("New volcano")
   if not is_asking(tab) { return false }
   tab.click("Replace")
@@ -113,7 +113,7 @@ test "Keep leaves lava where it was poured" {
 }
 
 // A tool that's added later has to be given a row here.
-table is_work(tool: Tool) -> Bool {
+pub table is_work(tool: Tool) -> Bool {
   :lava or :dig or :sand or :storm => true
   :slice or :look                  => false
 }

@@ -20,12 +20,12 @@ fn has_dots_at(tab: BrowserTab, yellow: (Int, Int), purple: (Int, Int)) -> Bool 
     and map_color(tab, purple) == TestColor { r: 197, g: 140, b: 255, a: 255 }
 }
 
-fn touch(tab: BrowserTab, finger: Int, place: (Int, Int)) {
+pub fn touch(tab: BrowserTab, finger: Int, place: (Int, Int)) {
   (x, y) = map_pixel(tab, place)
   tab.finger_down(css("#map"), x, y, finger: finger)
 }
 
-fn slide(tab: BrowserTab, finger: Int, place: (Int, Int)) {
+pub fn slide(tab: BrowserTab, finger: Int, place: (Int, Int)) {
   (x, y) = map_pixel(tab, place)
   tab.finger_move(css("#map"), x, y, finger: finger)
 }
