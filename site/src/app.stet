@@ -5,6 +5,7 @@ import widgets/tooltips
 import ./history { History }
 import ./nature/shaping
 import ./nature/slopes
+import ./page/hand
 import ./page/help { Help }
 import ./page/map_view { MapView }
 import ./page/opening { Afresh, Opening }
@@ -54,7 +55,12 @@ claim never uses World.send_storm except [stage.use_tool]
 const pictures = [Pane { label: "Map", least: 160 }, Pane { label: "Slice", size: 210, least: 90 }]
 
 view Page() {
-  <main class="dark" on.keydown={help.press(event)}>
+  <main
+    class="dark"
+    on.keydown={help.press(event)}
+    on.pointerdown={hand.press_anywhere(event)}
+    on.pointerup={hand.lift_anywhere()}
+  >
     <div class="pictures">
       <Panes panes={pictures} is_stacked={true}>
         view pane(index) {

@@ -21,20 +21,22 @@ pub table Tool | label: Str | hint: Str {
   look         | "Look"     | "Drag to move the map, and scroll or pinch to zoom."
 }
 
+// Some work on the island. A storm takes no time to send.
+pub data Stroke { tool: Tool, at: Vec2, seconds: F32 = 0 }
+
 pub var tool = Tool.lava
 pub var viewpoint = Viewpoint {}
 pub var cut = Cut {}
 
-pub var storms_called = List<Vec2>()
+// The work that the world has yet to be given.
+pub var strokes_due = List<Stroke>()
+
 var pointers = gestures.Pointers.new()
 
 // Where on the map the pointer went down, for as long as it's held.
 var pressed_at: Vec2? = none
 
 var pointing_at: Vec2? = none
-
-// Where the tool is at work, if it is.
-pub live working_at = if @pressed_at is none { none } else { @pointing_at }
 
 pub fn brush() -> Brush {
   at = @pointing_at else return Brush {}
@@ -79,7 +81,12 @@ pub fn press(event: PointerEvent) {
   if event.button != 0 { return }
   @pointers.press(event)
   @pointing_at = place_of(event)
-  @pressed_at = if @pointers.count() == 1 { @pointing_at } else { none }
+  if @pointers.count() > 1 {
+    call_off()
+  } else {
+    @pressed_at = @pointing_at
+    if event.touch { wait_for_pinch() }
+  }
 }
 
 pub fn move(event: PointerEvent) {
@@ -94,29 +101,47 @@ pub fn move(event: PointerEvent) {
 }
 
 pub fn lift(event: PointerEvent) {
-  if @pointers.lift(event) { tap(place_of(event)) }
+  if @held_back is some([]) { work_for(shortest_touch) }
+  stop_waiting()
+  is_called_off = event.touch and @pressed_at is none
+  if @pointers.lift(event) and not is_called_off { tap(place_of(event)) }
   @pressed_at = none
 }
 
 fn drag_to(to: Vec2) {
+  if @held_back is not none { return }
   if @tool == :slice and @pressed_at is some(from) and (to - from).length() >= shortest_cut {
     @cut = Cut { from, to }
   }
 }
 
 fn tap(place: Vec2) {
-  if @tool == :storm { @storms_called.push(place) }
+  if @tool == :storm { @strokes_due.push(Stroke { tool: :storm, at: place }) }
   if @tool == :slice { @cut = @cut.through(place) }
 }
 
-// Where the viewer has asked for storms since this was last called.
-pub fn take_storms() -> List<Vec2> { replace(edit @storms_called, []) }
+fn work_for(seconds: F32) {
+  if @pressed_at is none or @tool is :storm | :slice | :look { return }
+  stroke = Stroke { tool: @tool, at: @pointing_at else return, seconds }
+  if edit @held_back is some(strokes) { strokes.push(stroke) } else { @strokes_due.push(stroke) }
+}
+
+// The work that's due in a frame of this length.
+pub fn take_strokes(seconds: F32) -> List<Stroke> {
+  work_for(seconds)
+  replace(edit @strokes_due, [])
+}
+
+pub fn forget_strokes() {
+  @strokes_due.clear()
+  if edit @held_back is some(strokes) { strokes.clear() }
+}
 
 pub fn leave() { @pointing_at = none }
 
 pub fn cancel(event: PointerEvent) {
   @pointers.cancel(event)
-  @pressed_at = none
+  call_off()
 }
 
 pub fn scroll(event: PointerEvent) {
@@ -145,6 +170,47 @@ fn after_motion(from: Viewpoint, motion: gestures.Motion, size: Vec2) -> Viewpoi
   (point, shift) = (vec2(F32(motion.x), F32(motion.y)), vec2(F32(motion.dx), F32(motion.dy)))
   from.moved(point, shift, F32(motion.scale), size)
 }
+
+// ## A finger, which may turn out to be the first of a pinch
+
+// Two fingers that land this close together are a pinch, and use no tool.
+const pinch_time = 150ms
+
+// A tap that falls between two frames works for this many seconds.
+const shortest_touch = 0.02
+
+// What a finger has done so far, for as long as a second may still join it.
+var held_back: List<Stroke>? = none
+
+// When a finger last landed anywhere on the page, unless one has lifted since.
+var landed_at: F64? = none
+
+action wait_for_pinch() {
+  restart if running
+
+  @held_back = some([])
+  await sleep(pinch_time + 1ms)
+
+  // A busy page may not have heard the second finger yet, but does before its next frame.
+  _ = await Window.next_frame()
+  stop_waiting()
+}
+
+fn stop_waiting() {
+  @strokes_due.append(@held_back.take() else return)
+  if @pointing_at is some(to) { drag_to(to) }
+}
+
+fn call_off() { (@pressed_at, @held_back) = (none, none) }
+
+// One finger of a pinch may miss the map. The page calls this for every press, after `press`.
+pub fn press_anywhere(event: PointerEvent) {
+  if not event.touch { return }
+  earlier = replace(edit @landed_at, event.time_stamp) else return
+  if @held_back is not none and event.time_stamp - earlier <= F64(pinch_time.ms()) { call_off() }
+}
+
+pub fn lift_anywhere() { @landed_at = none }
 
 // ## The keyboard, whose arrows stand in for the pointer, and Space or Enter for its button
 

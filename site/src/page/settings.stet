@@ -77,7 +77,7 @@ const first_century_worth_keeping = 100
 
 fn has_something_to_lose() -> Bool {
   is_touched =
-    stage.is_worked_on or not hand.storms_called.is_empty() or @history.choices.was_sea_bent
+    stage.is_worked_on or not hand.strokes_due.is_empty() or @history.choices.was_sea_bent
   is_touched or @history.century >= first_century_worth_keeping
 }
 

@@ -58,7 +58,7 @@ task play {
   var world = copy start.world
   var painter: Painter? = none, losses_seen = @gpus_lost, stop_seen: Size? = none
   (@tally, @budget, @is_worked_on) = (start.tally, world.seabed.budget, world.is_worked_on)
-  _ = hand.take_storms()  // They were meant for the last world.
+  hand.forget_strokes()  // They were meant for the last world.
   var last_frame = await Window.next_frame(), centuries_due = 0.0, counted_at = 0.0
   loop {
     now = await Window.next_frame()
@@ -106,17 +106,18 @@ fn centuries_a_second() -> F64 {
 
 fn use_tool(edit world: World, seconds: F32) {
   world.cool(seconds)
-  for target in hand.take_storms() { world.send_storm(target) }
   @is_out_of_sand = false
-  place = hand.working_at else return
-  match hand.tool {
-    :lava => world.erupt(place, seconds)
-    :dig => world.dig(place, seconds)
-    :sand => {
-      world.heap_sand(place, seconds)
-      @is_out_of_sand = world.seabed.budget.deep == 0
+  for stroke in hand.take_strokes(seconds) {
+    match stroke.tool {
+      :lava => world.erupt(stroke.at, stroke.seconds)
+      :dig => world.dig(stroke.at, stroke.seconds)
+      :sand => {
+        world.heap_sand(stroke.at, stroke.seconds)
+        @is_out_of_sand = world.seabed.budget.deep == 0
+      }
+      :storm => world.send_storm(stroke.at)
+      :slice | :look => {}
     }
-    :storm | :slice | :look => {}
   }
 }
 
