@@ -56,6 +56,10 @@ test "a current counts as a pass only where it runs deep" {
   expect passes_with_current(45, sea: 5) == 1
 }
 
+test "a current isn't a pass once the rim is a sunken bank" {
+  expect passes_with_current(45, sea: 10) == 0
+}
+
 test "a deep current isn't a pass if it lies wholly in the lagoon, or out at sea" {
   expect passes_with_current(each(20, 60)) == 0
 }

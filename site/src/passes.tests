@@ -1,6 +1,7 @@
 // Passes on islands that have really grown, as the sea is dragged over them.
 import shading { vec2 }
 import test_tabs { BrowserTab, css, wait }
+import ./census { Census }
 import ./grid { Cell, side }
 import ./looking { open_world }
 import ./nature/waves { Swell }
@@ -58,6 +59,19 @@ test "a pass that's dug between two others is a fourth, though their currents so
   while world.century() < 1080 {
     for _ in 0..10 { world.step(chart) }
     expect world.census().passes == 4
+  }
+}
+
+test "a reef that's flooded by 50 m has no passes in any century while it's sunken" {
+  set_time_limit(5m)
+  (flooded_in, until) = each((100, 120), (1000, 1060))
+  var world = World(1), chart = Climate(:gentle)
+  for _ in 0..flooded_in { world.step(chart) }
+  chart.pull(flooded_in, flooded_in, 50_000)
+  world.settle_water(chart)
+  while world.century() <= until {
+    expect world.census() == Census { chapter: :flooded, islets: 0, passes: 0 }
+    world.step(chart)
   }
 }
 
