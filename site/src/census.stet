@@ -18,6 +18,9 @@ pub data Census { chapter: Chapter = :volcano, islets: Size = 0, passes: Size = 
 
 // `energy` is that of the waves, and `scour` that of the ebb.
 pub fn Census.new(bed: Seabed, energy: Field, scour: Field) -> Census {
+  // The caption never calls a reef sunken or drowned while it counts a pass.
+  claim if result.chapter is :flooded | :drowning | :drowned { result.passes == 0 }
+
   lands = patches(cell => bed.depth(cell) < 0)
   Census {
     chapter: chapter_of(Areas(bed, energy)),
