@@ -21,7 +21,7 @@ The keyboard can do all of these. On the map, the arrows aim and Space presses. 
 
 ## Rules and limits
 
-- **A pass is water that joins a lagoon to the open sea.** It's counted where the ebb has scoured a channel, part of it over 6 m deep, that's under water from end to end. A lagoon is at least a hundred cells of water that get under a fifth of the swell. So a dry lagoon has no passes, and nor has one that's cut off, or whose rim is too deep to shelter it. A gap that's dug while paused counts once the ebb has run through it. The counts are taken every 0.4 seconds, and at once when the sea is dragged.
+- **A pass is water that joins a lagoon to the open sea.** It's counted where the ebb has scoured a channel, part of it over 6 m deep, that's under water from end to end. A lagoon is at least a hundred cells of water that get under a fifth of the swell. So a dry lagoon has no passes, and nor has one that's cut off, or whose rim is too deep to shelter it. A "Sunken reef", a "Sunken bank" and a "Drowned seamount" never have any, running or paused. A gap that's dug while paused counts once the ebb has run through it. The counts are taken every 0.4 seconds, and at once when the sea is dragged.
 - **Each mouth on the open sea is a pass,** even where its current joins others in the lagoon. A mouth is a stretch of the current that touches the open sea and gets at least 30% of the swell. So two gaps count as one if there's so little rim between them that their currents also join in that rough water.
 - **A pinch only moves the map.** If a second finger lands within 150 ms of the first, while that's still down, no tool does anything and it isn't work on the island. That holds even if one of them misses the map. So a lone finger's work is held back until the first frame after 150 ms, or until it lifts, and is then all done. A second finger that lands on the map later puts the tool down, and what's been done stays. The mouse and the keyboard don't wait.
 - **The ages end at year 1,200,000,** and "The ages have ended." then takes the place of the caption's story. Play, Fast, Storm and the forecasts are unavailable, Pause is lit, and Look replaces Storm if that was in hand. The chart stops at the present. Lava, Dig, Sand, Slice, Look, the swell and the present sea still work. New volcano makes everything available again, at the pace that was chosen before the end.

@@ -22,12 +22,16 @@ pub fn Census.new(bed: Seabed, energy: Field, scour: Field) -> Census {
   claim if result.chapter is :flooded | :drowning | :drowned { result.passes == 0 }
 
   lands = patches(cell => bed.depth(cell) < 0)
+  chapter = chapter_of(Areas(bed, energy))
   Census {
-    chapter: chapter_of(Areas(bed, energy)),
+    chapter,
     islets: lands.count(land => not land.any(cell => is_volcanic(bed, cell))),
-    passes: count_passes(bed, energy, scour),
+    passes: if has_sunk(chapter) { 0 } else { count_passes(bed, energy, scour) },
   }
 }
+
+// The ebb may still run over a rim that has sunk, but there's no lagoon for it to drain.
+fn has_sunk(chapter: Chapter) -> Bool { chapter is :flooded | :drowning | :drowned }
 
 fn is_volcanic(bed: Seabed, cell: Cell) -> Bool { bed.columns[cell].bedrock() == :basalt }
 

@@ -70,6 +70,18 @@ test "a film of new coral isn't yet a fringing reef" {
   expect census_at(bed, 0).chapter == :volcano
 }
 
+// Ground with these depths, whose top ten meters are reef.
+fn reef_seabed(depths: Field) -> Seabed {
+  var bed = bare_seabed(depths.map(depth => depth + 10))
+  for cell in 0..grid.cell_count {
+    bed.set_waterline(bed.columns[cell].top() + 10_000)
+    _ = bed.grow(cell, 10_000)
+  }
+
+  bed.set_waterline(0)
+  bed
+}
+
 // In meters below the top of a rim.
 type Depth = Int where 0 <= it <= 40
 
@@ -102,7 +114,7 @@ test "there's a pass for each gap that lets the sea into a lagoon, and no other"
   (ground, scour) = trenched_ring(floor, sills)
   depths = ground.map(depth => depth - F32(sea))
   swell = Swell { from: F32(bearing) * 360 / 256, strength: if is_weak { 0.5 } else { 1.6 } }
-  census = Census(bare_seabed(depths), Waves(swell, depths).energy, scour)
+  census = Census(reef_seabed(depths), Waves(swell, depths).energy, scour)
   expect census.passes == if floor > sea { sills.count(sill => sill > sea) } else { 0 }
 }
 
@@ -145,6 +157,6 @@ test "each gap in a rim is a pass, however far their currents run together in th
   (depths, scour) =
     gapped_ring(if is_rim_dry { -3 } else { 1 }, gaps.map(width => Int(width else 0)), F32(spread))
   swell = Swell { from: F32(bearing) * 360 / 256, strength: if is_weak { 0.5 } else { 1.6 } }
-  census = Census(bare_seabed(depths), Waves(swell, depths).energy, scour)
+  census = Census(reef_seabed(depths), Waves(swell, depths).energy, scour)
   expect census.passes == gaps.count(width => width is not none)
 }
