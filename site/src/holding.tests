@@ -38,3 +38,106 @@ test "the sea stays at 50 m while the slider's thumb is held there, and then eas
   wait(10s)
   expect reading(tab) < 5 and tab.value("Sea level") == "{reading(tab)}"
 }
+
+// The point of the chart at which the present sea has a level in meters.
+fn on_chart(tab: BrowserTab, level: Int) -> (F64, F64) {
+  scale = tab.bounding_box(css("#sea-chart")).width / 280.0
+  (70.0 * scale, (39.0 - 0.64 * F64(level)) * scale)
+}
+
+data Grip { tab: BrowserTab, is_chart: Bool = false, is_finger: Bool = false }
+
+fn Grip.target(self) -> Text {
+  if @is_chart { css("#sea-chart") } else { "Sea level" }
+}
+
+fn Grip.point_for(self, level: Int) -> (F64, F64) {
+  if @is_chart { on_chart(@tab, level) } else { on_slider(@tab, level) }
+}
+
+fn Grip.press(self) {
+  (x, y) = @point_for(reading(@tab))
+  if @is_finger { return @tab.finger_down(@target(), x, y) }
+  @tab.point_at(@target(), x, y)
+  @tab.pointer_down()
+}
+
+fn Grip.drag_to(self, level: Int) {
+  (x, y) = @point_for(level)
+  if @is_finger { @tab.finger_move(@target(), x, y) } else { @tab.point_at(@target(), x, y) }
+}
+
+fn Grip.let_go(self) {
+  if @is_finger { @tab.finger_up() } else { @tab.pointer_up() }
+}
+
+fn open_on_fast() -> BrowserTab {
+  tab = open_world()
+  tab.resize(960, 760)
+  tab.click("Fast")
+  tab
+}
+
+// The sea has to be far below 0 m.
+fn expect_the_sea_to_ease_back(tab: BrowserTab) {
+  before = reading(tab)
+  wait(1s)
+  expect reading(tab) > before + 2 and tab.value("Sea level") == "{reading(tab)}"
+}
+
+test "the present sea stays wherever it's held, by any control and any pointer" {
+  set_time_limit(20m)
+  tab = open_on_fast()
+  grip = Grip { tab, is_chart: each(false, true), is_finger: each(false, true) }
+  tab.type("Sea level", "-80")
+  expect_the_sea_to_ease_back(tab)
+
+  // It's caught where it is, and then dragged.
+  caught_at = reading(tab)
+  grip.press()
+  expect_the_sea_to_stay(tab, caught_at, 1s)
+  for level in [30, -90] {
+    grip.drag_to(level)
+    expect (reading(tab) - level).abs() <= 1  // A pixel of the slider is about a meter.
+    expect_the_sea_to_stay(tab, reading(tab), 1s)
+  }
+
+  grip.let_go()
+  expect_the_sea_to_ease_back(tab)
+}
+
+type Release = elsewhere | interrupted | under_help | looking_back
+
+test "however the slider's thumb is let go, the sea is free again, and its keys don't hold it" {
+  set_time_limit(20m)
+  tab = open_on_fast()
+  for release in Release.all {
+    grip = Grip { tab, is_finger: release == :interrupted }
+    grip.press()
+    grip.drag_to(-90)
+    wait(200ms)
+    match release {
+      :elsewhere => {
+        tab.point_at(css("#map"), 300.0, 300.0)
+        grip.let_go()
+      }
+      :interrupted => tab.cancel_touch()
+      :under_help => {
+        tab.press("?")
+        grip.let_go()
+        tab.click("Close")
+      }
+      :looking_back => {
+        tab.press_in(css("#stop-0"), "enter")
+        grip.let_go()
+        tab.click("Latest")
+      }
+    }
+
+    expect_the_sea_to_ease_back(tab)
+  }
+
+  tab.press_in("Sea level", "home")
+  expect reading(tab) == -100
+  expect_the_sea_to_ease_back(tab)
+}
