@@ -24,6 +24,7 @@ The keyboard can do all of these. On the map, the arrows aim and Space presses. 
 - **A pass is water that joins a lagoon to the open sea.** It's counted where the ebb has scoured a channel, part of it over 6 m deep, that's under water from end to end. A lagoon is at least a hundred cells of water that get under a fifth of the swell. So a dry lagoon has no passes, and nor has one that's cut off, or whose rim is too deep to shelter it. A "Sunken reef", a "Sunken bank" and a "Drowned seamount" never have any, running or paused. A gap that's dug while paused counts once the ebb has run through it. The counts are taken every 0.4 seconds, and at once when the sea is dragged.
 - **Each mouth on the open sea is a pass,** even where its current joins others in the lagoon. A mouth is a stretch of the current that touches the open sea and gets at least 30% of the swell. So two gaps count as one if there's so little rim between them that their currents also join in that rough water.
 - **A pinch only moves the map.** If a second finger lands within 150 ms of the first, while that's still down, no tool does anything and it isn't work on the island. That holds even if one of them misses the map. So a lone finger's work is held back until the first frame after 150 ms, or until it lifts, and is then all done. A second finger that lands on the map later puts the tool down, and what's been done stays. The mouse and the keyboard don't wait.
+- **Holding the "Sea level" slider holds the present sea,** by mouse or finger, as holding the chart does. Holding it still while the ages run bends the sea too. Its keys only set the level, and looking back lets go of it.
 - **The ages end at year 1,200,000,** and "The ages have ended." then takes the place of the caption's story. Play, Fast, Storm and the forecasts are unavailable, Pause is lit, and Look replaces Storm if that was in hand. The chart stops at the present. Lava, Dig, Sand, Slice, Look, the swell and the present sea still work. New volcano makes everything available again, at the pace that was chosen before the end.
 - **The timeline has a stop for year 0, year 10,000 and every 50,000th year** that the island has reached. A stop holds the island as it arrived in that year, before anything that the viewer did in it, with the sea's whole curve, the forecast and the swell. So the stop for year 1,200,000 has the ending's notice, and no other does.
 - **Looking back changes nothing.** No century passes, no lava cools, and Pause is lit. Play, Fast, Lava, Dig, Sand, Storm, the sea, the forecasts and the swell are unavailable. Look replaces any tool but Slice, and stays in hand afterward. The zoom and the slice's line stay where they are. Latest returns to the island as it was left, with its sea, swell and pace.
@@ -89,6 +90,7 @@ The rules about the chart and the stops rest on a check that's made as the page 
 - What the page shows and offers while looking back, after Latest and after Forget, and that all 26 stops can be chosen by finger and by keyboard.
 - That New volcano doesn't ask when there's nothing to lose, holds the ages while it asks, and carries over the latest moment's settings.
 - What's shown. Tests open the page on a software GPU, and look in both pictures for land, water, coral, sand, surf, lava, steam, clouds, storms, currents, animals and the slice's age lines. On a grown reef the twin says where to look, so retuning doesn't mean finding pixels again. The tests of the young volcano do name places on the first island's coast.
+- That the sea stays where its chart or its slider is held, and eases back once that's let go.
 - Dragging, pinching, the wheel and the keyboard. Every tool is tried under one finger, and under two that land up to 150 ms apart.
 - That the caption, the hint and the map's buttons fit the map and keep apart, in windows from 360 by 380 pixels up. Every chapter's caption is tried, with the line about colder seas, without it and with the ending's notice, at four widths and at each height where the layout changes. Only a caption's story may take more than one line. The shortest maps show no hint but Sand's.
 - That the first island's rim at year 120,000 and the ends of the slice's line are clear of the tools on six upright phones. At 390 by 844 they're clear of the caption too, but on a short phone that covers a corner of the rim.

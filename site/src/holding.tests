@@ -116,24 +116,17 @@ test "however the slider's thumb is let go, the sea is free again, and its keys 
     grip.press()
     grip.drag_to(-90)
     wait(200ms)
-    match release {
-      :elsewhere => {
-        tab.point_at(css("#map"), 300.0, 300.0)
-        grip.let_go()
-      }
-      :interrupted => tab.cancel_touch()
-      :under_help => {
-        tab.press("?")
-        grip.let_go()
-        tab.click("Close")
-      }
-      :looking_back => {
-        tab.press_in(css("#stop-0"), "enter")
-        grip.let_go()
-        tab.click("Latest")
-      }
+    if release == :under_help { tab.press("?") }
+    if release == :looking_back { tab.press_in(css("#stop-0"), "enter") }
+    if release == :interrupted {
+      tab.cancel_touch()
+    } else {
+      tab.point_at(css(if release == :under_help { "dialog" } else { "#map" }), 30.0, 300.0)
+      grip.let_go()
     }
 
+    if release == :under_help { tab.click("Close") }
+    if release == :looking_back { tab.click("Latest") }
     expect_the_sea_to_ease_back(tab)
   }
 

@@ -39,6 +39,7 @@ fn curve() -> Text {
 
 pub view SeaChart() {
   var grip: (F64, F64)? = none
+  var held_thumb: Int? = none  // The slider's level, while a pointer is down on it.
   var chosen_x = now_x
   live handle_x = min(@chosen_x, @last_x)
   live today = level_at(now_x).round().to_int_clamped(lowest_meters, highest_meters)
@@ -48,6 +49,11 @@ pub view SeaChart() {
     (x, meters) = (event.x * width / event.width, meters_at(event.y * height / event.height))
     @grip = (x, meters)
     pull(x, meters)
+  }
+
+  fn slide_to(meters: Int) {
+    if @held_thumb is not none { @held_thumb = meters }
+    pull(now_x, F64(meters))
   }
 
   fn press(event: KeyEvent) {
@@ -68,6 +74,14 @@ pub view SeaChart() {
     restart on shown.century
 
     if @grip is some((x, meters)) { pull(x, meters) }
+    if @held_thumb is some(meters) { pull(now_x, F64(meters)) }
+  }
+
+  // The slider is disabled while looking back, and then may never hear that it's been let go.
+  task drop_thumb {
+    run while settings.is_looking_back
+
+    @held_thumb = none
   }
 
   <section aria-label="The sea">
@@ -80,7 +94,10 @@ pub view SeaChart() {
         max={highest_meters}
         value={Int(@today)}
         disabled={settings.is_looking_back}
-        on.input={pull(now_x, F64(value))}
+        on.input={slide_to(value)}
+        on.pointerdown={if event.button == 0 and not settings.is_looking_back { @held_thumb = @today }}
+        on.pointerup={@held_thumb = none}
+        on.pointercancel={@held_thumb = none}
       />
       <span id="sea-level">"{@today} m"</span>
     </label>
