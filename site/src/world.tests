@@ -283,3 +283,12 @@ test "sand that has nowhere to lie, or that has run out, only marks the island a
   world.heap_sand(place, 0.25)
   expect world == World { ..before, is_worked_on: true }
 }
+
+test "a heap of sand on the volcano's sunken summit is an islet" {
+  set_time_limit(5m)
+  var world = World(1)
+  live_until(edit world, 3100)
+  expect (world.census().chapter, world.census().islets) == (:atoll, 10)
+  for _ in 0..30 { world.heap_sand(grid.center + vec2(0, 6), 0.1) }
+  expect (world.census().chapter, world.census().islets) == (:atoll, 11)
+}
