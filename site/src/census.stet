@@ -1,5 +1,6 @@
 // Takes stock of the island, so that the page can say what it has become.
 import ./grid { Cell, Field, meters, side }
+import ./rules/column { Column }
 import ./rules/seabed { Seabed }
 
 pub table Chapter | title: Str         | story: Str {
@@ -21,12 +22,25 @@ pub fn Census.new(bed: Seabed, energy: Field, scour: Field) -> Census {
   // The caption never calls a reef sunken or drowned while it counts a pass.
   claim if result.chapter is :flooded | :drowning | :drowned { result.passes == 0 }
 
+  // Nor does it say that the volcano stands when no basalt is above the sea.
+  claim if result.chapter is :volcano | :fringing | :barrier | :almost_atoll | :flooded {
+    any column in bed.columns { has_basalt_above(column, bed.waterline) }
+  }
+
   lands = patches(cell => bed.depth(cell) < 0)
   chapter = chapter_of(Areas(bed, energy))
   Census {
     chapter,
     islets: lands.count(land => not land.any(cell => is_volcanic(bed, cell))),
     passes: if has_sunk(chapter) { 0 } else { count_passes(bed, energy, scour) },
+  }
+}
+
+// The volcano's floor, or the top of a bed of lava, is above this height.
+spec fn has_basalt_above(column: Column, height: Int) -> Bool {
+  column.floor > height or any index, layer in column.beds() {
+    layer.material == :basalt
+      and column.floor + column.beds()[..=index].sum(lower => lower.thickness) > height
   }
 }
 

@@ -43,6 +43,43 @@ test "an atoll is stranded by a low sea, and drowned by a high one" {
   expect census_at(island(20), 30_000) == Census { chapter: :flooded }
 }
 
+type Topping = lava | loose_sand | set_sand
+type Thickness = Int where 1 <= it <= 15
+
+test "land in a lagoon is the volcano if its lava is above the sea, and otherwise an islet" (
+  toppings: [(Topping, Thickness); 4],
+) {
+  set_time_limit(3m)
+  var bed = island(0)
+
+  // Mineral has to reach the deep before it can be heaped.
+  for cell in 0..100 {
+    bed.set_waterline(bed.columns[cell].top() + 60_000)
+    bed.shatter(cell, bed.grow(cell, 60_000))
+    bed.spill(:rubble, cell, 60_000)
+  }
+
+  // These heights are in meters. The lagoon's floor is bare basalt.
+  var top = -25, top_of_lava = -25, is_lava_capped = false
+  for (topping, thickness) in toppings {
+    grid.each_cell_near(grid.center, 3, (cell, _) => {
+      if topping == :lava { return bed.pour_lava(cell, thickness * 1000) }
+      bed.dredge(cell, thickness * 1000)
+      if topping == :set_sand { bed.cement(:sand, cell, thickness * 1000) }
+    })
+
+    top += thickness
+    if topping == :lava { (top_of_lava, is_lava_capped) = (top, false) }
+    if topping == :set_sand { is_lava_capped = true }
+    expect census_at(bed, 0)
+      == if top_of_lava > 0 and not is_lava_capped {
+        Census { chapter: :almost_atoll, islets: 3 }
+      } else {
+        Census { chapter: :atoll, islets: if top > 0 { 4 } else { 3 } }
+      }
+  }
+}
+
 // The passes of an atoll whose only current is a round one, this far north of its middle.
 fn passes_with_current(north: F32, sea: Int = 0) -> Size {
   var bed = island(0), scour = grid.empty_field()
