@@ -23,6 +23,7 @@ The keyboard can do all of these. On the map, the arrows aim and Space presses. 
 
 - **A pass is water that joins a lagoon to the open sea.** It's counted where the ebb has scoured a channel, part of it over 6 m deep, that's under water from end to end. A lagoon is at least a hundred cells of water that get under a fifth of the swell. So a dry lagoon has no passes, and nor has one that's cut off, or whose rim is too deep to shelter it. A "Sunken reef", a "Sunken bank" and a "Drowned seamount" never have any, running or paused. A gap that's dug while paused counts once the ebb has run through it. The counts are taken every 0.4 seconds, and at once when the sea is dragged.
 - **Each mouth on the open sea is a pass,** even where its current joins others in the lagoon. A mouth is a stretch of the current that touches the open sea and gets at least 30% of the swell. So two gaps count as one if there's so little rim between them that their currents also join in that rough water.
+- **Land is only the volcano where its basalt stands above the sea,** with nothing on it but loose sand or rubble. Land that has no such place is an islet, whatever lies under the water, once it covers five cells.
 - **A pinch only moves the map.** If a second finger lands within 150 ms of the first, while that's still down, no tool does anything and it isn't work on the island. That holds even if one of them misses the map. So a lone finger's work is held back until the first frame after 150 ms, or until it lifts, and is then all done. A second finger that lands on the map later puts the tool down, and what's been done stays. The mouse and the keyboard don't wait.
 - **Holding the "Sea level" slider holds the present sea,** by mouse or finger, as holding the chart does. Holding it still while the ages run bends the sea too. Its keys only set the level, and looking back lets go of it.
 - **The ages end at year 1,200,000,** and "The ages have ended." then takes the place of the caption's story. Play, Fast, Storm and the forecasts are unavailable, Pause is lit, and Look replaces Storm if that was in hand. The chart stops at the present. Lava, Dig, Sand, Slice, Look, the swell and the present sea still work. New volcano makes everything available again, at the pace that was chosen before the end.
@@ -33,7 +34,7 @@ The keyboard can do all of these. On the map, the arrows aim and Space presses. 
 - **A reload starts afresh.** No island is saved, and nor are its stops.
 - **Light reaches 60 m, and half a meter of loose sand smothers a cell.** Only loose sand does, so coral can live on rubble, and on sand that has set into rock. That still counts as sand in the figures.
 - **What's dug out is tipped into the deep,** and is counted under "Slid into the deep".
-- **Sand heaps loose sand within 240 m of the pointer, up to 3 m above the present sea.** From 40 m of water that takes under two seconds, though while the ages run the waves are already taking it away. It leaves alone ground that's already that high, or under more than 60 m of water. It kills the coral and plants that it covers, and from then on it's like any other sand. So on bare basalt it counts as part of the volcano, and not as an islet, until some has set into rock. Its key is 6. An island on which it isn't used lives as if there were no such tool.
+- **Sand heaps loose sand within 240 m of the pointer, up to 3 m above the present sea.** From 40 m of water that takes under two seconds, though while the ages run the waves are already taking it away. It leaves alone ground that's already that high, or under more than 60 m of water. It kills the coral and plants that it covers, and from then on it's like any other sand. Its key is 6. An island on which it isn't used lives as if there were no such tool.
 - **That sand comes out of the deep.** "Slid into the deep" falls by just what "Sand" gains, and the mineral from the sea stays the same. When the deep is empty, as it is in year 0, Sand heaps nothing, and its hint says why while it's held. Using it counts as work even then. A full heap from 40 m takes about 8 million m³, and the first island's deep has 11 by year 9,000, and 109 by year 120,000.
 - **A bed that's worn or dug down keeps its dates,** so the slice's ages within it can be out by up to 12,000 years.
 
@@ -70,8 +71,10 @@ The ground is a grid of cells, each 60 m across, and its heights are kept in who
 - **Go on from here only forgets after a yes.** It keeps just the stops up to the one that's shown, and takes up that one's year, sea and swell.
 - **New volcano never replaces an island that's been worked on, or has reached year 10,000, without a yes.** Changing its ground, sending a storm or dragging its sea marks it as worked on. That the page keeps that mark for as long as it should is only tested.
 - **Between centuries, the water doesn't shift by itself.** Bringing it up to date changes nothing unless the sea's level or the swell has changed.
+- **An island that's called sunken or drowned has no passes.**
+- **The volcano is only said to stand while some basalt is above the sea.** That's every chapter from "Volcanic island" to "Almost an atoll", and "Sunken reef". Both of these rules are proved of the island when it's counted. That the caption shows that count is only tested, and it can be up to 0.4 seconds old.
 
-The proofs say what may happen, and not that it does: they'd all hold of a sea in which nothing grew or moved. They don't cover the pictures, the captions, the counts of islets and passes, or that a tool works where its ring is drawn.
+The proofs say what may happen, and not that it does: they'd all hold of a sea in which nothing grew or moved. Beyond those last two rules, they don't cover the captions or the counts of islets and passes. Nor do they cover the pictures, or that a tool works where its ring is drawn.
 
 The rules about the chart and the stops rest on a check that's made as the page runs. Before it moves the island on, it checks that no stop is shown, and that the island is in the latest year.
 
@@ -84,6 +87,7 @@ The rules about the chart and the stops rest on a check that's made as the page 
 - The story. Four islands are followed from volcano to atoll to drowned seamount, under swells from the weakest to the strongest. Ice ages strand the first island's reef and then outrun it, and it recovers. With the weakest swell as well, a fifth island sinks while the sea is still warm. None is captioned as a young volcano again once it has had a reef. Other islands and settings aren't followed to their ends.
 - What Sand makes: an islet that's counted and drawn in both pictures, a pass that's closed, and a bank once the waves have had it. That an island lives as before without it is checked against the first island's figures.
 - The count of passes. It's compared with the exact answer on drawn rims, with up to sixteen gaps whose currents may meet. On two grown islands, paused with the sea dragged to every fifth meter, it has to be 0 unless water can get into a lagoon.
+- Which land is the volcano and which is an islet, on mounds that are built from any layers of lava and sand.
 - What the page says. Its year, chapter, counts, sea level and mineral are compared with those of a twin, a world that the test runs beside it with the same sea and swell.
 - What the page offers once the ages have ended. The usual tests skip to the last few centuries, and `stet test --browser` also lives through them all, and goes on from one of their stops.
 - That a stop, left alone, lives on as it would have. It's compared, bed for bed, with a world that was never meddled with.

@@ -1,6 +1,5 @@
 // Takes stock of the island, so that the page can say what it has become.
 import ./grid { Cell, Field, meters, side }
-import ./rules/column { Column }
 import ./rules/seabed { Seabed }
 
 pub table Chapter | title: Str         | story: Str {
@@ -24,30 +23,37 @@ pub fn Census.new(bed: Seabed, energy: Field, scour: Field) -> Census {
 
   // Nor does it say that the volcano stands when no basalt is above the sea.
   claim if result.chapter is :volcano | :fringing | :barrier | :almost_atoll | :flooded {
-    any column in bed.columns { has_basalt_above(column, bed.waterline) }
+    has_dry_basalt(bed)
   }
 
   lands = patches(cell => bed.depth(cell) < 0)
   chapter = chapter_of(Areas(bed, energy))
   Census {
     chapter,
-    islets: lands.count(land => not land.any(cell => is_volcanic(bed, cell))),
+    islets: lands.count(land => not land.any(cell => is_volcano(bed, cell))),
     passes: if has_sunk(chapter) { 0 } else { count_passes(bed, energy, scour) },
   }
 }
 
-// The volcano's floor, or the top of a bed of lava, is above this height.
-spec fn has_basalt_above(column: Column, height: Int) -> Bool {
-  column.floor > height or any index, layer in column.beds() {
-    layer.material == :basalt
-      and column.floor + column.beds()[..=index].sum(lower => lower.thickness) > height
+// Somewhere the volcano's floor, or the top of a bed of lava, is above the sea.
+spec fn has_dry_basalt(bed: Seabed) -> Bool {
+  any column in bed.columns {
+    column.floor > bed.waterline or any index, layer in column.beds() {
+      layer.material == :basalt
+        and column.floor + column.beds()[..=index].sum(lower => lower.thickness) > bed.waterline
+    }
   }
 }
 
 // The ebb may still run over a rim that has sunk, but there's no lagoon for it to drain.
 fn has_sunk(chapter: Chapter) -> Bool { chapter is :flooded | :drowning | :drowned }
 
-fn is_volcanic(bed: Seabed, cell: Cell) -> Bool { bed.columns[cell].bedrock() == :basalt }
+// Loose sand or rubble can make land of basalt that's under the sea, but that isn't the volcano.
+fn is_volcano(bed: Seabed, cell: Cell) -> Bool {
+  claim if result { has_dry_basalt(bed) }
+
+  bed.columns[cell].bedrock() == :basalt and bed.columns[cell].rock_top > bed.waterline
+}
 
 // A pass has a current that runs deep, with a lagoon at one end and the open sea at the other.
 // Scour alone won't do, since it lingers where the sea has been dragged away or lava has come.
@@ -111,14 +117,21 @@ data Areas {
 }
 
 fn Areas.new(bed: Seabed, energy: Field) -> Areas {
+  claim result.volcano == 0 or has_dry_basalt(bed)
+
   var areas = Areas {}
   grid.each_cell(cell => {
+    invariant areas.volcano == 0 or has_dry_basalt(bed)
+
     depth = meters(bed.depth(cell))
     thickness = meters(bed.columns[cell].top() - bed.columns[cell].floor)
     if bed.depth(cell) <= seabed.light_reach { areas.lit += 1 }
     if depth > 8 and energy[cell] < 0.05 { areas.lagoon += 1 }
-    if is_volcanic(bed, cell) {
-      if depth < 0 { areas.volcano += 1 }
+
+    // Lava that's under water is neither the volcano nor a reef, however thick.
+    if depth >= 0 and bed.columns[cell].bedrock() == :basalt { return }
+    if is_volcano(bed, cell) {
+      areas.volcano += 1
     } else if depth < -10 {
       areas.stranded += 1
     } else if depth < 8 and thickness > 5 {

@@ -47,7 +47,7 @@ pub fn hold_on_map(tab: BrowserTab, place: (Int, Int), time: Duration) {
 
 const first_stops: List<List<Text>> = [
   ["Year 0", "Volcanic island", "0 islets · 0 passes", "0 m", "0"],
-  ["Year 10,000", "Fringing reef", "5 islets · 0 passes", "0 m", "208"],
+  ["Year 10,000", "Fringing reef", "6 islets · 0 passes", "0 m", "208"],
   ["Year 50,000", "Barrier reef", "13 islets · 0 passes", "-9 m", "803"],
   ["Year 100,000", "Barrier reef", "14 islets · 3 passes", "2 m", "1,942"],
 ]
