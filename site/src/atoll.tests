@@ -1,0 +1,85 @@
+// What the caption says of the first island as it's dug, heaped, pinched and flooded.
+import test_tabs { BrowserTab, css, wait }
+import ./fingers { pinch }
+import ./looking { across_map, look, map_pixel, open_world }
+import ./timeline { figures, go_on_from, hold_on_map, pause, run_to, stop }
+
+with test_tabs
+
+fn caption(tab: BrowserTab) -> List<Text> { tab.texts(css("h2, #counts")) }
+
+// Runs to just this year, at a frame rate at which Fast passes one century in each.
+fn pause_at(tab: BrowserTab, year: Int) {
+  run_to(tab, year - 1000)
+  tab.set_frame_rate(60)
+  while figures(tab)[0] != "Year {year.with_commas()}" { wait(10ms) }
+  tab.click("Pause")
+  tab.set_frame_rate(10)
+  wait(500ms)
+}
+
+fn expect_a_dug_pass_to_count(tab: BrowserTab) {
+  go_on_from(tab, "100,000")
+  tab.click("Dig")
+  (from, to) = (map_pixel(tab, (-59, -26)), map_pixel(tab, (-47, -21)))
+  for tenth in 0..10 {
+    share = F64(tenth) / 9.0
+    tab.point_at(css("#map"), from.0 + (to.0 - from.0) * share, from.1 + (to.1 - from.1) * share)
+    if tenth == 0 { tab.pointer_down() }
+    wait(100ms)
+  }
+
+  tab.pointer_up()
+  pause_at(tab, 103_000)
+  expect figures(tab)[2].ends_with("· 4 passes")
+}
+
+fn expect_a_heap_to_be_an_islet(tab: BrowserTab) {
+  pause_at(tab, 310_000)
+  expect caption(tab) == ["Atoll", "10 islets · 6 passes"]
+  tab.click("Sand")
+  hold_on_map(tab, (0, 6), 3s)
+  wait(500ms)
+  expect caption(tab) == ["Atoll", "11 islets · 6 passes"]
+}
+
+fn expect_a_pinch_only_to_zoom(tab: BrowserTab) {
+  tab.click("Lava")
+  pinch(tab, (-6, -56), 40ms)
+  wait(500ms)
+  expect tab.is_enabled("Zoom out") and caption(tab) == ["Atoll", "12 islets · 6 passes"]
+  tab.click("Show all")
+  look(tab)
+  expect across_map(tab, (-12, -56), (0, -56)).lacks([:lava]) == [:lava]
+}
+
+fn expect_a_sunken_bank_to_have_no_passes(tab: BrowserTab) {
+  tab.type("Sea level", "10")
+  wait(100ms)
+  expect caption(tab) == ["Sunken bank", "0 islets · 0 passes"]
+  tab.type("Sea level", "-10")
+  wait(100ms)
+  expect caption(tab)[0] == "Atoll" and caption(tab)[1].ends_with("· 6 passes")
+}
+
+test "the caption counts every pass and islet, and a pinch leaves it as it was" {
+  set_time_limit(80m)
+  tab = open_world()
+  expect_a_heap_to_be_an_islet(tab)
+  go_on_from(tab, "300,000")
+  run_to(tab, 400_000)
+  pause(tab)
+  for (year, counts, mineral) in [
+    ("100,000", "14 islets · 3 passes", "1,942"),
+    ("350,000", "12 islets · 6 passes", "9,459"),
+    ("400,000", "6 islets · 6 passes", "11,047"),
+  ] {
+    tab.click(stop(year))
+    expect figures(tab)[2] == counts and figures(tab)[4] == mineral
+  }
+
+  go_on_from(tab, "350,000")
+  expect_a_pinch_only_to_zoom(tab)
+  expect_a_sunken_bank_to_have_no_passes(tab)
+  expect_a_dug_pass_to_count(tab)
+}
