@@ -8,16 +8,12 @@ A volcanic island sinks while its reef builds upward. Surf breaks the reef into 
 
 - **Shape the volcano** by pouring lava or digging, at any age, or send a **storm** against the reef.
 - **Heap up sand,** to raise an islet of your own or to fill a pass.
-- **Drag the sea's level** on its chart, now or in ages to come. It eases back once you let go. A reef keeps up with a slow rise, and drowns under a sudden one that lasts.
+- **Drag the sea's level** on its chart, now or in ages to come. It eases back once you let go. A reef keeps up with a slow rise. A sudden one can sink it, though it may catch up again while light still reaches it.
 - **Turn the swell,** and set its force.
 - **Slice** along any line, to see the beds of basalt, reef, rubble and sand under it. A click moves the line there.
 - **Look back** at any stop on the timeline, and go on from there to try the ages another way.
 
 The keyboard can do all of these. On the map, the arrows aim and Space presses. On the sea's chart they choose an age and move its sea, and on the timeline they choose a stop.
-
-## An open question
-
-**May Sand take new mineral from the sea?** It's meant to work at any age, but the mineral has to add up, and only coral may take any from the sea. A new volcano has none, so those can't all hold. The two rules are kept: Sand brings back what has slid into the deep, and stops when that's used up. If it should never run out, one of those rules has to go.
 
 ## Rules and limits
 
