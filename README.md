@@ -18,7 +18,7 @@ The keyboard can do all of these. On the map, the arrows aim and Space presses. 
 ## Rules and limits
 
 - **A pass is water that joins a lagoon to the open sea.** It's counted where the ebb has scoured a channel, part of it over 6 m deep, that's under water from end to end. A lagoon is at least a hundred cells of water that get under a fifth of the swell. So a dry lagoon has no passes, and nor has one that's cut off, or whose rim is too deep to shelter it. A "Sunken reef", a "Sunken bank" and a "Drowned seamount" never have any, running or paused. A gap that's dug while paused counts once the ebb has run through it. The counts are taken every 0.4 seconds, and at once when the sea is dragged.
-- **Each mouth on the open sea is a pass,** even where its current joins others in the lagoon. A mouth is a stretch of the current that touches the open sea and gets at least 30% of the swell. So two gaps count as one if there's so little rim between them that their currents also join in that rough water.
+- **Each mouth on the open sea is a pass,** even where its current joins others in the lagoon. A mouth is a stretch of the current that touches the open sea and gets at least 30% of the swell, and a channel that's too narrow to have one counts once. The limit is that two gaps count as one if there's so little rim between them that their currents also join in that rough water.
 - **Land is only the volcano where its basalt stands above the sea,** with nothing on it but loose sand or rubble. Land that has no such place is an islet, whatever lies under the water, once it covers five cells.
 - **A pinch only moves the map.** If a second finger lands within 150 ms of the first, while that's still down, no tool does anything and it isn't work on the island. That holds even if one of them misses the map. So a lone finger's work is held back until the first frame after 150 ms, or until it lifts, and is then all done. A second finger that lands on the map later puts the tool down, and what's been done stays. The mouse and the keyboard don't wait.
 - **Holding the "Sea level" slider holds the present sea,** by mouse or finger, as holding the chart does. Holding it still while the ages run bends the sea too. Its keys only set the level, and looking back lets go of it.
@@ -68,7 +68,7 @@ The ground is a grid of cells, each 60 m across, and its heights are kept in who
 - **New volcano never replaces an island that's been worked on, or has reached year 10,000, without a yes.** Changing its ground, sending a storm or dragging its sea marks it as worked on. That the page keeps that mark for as long as it should is only tested.
 - **Between centuries, the water doesn't shift by itself.** Bringing it up to date changes nothing unless the sea's level or the swell has changed.
 - **An island that's called sunken or drowned has no passes.**
-- **The volcano is only said to stand while some basalt is above the sea.** That's every chapter from "Volcanic island" to "Almost an atoll", and "Sunken reef". Both of these rules are proved of the island when it's counted. That the caption shows that count is only tested, and it can be up to 0.4 seconds old.
+- **The volcano is only said to stand while some basalt is above the sea.** That's every chapter from "Volcanic island" to "Almost an atoll", and "Sunken reef". Both of these rules are proved of the island when it's counted. That the caption shows that count is only tested, and it's only taken again every 0.4 seconds.
 
 The proofs say what may happen, and not that it does: they'd all hold of a sea in which nothing grew or moved. Beyond those last two rules, they don't cover the captions or the counts of islets and passes. Nor do they cover the pictures, or that a tool works where its ring is drawn.
 

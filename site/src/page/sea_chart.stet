@@ -95,7 +95,9 @@ pub view SeaChart() {
         value={Int(@today)}
         disabled={settings.is_looking_back}
         on.input={slide_to(value)}
-        on.pointerdown={if event.button == 0 and not settings.is_looking_back { @held_thumb = @today }}
+        on.pointerdown={
+          if event.button == 0 and not settings.is_looking_back { @held_thumb = @today }
+        }
         on.pointerup={@held_thumb = none}
         on.pointercancel={@held_thumb = none}
       />
