@@ -1,9 +1,9 @@
 import test_tabs { TestColor, css, open_tab, wait }
-import ./looking {
-  across_map, down_slice, drag_on_map, is_hue, look, map_color, open_world, point_on_map,
-}
 import ./nature/waves { Swell }
-import ./twin { open_with_twin }
+import ./testing/controls { open_world }
+import ./testing/gestures { drag_on_map, point_on_map }
+import ./testing/pictures { across_map, down_slice, is_hue, look, map_color }
+import ./testing/twin { open_with_twin }
 
 with test_tabs
 

@@ -1,8 +1,9 @@
 // What the caption says of the first island as it's dug, heaped, pinched and flooded.
 import test_tabs { BrowserTab, css, wait }
-import ./fingers { pinch }
-import ./looking { across_map, look, map_pixel, open_world }
-import ./timeline { figures, go_on_from, hold_on_map, pause, run_to, stop }
+import ./testing/controls { go_on_from, open_world, pause, run_to, stop }
+import ./testing/gestures { hold_on_map, map_pixel, pinch }
+import ./testing/pictures { across_map, look }
+import ./testing/readings { figures }
 
 with test_tabs
 

@@ -1,8 +1,8 @@
 import math { tau }
 import shading { direction, vec2 }
 import ./grid { millimeters }
-import ./nature/helpers { bare_seabed, from_middle, round_field }
 import ./nature/waves { Swell, Waves }
+import ./testing/seabeds { bare_seabed, from_middle, round_field }
 
 // A volcano of this radius in a lagoon, whose rim is two meters down and has three islets on it.
 fn island(radius: F32) -> Seabed {

@@ -1,10 +1,12 @@
 // The page once the ages have ended.
 import test_tabs { BrowserTab, browser_only, css, open_tab, wait }
 import ./census { Census, Chapter }
-import ./looking { down_slice, is_hue, look, map_color, open_world, point_on_map }
 import ./page/opening { Late, Opening, Start }
 import ./rules/climate { last_century }
-import ./timeline { figures, go_on_from, hold_on_map, run_to, status, stop, stop_names }
+import ./testing/controls { go_on_from, open_world, run_to, stop }
+import ./testing/gestures { hold_on_map, point_on_map }
+import ./testing/pictures { down_slice, is_hue, look, map_color }
+import ./testing/readings { figures, status, stop_names }
 
 with test_tabs, Opening = Late { first: Start { century: last_century } }
 

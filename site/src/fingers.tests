@@ -1,24 +1,11 @@
 // One finger uses the tool, and a pinch doesn't.
 import test_tabs { BrowserTab, css, wait }
-import ./looking { across_map, look, open_world, point_on_map }
 import ./page/hand { Tool }
-import ./replacing { asks_to_replace, is_work }
-import ./timeline { go_on_from, run_to }
-import ./zooming { slide, touch }
+import ./testing/controls { asks_to_replace, go_on_from, is_work, open_world, run_to }
+import ./testing/gestures { pinch, point_on_map, slide, touch }
+import ./testing/pictures { across_map, look }
 
 with test_tabs
-
-// Spreads two fingers from a place, and lifts them.
-pub fn pinch(tab: BrowserTab, place: (Int, Int), between_fingers: Duration) {
-  touch(tab, 1, place)
-  wait(between_fingers)
-  touch(tab, 2, (place.0 + 5, place.1 + 15))
-  slide(tab, 2, (place.0 + 10, place.1 + 30))
-  wait(300ms)
-  tab.finger_up(1)
-  tab.finger_up(2)
-  wait(300ms)
-}
 
 test "a pinch isn't work on the island, but one finger that's held pours lava" {
   set_time_limit(10m)

@@ -1,7 +1,6 @@
 // Holding the sea where it is, while the ages run.
 import test_tabs { BrowserTab, css, wait }
-import ./looking { open_world }
-import ./timeline { go_on_from, run_to }
+import ./testing/controls { go_on_from, open_world, run_to }
 
 with test_tabs
 

@@ -1,7 +1,8 @@
 // All that a mouse can do on the map and the sea's chart, done by the keys alone.
 import test_tabs { BrowserTab, TestColor, css, open_tab, wait }
-import ./looking { across_map, is_hue, look, map_color, open_world }
 import ./page/hand { Tool }
+import ./testing/controls { open_world }
+import ./testing/pictures { across_map, is_hue, look, map_color }
 
 with test_tabs
 

@@ -2,10 +2,11 @@
 import shading { Vec2 }
 import test_tabs { BrowserTab, css, wait }
 import ./grid { Cell }
-import ./looking { Hue, across_map, down_slice, drag_on_map, is_hue, look, map_color, point_on_map }
 import ./picture/gauge { Gauge }
 import ./rules/column { Column }
-import ./twin { open_with_twin }
+import ./testing/gestures { drag_on_map, point_on_map }
+import ./testing/pictures { Hue, across_map, down_slice, is_hue, look, map_color }
+import ./testing/twin { open_with_twin }
 import ./world { World }
 
 with test_tabs

@@ -1,11 +1,11 @@
 // What floats over the map has to fit it, and the timeline its panel, whatever the window's size.
-import test_tabs { BoundingBox, BrowserTab, css, open_blank_tab, open_tab, role }
+import test_tabs { BoundingBox, BrowserTab, css, open_blank_tab, open_tab }
 import ./census { Census, Chapter }
 import ./nature/coral { first_cold_century }
 import ./page/hand { Tool }
 import ./page/opening { Late, Opening, Start }
 import ./rules/climate { Century, last_century }
-import ./timeline { status }
+import ./testing/readings { status }
 
 with test_tabs, Opening = Late {}
 

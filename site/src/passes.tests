@@ -3,9 +3,9 @@ import shading { vec2 }
 import test_tabs { BrowserTab, css, wait }
 import ./census { Census }
 import ./grid { Cell, side }
-import ./looking { open_world }
 import ./nature/waves { Swell }
 import ./rules/climate { Climate, Forecast }
+import ./testing/controls { open_world }
 import ./world { World }
 
 fn caption_and_mineral(tab: BrowserTab) -> List<Text> { tab.texts(css("h2, #counts, #taken")) }

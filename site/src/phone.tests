@@ -2,11 +2,11 @@
 import shading { Vec2, vec2 }
 import test_tabs { BoundingBox, BrowserTab, TestColor, css, wait }
 import ./grid
-import ./looking { look, open_world }
-import ./marks { is_line_plain }
 import ./picture/viewpoint { Viewpoint }
 import ./rules/climate { Climate }
 import ./section { Cut }
+import ./testing/controls { open_world }
+import ./testing/pictures { is_line_plain, look }
 import ./world { World }
 
 with test_tabs

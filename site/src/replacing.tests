@@ -1,21 +1,13 @@
 // New volcano, and when it asks first.
 import test_tabs { BrowserTab, css, open_tab, wait }
-import ./looking { is_hue, look, map_color, open_world, point_on_map }
 import ./page/hand { Tool }
 import ./page/opening { Late, Opening, Start }
 import ./rules/climate { last_century }
+import ./testing/controls { asks_to_replace, is_asking, is_work, open_world }
+import ./testing/gestures { point_on_map }
+import ./testing/pictures { is_hue, look, map_color }
 
 with test_tabs, Opening = Late {}
-
-fn is_asking(tab: BrowserTab) -> Bool { tab.is_visible("Replace this island?") }
-
-// Clicks New volcano, and then Replace if it asks. Returns whether it did.
-pub fn asks_to_replace(tab: BrowserTab) -> Bool {
-  tab.click("New volcano")
-  if not is_asking(tab) { return false }
-  tab.click("Replace")
-  true
-}
 
 // The year, the mineral, the pace, the forecast and the sea's curve.
 fn state(tab: BrowserTab) -> List<Text> {
@@ -110,12 +102,6 @@ test "Keep leaves lava where it was poured" {
   look(tab)
   expect is_hue(map_color(tab, (42, 40)), :basalt)
   expect asks_to_replace(tab) and not asks_to_replace(tab)
-}
-
-// A tool that's added later has to be given a row here.
-pub table is_work(tool: Tool) -> Bool {
-  :lava or :dig or :sand or :storm => true
-  :slice or :look                  => false
 }
 
 test "it asks after any tool that works on the island, however soon, and not after the others" {

@@ -1,7 +1,9 @@
 // The Sand tool, on the page.
 import test_tabs { BrowserTab, TestColor, css, open_blank_tab, wait }
-import ./looking { Hue, is_hue, look, map_color, map_pixel, open_world, point_on_map }
-import ./timeline { figures, go_on_from, hold_on_map, pause, run_to, stop }
+import ./testing/controls { go_on_from, open_world, pause, run_to, stop }
+import ./testing/gestures { hold_on_map, map_pixel, point_on_map }
+import ./testing/pictures { Hue, is_hue, look, map_color }
+import ./testing/readings { figures }
 
 with test_tabs
 

@@ -1,48 +1,16 @@
 // The timeline: looking back, and going on from a stop.
 import test_tabs { BrowserTab, css, open_tab, wait }
-import ./looking { down_slice, drag_on_map, is_hue, map_color, open_world, point_on_map }
+import ./testing/controls { go_on_from, open_world, pause, run_to, stop }
+import ./testing/gestures { drag_on_map, hold_on_map }
+import ./testing/pictures { down_slice, is_hue, map_color }
+import ./testing/readings { figures, status, stop_names }
 
 with test_tabs
 
-pub fn stop(year: Str) -> Text { css(".stops [aria-label^='Year {year} ·']") }
-
-pub fn stop_names(tab: BrowserTab) -> List<Text> {
-  List.filled_by(tab.count(css(".stops button")), index => tab.name_of(css("#stop-{index}")))
-}
-
-// The year, the chapter, the counts, the sea and the mineral.
-pub fn figures(tab: BrowserTab) -> List<Text> {
-  tab.texts(css("#year, h2, #counts, #sea-level, #taken"))
-}
-
 fn pressed(tab: BrowserTab) -> List<Text> { tab.texts(css("[aria-pressed=true]")) }
-pub fn status(tab: BrowserTab) -> Text { tab.texts(css("#looking-back"))[0] }
 
 fn curve(tab: BrowserTab) -> Text {
   tab.attribute(css("#sea-chart polyline"), "points") else panic("the chart has no curve")
-}
-
-// Runs on Fast until the first frame that reaches a year.
-pub fn run_to(tab: BrowserTab, year: Int) {
-  tab.click("Fast")
-  loop {
-    now = tab.texts(css("#year"))[0].replace("Year ", "").replace(",", "").to_int()
-      else panic("no year")
-    if now >= year { return }
-    wait(100ms * max((year - now) / 600, 1))
-  }
-}
-
-pub fn pause(tab: BrowserTab) {
-  tab.click("Pause")
-  wait(500ms)
-}
-
-pub fn hold_on_map(tab: BrowserTab, place: (Int, Int), time: Duration) {
-  point_on_map(tab, place)
-  tab.pointer_down()
-  wait(time)
-  tab.pointer_up()
 }
 
 const first_stops: List<List<Text>> = [
@@ -169,12 +137,6 @@ test "each stop has its own lava, swell and forecast, and nothing lingers from a
   tab.click("Latest")
   expect tab.texts(css("#swell-from")) == ["W"] and pressed(tab) == ["Slice", "Pause", "Ice ages"]
   expect curve(tab) == latest
-}
-
-pub fn go_on_from(tab: BrowserTab, year: Str) {
-  tab.click(stop(year))
-  tab.click("Go on from here")
-  tab.click("Forget")
 }
 
 // The highest that the sea has been in the chart's past, in meters.

@@ -1,7 +1,9 @@
 // The wheel and the pinch. The two dots at the ends of a cut serve as landmarks, since they're
 // fixed to the map and don't depend on the island.
 import test_tabs { BrowserTab, TestColor, css, open_tab, wait }
-import ./looking { across_map, drag_on_map, is_hue, look, map_color, map_pixel, open_world }
+import ./testing/controls { open_world }
+import ./testing/gestures { drag_on_map, slide, touch }
+import ./testing/pictures { across_map, is_hue, look, map_color }
 
 with test_tabs
 
@@ -18,16 +20,6 @@ fn has_dots_at(tab: BrowserTab, yellow: (Int, Int), purple: (Int, Int)) -> Bool 
   look(tab)
   map_color(tab, yellow) == TestColor { r: 255, g: 200, b: 60, a: 255 }
     and map_color(tab, purple) == TestColor { r: 197, g: 140, b: 255, a: 255 }
-}
-
-pub fn touch(tab: BrowserTab, finger: Int, place: (Int, Int)) {
-  (x, y) = map_pixel(tab, place)
-  tab.finger_down(css("#map"), x, y, finger: finger)
-}
-
-pub fn slide(tab: BrowserTab, finger: Int, place: (Int, Int)) {
-  (x, y) = map_pixel(tab, place)
-  tab.finger_move(css("#map"), x, y, finger: finger)
 }
 
 // Turns the wheel toward the screen by this many notches. A test can only do so in the map's

@@ -1,4 +1,4 @@
-import ./helpers { bare_seabed, from_middle, round_field }
+import ../testing/seabeds { bare_seabed, from_middle, round_field }
 import ./waves { Swell }
 
 // A bank ten meters down, with dry land in its middle and deep water round it.

@@ -1,4 +1,4 @@
-import ./helpers { from_middle, ring_depths, round_field }
+import ../testing/seabeds { from_middle, ring_depths, round_field }
 import ./waves { Swell, Waves }
 
 fn ebb_over(depths: Field) -> Ebb {

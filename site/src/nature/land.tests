@@ -1,4 +1,4 @@
-import ./helpers { bare_seabed, from_middle, round_field }
+import ../testing/seabeds { bare_seabed, from_middle, round_field }
 import ./waves { Swell }
 
 fn cone() -> Seabed { bare_seabed(round_field(out => (out - 30) * 8)) }

@@ -1,5 +1,5 @@
 import shading { vec2 }
-import ./helpers { bare_seabed, from_middle, ring_depths, round_field }
+import ../testing/seabeds { bare_seabed, from_middle, ring_depths, round_field }
 
 test "an eruption builds a hot cone out of the lagoon" {
   var bed = bare_seabed(ring_depths()), ground = Land(ring_depths()), living = Coral(1)

@@ -1,4 +1,4 @@
-import ./helpers { bare_seabed, from_middle, round_field }
+import ../testing/seabeds { bare_seabed, from_middle, round_field }
 
 // Grows this much reef on a cell, and grinds it all to sand.
 fn heap_sand(edit bed: Seabed, cell: Cell, amount: Size) {

@@ -1,4 +1,4 @@
-import ./helpers { bare_seabed, from_middle, ring_depths, round_field }
+import ../testing/seabeds { bare_seabed, from_middle, ring_depths, round_field }
 import ./waves { Swell }
 
 test "a storm breaches the rim where it stands, and nowhere else" {

@@ -1,4 +1,4 @@
-import ./helpers { bare_seabed, ring_depths, round_field }
+import ../testing/seabeds { bare_seabed, ring_depths, round_field }
 import ./waves { Swell }
 
 // The loose sand that lies between two distances from the middle.

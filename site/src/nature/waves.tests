@@ -1,4 +1,4 @@
-import ./helpers { from_middle, ring_depths, round_field }
+import ../testing/seabeds { from_middle, ring_depths, round_field }
 
 test "the open sea has the swell's whole strength" {
   waves = Waves(Swell { from: 200, strength: 1.5 }, round_field(_ => 500))

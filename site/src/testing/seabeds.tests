@@ -1,4 +1,4 @@
-// Simple seabeds for the tests of this folder.
+// Simple seabeds, for the tests of nature's forces and of the census.
 import shading { vec2 }
 import ../grid { Cell, Field }
 import ../rules/seabed { Seabed }

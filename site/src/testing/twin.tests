@@ -1,9 +1,9 @@
 // A world that's run in the test beside the page's. It tells a test what the page should say and
 // where on the map things are, so that no test has to pin numbers that retuning would change.
 import test_tabs { BrowserTab, css, wait }
-import ./looking { open_world }
-import ./rules/climate { Climate }
-import ./world { World }
+import ../rules/climate { Climate }
+import ../world { World }
+import ./controls { open_world }
 
 // On Fast, this many centuries pass in a second.
 const pace = 60

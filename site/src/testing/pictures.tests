@@ -1,16 +1,6 @@
-// Helpers for the tests that open the page and look at its pictures.
-import test_tabs { BrowserTab, TestColor, css, open_blank_tab, wait }
-
-pub fn open_world() -> BrowserTab {
-  tab = open_blank_tab()
-  tab.add_gpu()
-  tab.resize(960, 640)
-  tab.set_frame_rate(10)
-  tab.visit("/")
-  tab.set_gpu_drawing(false)
-  wait(300ms)
-  tab
-}
+// Helpers that look at the map's and the slice's pixels.
+import test_tabs { BrowserTab, TestColor, css, wait }
+import ./gestures { map_pixel }
 
 // Drawing is slow in software, so it's only turned on for the frames that a test looks at.
 pub fn look(tab: BrowserTab) {
@@ -53,13 +43,6 @@ pub fn is_hue(color: TestColor, hue: Hue) -> Bool {
 // A line of a canvas's pixels.
 pub data Line { tab: BrowserTab, canvas: Text, from: (F64, F64), to: (F64, F64) }
 
-// The pixel of the unzoomed map that's this many cells east and south of its middle.
-pub fn map_pixel(tab: BrowserTab, place: (Int, Int)) -> (F64, F64) {
-  box = tab.bounding_box(css("#map"))
-  scale = min(box.width, box.height) / 140.0
-  (box.width / 2.0 + F64(place.0) * scale, box.height / 2.0 + F64(place.1) * scale)
-}
-
 pub fn map_color(tab: BrowserTab, place: (Int, Int)) -> TestColor {
   (x, y) = map_pixel(tab, place)
   tab.color_at(css("#map"), x, y)
@@ -96,14 +79,15 @@ pub fn Line.lacks(self, hues: [Hue]) -> List<Hue> {
 
 pub fn Line.brightness(self) -> Int { @pixels().sum(((x, y)) => @tab.color_at(@canvas, x, y).g) }
 
-pub fn point_on_map(tab: BrowserTab, place: (Int, Int)) {
-  (x, y) = map_pixel(tab, place)
-  tab.point_at(css("#map"), x, y)
-}
-
-pub fn drag_on_map(tab: BrowserTab, from: (Int, Int), to: (Int, Int)) {
-  point_on_map(tab, from)
-  tab.pointer_down()
-  point_on_map(tab, to)
-  tab.pointer_up()
+// Whether each dash's length of a level cut, between the dots at these points, has both a dark part
+// and a pale one.
+pub fn is_line_plain(tab: BrowserTab, start: (F64, F64), end: (F64, F64)) -> Bool {
+  (from, to, y) = (start.0 + 9.0, end.0 - 9.0, start.1)
+  greens = List.filled_by(
+    (to - from).to_int_clamped(1, 1000),
+    k => tab.color_at(css("#map"), from + F64(k), y).g,
+  )
+  every k in 12..greens.size {
+    greens[k - 12..k].any(green => green < 60) and greens[k - 12..k].any(green => green > 200)
+  }
 }
