@@ -1,8 +1,9 @@
-import test_tabs { TestColor, css, open_tab, wait }
+import test_tabs { css, open_tab, wait }
 import ./nature/waves { Swell }
 import ./testing/controls { open_world }
-import ./testing/gestures { drag_on_map, point_on_map }
-import ./testing/pictures { across_map, down_slice, is_hue, look, map_color }
+import ./testing/gestures { click_on_map, drag_on_map, press_on_map }
+import ./testing/pictures { across_map, down_slice, is_hue, look, map_color, yellow_dot }
+import ./testing/readings { Mineral, lit_buttons, mineral }
 import ./testing/twin { open_with_twin }
 
 with test_tabs
@@ -33,7 +34,7 @@ test "the slice shows sky, trees, volcano and sea, and follows the cut" {
   expect tab.is_visible("4.2 km across, with a line every 50,000 years")
   expect down_slice(tab, 0.05).lacks([:sky, :ocean]) == []
   expect down_slice(tab, 0.95).lacks([:sky, :green, :basalt]) == []
-  expect map_color(tab, (70, 30)) == TestColor { r: 255, g: 200, b: 60, a: 255 }
+  expect map_color(tab, (70, 30)) == yellow_dot
 }
 
 test "a browser with no GPU is told so" {
@@ -94,8 +95,7 @@ test "holding pours glowing lava, which cools to an island that can be dug away"
   set_time_limit(5m)
   tab = open_world()
   tab.click("Pause")
-  point_on_map(tab, (42, 40))
-  tab.pointer_down()
+  press_on_map(tab, (42, 40))
   wait(2s)
   look(tab)
   expect across_map(tab, (38, 40), (46, 40)).lacks([:lava]) == []
@@ -107,8 +107,7 @@ test "holding pours glowing lava, which cools to an island that can be dug away"
 
   tab.click("Dig")
   expect tab.has_text(css("#hint"), "carve a valley")
-  point_on_map(tab, (42, 40))
-  tab.pointer_down()
+  press_on_map(tab, (42, 40))
   wait(2s)
   look(tab)
   expect map_color(tab, (42, 40)).b > 120
@@ -136,9 +135,7 @@ test "a storm whirls where it's sent, and blows itself out" {
   tab = open_world()
   tab.click("Fast")
   tab.click("Storm")
-  point_on_map(tab, (25, 20))
-  tab.pointer_down()
-  tab.pointer_up()
+  click_on_map(tab, (25, 20))
   look(tab)
   expect across_map(tab, (18, 20), (32, 20)).lacks([:foam]) == []
 
@@ -155,8 +152,7 @@ test "the page tells the year, the island's chapter and a budget that adds up" {
   tab.click("Pause")
   wait(1s)
   expect tab.texts(css("#year, h2")) == ["Year 18,000", "Fringing reef"]
-  figures = tab.texts(css(".budget b")).filter_map(figure => figure.to_int())
-  [taken, reef, rubble, sand, deep] = figures else panic("expected five figures")
+  Mineral { taken, reef, rubble, sand, deep } = mineral(tab)
   expect taken == reef + rubble + sand + deep and reef > sand > rubble > 0
 
   tab.click("New volcano")
@@ -207,10 +203,10 @@ test "keys choose tools, pause the ages and open the help" {
   tab = open_tab("/")
   tab.press("4")
   tab.press("p")
-  expect tab.texts(css("[aria-pressed=true]")) == ["Slice", "Pause", "Gentle"]
+  expect lit_buttons(tab) == ["Slice", "Pause", "Gentle"]
   tab.press("p")
   tab.click("Ice ages")
-  expect tab.texts(css("[aria-pressed=true]")) == ["Slice", "Play", "Ice ages"]
+  expect lit_buttons(tab) == ["Slice", "Play", "Ice ages"]
 
   tab.press("?")
   expect tab.is_visible("Things to try")
@@ -246,8 +242,7 @@ test "steam blows downwind from lava, and clouds drift over the open sea" {
     .filled_by(150, k => (80 + k % 5 * 5, k / 5 * 4 - 60))
     .filter(place => map_color(tab, place).r > 150)
 
-  point_on_map(tab, (0, -8))
-  tab.pointer_down()
+  press_on_map(tab, (0, -8))
   wait(1s)
   look(tab)
   expect downwind.brightness() > downwind_before + 200

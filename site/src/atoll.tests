@@ -3,17 +3,15 @@ import test_tabs { BrowserTab, css, wait }
 import ./testing/controls { go_on_from, open_world, pause, run_to, stop }
 import ./testing/gestures { hold_on_map, map_pixel, pinch }
 import ./testing/pictures { across_map, look }
-import ./testing/readings { figures }
+import ./testing/readings { chapter_and_counts, figures }
 
 with test_tabs
-
-fn caption(tab: BrowserTab) -> List<Text> { tab.texts(css("h2, #counts")) }
 
 // Runs to just this year, at a frame rate at which Fast passes one century in each.
 fn pause_at(tab: BrowserTab, year: Int) {
   run_to(tab, year - 1000)
   tab.set_frame_rate(60)
-  while figures(tab)[0] != "Year {year.with_commas()}" { wait(10ms) }
+  while figures(tab).year != "Year {year.with_commas()}" { wait(10ms) }
   tab.click("Pause")
   tab.set_frame_rate(10)
   wait(500ms)
@@ -32,23 +30,23 @@ fn expect_a_dug_pass_to_count(tab: BrowserTab) {
 
   tab.pointer_up()
   pause_at(tab, 103_000)
-  expect figures(tab)[2].ends_with("· 4 passes")
+  expect figures(tab).counts.ends_with("· 4 passes")
 }
 
 fn expect_a_heap_to_be_an_islet(tab: BrowserTab) {
   pause_at(tab, 310_000)
-  expect caption(tab) == ["Atoll", "10 islets · 6 passes"]
+  expect chapter_and_counts(tab) == ["Atoll", "10 islets · 6 passes"]
   tab.click("Sand")
   hold_on_map(tab, (0, 6), 3s)
   wait(500ms)
-  expect caption(tab) == ["Atoll", "11 islets · 6 passes"]
+  expect chapter_and_counts(tab) == ["Atoll", "11 islets · 6 passes"]
 }
 
 fn expect_a_pinch_only_to_zoom(tab: BrowserTab) {
   tab.click("Lava")
   pinch(tab, (-6, -56), 40ms)
   wait(500ms)
-  expect tab.is_enabled("Zoom out") and caption(tab) == ["Atoll", "12 islets · 6 passes"]
+  expect tab.is_enabled("Zoom out") and chapter_and_counts(tab) == ["Atoll", "12 islets · 6 passes"]
   tab.click("Show all")
   look(tab)
   expect across_map(tab, (-12, -56), (0, -56)).lacks([:lava]) == [:lava]
@@ -57,10 +55,10 @@ fn expect_a_pinch_only_to_zoom(tab: BrowserTab) {
 fn expect_a_sunken_bank_to_have_no_passes(tab: BrowserTab) {
   tab.type("Sea level", "10")
   wait(100ms)
-  expect caption(tab) == ["Sunken bank", "0 islets · 0 passes"]
+  expect chapter_and_counts(tab) == ["Sunken bank", "0 islets · 0 passes"]
   tab.type("Sea level", "-10")
   wait(100ms)
-  expect caption(tab)[0] == "Atoll" and caption(tab)[1].ends_with("· 6 passes")
+  expect figures(tab).chapter == "Atoll" and figures(tab).counts.ends_with("· 6 passes")
 }
 
 test "the caption counts every pass and islet, and a pinch leaves it as it was" {
@@ -70,13 +68,13 @@ test "the caption counts every pass and islet, and a pinch leaves it as it was" 
   go_on_from(tab, "300,000")
   run_to(tab, 400_000)
   pause(tab)
-  for (year, counts, mineral) in [
+  for (year, counts, taken) in [
     ("100,000", "14 islets · 3 passes", "1,942"),
     ("350,000", "12 islets · 6 passes", "9,459"),
     ("400,000", "6 islets · 6 passes", "11,047"),
   ] {
     tab.click(stop(year))
-    expect figures(tab)[2] == counts and figures(tab)[4] == mineral
+    expect figures(tab).counts == counts and figures(tab).taken == taken
   }
 
   go_on_from(tab, "350,000")

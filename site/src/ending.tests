@@ -4,19 +4,24 @@ import ./census { Census, Chapter }
 import ./page/opening { Late, Opening, Start }
 import ./rules/climate { last_century }
 import ./testing/controls { go_on_from, open_world, run_to, stop }
-import ./testing/gestures { hold_on_map, point_on_map }
+import ./testing/gestures { hold_on_map, press_on_map }
 import ./testing/pictures { down_slice, is_hue, look, map_color }
-import ./testing/readings { figures, status, stop_names }
+import ./testing/readings {
+  chapter_and_counts, curve, figures, mineral, stop_names, timeline_status, unavailable_buttons,
+}
 
 with test_tabs, Opening = Late { first: Start { century: last_century } }
 
-const unavailable: List<Text> = ["Storm", "Play", "Fast", "Steady", "Gentle", "Ice ages"]
+// The buttons that need centuries to pass.
+const needing_time: List<Text> = ["Storm", "Play", "Fast", "Steady", "Gentle", "Ice ages"]
 
-fn pressed(tab: BrowserTab) -> List<Text> { tab.texts(css("[aria-pressed=true]:enabled")) }
-fn disabled(tab: BrowserTab) -> List<Text> { tab.texts(css("[aria-pressed]:disabled")) }
+fn lit_and_available(tab: BrowserTab) -> List<Text> {
+  tab.texts(css("[aria-pressed=true]:enabled"))
+}
 
-// The caption's lines, apart from the counts.
-fn caption(tab: BrowserTab) -> List<Text> { tab.texts(css(".caption > :not(#counts)")) }
+fn caption_without_counts(tab: BrowserTab) -> List<Text> {
+  tab.texts(css(".caption > :not(#counts)"))
+}
 
 fn last_caption(title: Str) -> List<Text> {
   ["Year 1,200,000", title, "The ages have ended.", "It has drifted into colder seas."]
@@ -27,10 +32,10 @@ fn run_to_the_end(time: Duration) -> BrowserTab {
   tab.click("Storm")
   tab.click("Fast")
   wait(time - 300ms)
-  expect disabled(tab) == [] and not tab.is_visible(css("#ending"))
+  expect unavailable_buttons(tab) == [] and not tab.is_visible(css("#ending"))
   wait(1s)
-  expect caption(tab) == last_caption("Drowned seamount")
-  expect disabled(tab) == unavailable and pressed(tab) == ["Look", "Pause"]
+  expect caption_without_counts(tab) == last_caption("Drowned seamount")
+  expect unavailable_buttons(tab) == needing_time and lit_and_available(tab) == ["Look", "Pause"]
   tab
 }
 
@@ -41,17 +46,16 @@ fn expect_a_lava_island_that_stays_ended(tab: BrowserTab, title: Str) {
   expect tab.texts(css("#sea-level")) == ["-100 m"]
   expect is_hue(map_color(tab, (0, -4)), :ocean)
 
-  point_on_map(tab, (0, 0))
-  tab.pointer_down()
+  press_on_map(tab, (0, 0))
   for _ in 0..12 {
     wait(500ms)
-    expect caption(tab) == last_caption(tab.texts(css(".caption h2"))[0])
+    expect caption_without_counts(tab) == last_caption(figures(tab).chapter)
   }
 
   tab.pointer_up()
   wait(4s)
   look(tab)
-  expect caption(tab) == last_caption(title)
+  expect caption_without_counts(tab) == last_caption(title)
   expect is_hue(map_color(tab, (0, -4)), :basalt)
   expect down_slice(tab, 0.5).lacks([:ocean]) == [:ocean]
 }
@@ -63,7 +67,7 @@ fn expect_a_new_volcano_to_run_fast(tab: BrowserTab) {
   tab.click("Replace")
   wait(1s)
   expect tab.texts(css("#year, #ending")) == ["Year 6,000"]
-  expect disabled(tab) == [] and pressed(tab) == ["Lava", "Fast", "Gentle"]
+  expect unavailable_buttons(tab) == [] and lit_and_available(tab) == ["Lava", "Fast", "Gentle"]
 }
 
 test "the ages end with a notice, which stays through lava and goes with a new volcano" {
@@ -82,12 +86,12 @@ test "an ended island's earlier stops have no ending, and the ages run again fro
   tab.click("Fast")
   wait(1s)
   tab.click(stop("1,200,000"))
-  expect caption(tab) == last_caption("Drowned seamount")
+  expect caption_without_counts(tab) == last_caption("Drowned seamount")
     and curve(tab).contains(" 70,")
     and not curve(tab).contains(" 72,")
   expect_to_look_back_from_the_end(tab)
   go_on_from(tab, "350,000")
-  expect disabled(tab) == [] and pressed(tab) == ["Look", "Pause", "Gentle"]
+  expect unavailable_buttons(tab) == [] and lit_and_available(tab) == ["Look", "Pause", "Gentle"]
   tab.click("Fast")
   wait(1s)
   expect tab.texts(css("#year, #ending")) == ["Year 356,000"] and stop_names(tab).size == 1
@@ -95,11 +99,12 @@ test "an ended island's earlier stops have no ending, and the ages run again fro
 
 fn expect_to_look_back_from_the_end(tab: BrowserTab) {
   tab.click(stop("350,000"))
-  expect status(tab) == "Looking back from year 1,200,000"
+  expect timeline_status(tab) == "Looking back from year 1,200,000"
   expect tab.texts(css(".caption > :not(h2, .wide-only, #counts)")) == ["Year 350,000"]
   expect curve(tab).contains(" 280,")
   tab.click("Latest")
-  expect caption(tab) == last_caption("Drowned seamount") and disabled(tab) == unavailable
+  expect caption_without_counts(tab) == last_caption("Drowned seamount")
+    and unavailable_buttons(tab) == needing_time
   tab.click("New volcano")
   tab.click("Keep")
 }
@@ -110,14 +115,15 @@ test "a whole life has 26 stops, and can go on from one of them" {
   set_time_limit(160m)
   Opening.first = Start {}
   tab = run_to_the_end(200s)
-  expect stop_names(tab).size == 26 and figures(tab)[4] == "28,668"
+  expect stop_names(tab).size == 26 and figures(tab).taken == "28,668"
   tab.click(stop("350,000"))
-  expect figures(tab)[1..3] == ["Atoll", "12 islets · 6 passes"] and figures(tab)[4] == "9,459"
+  expect chapter_and_counts(tab) == ["Atoll", "12 islets · 6 passes"]
+    and figures(tab).taken == "9,459"
   expect_to_look_back_from_the_end(tab)
   go_on_from(tab, "350,000")
   run_to(tab, 400_000)
   tab.click(stop("400,000"))
-  expect figures(tab)[2] == "6 islets · 6 passes" and figures(tab)[4] == "11,047"
+  expect figures(tab).counts == "6 islets · 6 passes" and figures(tab).taken == "11,047"
 }
 
 // This takes about ten minutes, so it's left to `stet test --browser`.
@@ -133,11 +139,11 @@ test "the same goes for the first island, when it has lived through every centur
   tab.press("2")
   hold_on_map(tab, (0, 15), 3s)
   wait(500ms)
-  before = tab.texts(css(".budget .store-sand b"))
+  before = mineral(tab).sand
   tab.press("6")
   hold_on_map(tab, (0, 15), 1s)
   wait(500ms)
-  expect tab.texts(css(".budget .store-sand b")) != before
+  expect mineral(tab).sand != before
   expect tab.texts(css("#taken, #ending")) == ["The ages have ended.", "28,668"]
   tab.press("1")
   expect_a_new_volcano_to_run_fast(tab)
@@ -158,15 +164,13 @@ test "no key brings back Storm, Play or Fast, and the other tools can still be c
     ("5", "Look"),
   ] {
     tab.press(key)
-    expect disabled(tab) == unavailable and pressed(tab) == [tool, "Pause"]
+    expect unavailable_buttons(tab) == needing_time and lit_and_available(tab) == [tool, "Pause"]
   }
 
   tab.press("?")
   expect tab.texts(css("dialog dt"))
     == ["Pour lava", "Dig", "Heap up sand", "Slice", "Look around", "Show this help"]
 }
-
-fn curve(tab: BrowserTab) -> Text { tab.attribute(css("#sea-chart polyline"), "points") else "" }
 
 test "the chart offers no ages to come, but the present sea and the swell can still be set" {
   tab = open_tab("/")

@@ -1,9 +1,10 @@
 // One finger uses the tool, and a pinch doesn't.
 import test_tabs { BrowserTab, css, wait }
 import ./page/hand { Tool }
-import ./testing/controls { asks_to_replace, go_on_from, is_work, open_world, run_to }
+import ./testing/controls { asks_to_replace, go_on_from, is_work, open_world, pause, run_to }
 import ./testing/gestures { pinch, point_on_map, slide, touch }
 import ./testing/pictures { across_map, look }
+import ./testing/readings { Mineral, mineral }
 
 with test_tabs
 
@@ -45,8 +46,7 @@ fn miss_the_map(tab: BrowserTab, finger: Int) {
 test "whatever the tool, two fingers that land within 150 ms change nothing but the view" {
   set_time_limit(20m)
   tab = open_world()
-  tab.click("Pause")
-  wait(500ms)
+  pause(tab)
   for tool in Tool.all {
     tab.click(tool.label)
     before = tab.screen()
@@ -110,12 +110,12 @@ test "a finger digs as much as the mouse does along the same way, in a flick or 
   run_to(tab, 10_000)
   for steps in [1, 2, 6] {
     way = List.filled_by(steps, k => (-54, k * 4 - 12))
-    var mineral = List<List<Text>>()
+    var dug = List<Mineral>()
     for is_finger in [false, true] {
       go_on_from(tab, "10,000")
       wait(600ms)
       tab.click("Dig")
-      untouched = tab.texts(css(".budget b"))
+      untouched = mineral(tab)
       point_on_map(tab, way[0])
       if is_finger { touch(tab, 1, way[0]) } else { tab.pointer_down() }
       for place in way {
@@ -125,10 +125,10 @@ test "a finger digs as much as the mouse does along the same way, in a flick or 
 
       if is_finger { tab.finger_up(1) } else { tab.pointer_up() }
       wait(600ms)
-      expect tab.texts(css(".budget b")) != untouched
-      mineral.push(tab.texts(css(".budget b")))
+      expect mineral(tab) != untouched
+      dug.push(mineral(tab))
     }
 
-    expect mineral[1] == mineral[0]
+    expect dug[1] == dug[0]
   }
 }

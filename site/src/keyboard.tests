@@ -1,8 +1,9 @@
 // All that a mouse can do on the map and the sea's chart, done by the keys alone.
-import test_tabs { BrowserTab, TestColor, css, open_tab, wait }
+import test_tabs { BrowserTab, css, open_tab, wait }
 import ./page/hand { Tool }
 import ./testing/controls { open_world }
-import ./testing/pictures { across_map, is_hue, look, map_color }
+import ./testing/pictures { across_map, is_hue, look, map_color, purple_dot }
+import ./testing/readings { curve }
 
 with test_tabs
 
@@ -43,8 +44,6 @@ fn hold_space(tab: BrowserTab, time: Duration) {
   tab.key_up("space")
   look(tab)
 }
-
-const purple = TestColor { r: 197, g: 140, b: 255, a: 255 }
 
 table key_for(tool: Tool) -> Str {
   :lava  => "1"
@@ -100,12 +99,12 @@ test "every tool can be aimed and used" {
       :slice => {
         aim_at(tab, (0, 15))
         hold_space(tab, 100ms)
-        expect map_color(tab, (74, 15)) == purple
+        expect map_color(tab, (74, 15)) == purple_dot
       }
       :look => {
         tab.press("right")
         look(tab)
-        expect map_color(tab, (60, 15)) == purple
+        expect map_color(tab, (60, 15)) == purple_dot
       }
     }
   }
@@ -118,10 +117,7 @@ test "the sea of ages to come can be bent" {
   press_times(tab, "right", 10)
   press_times(tab, "down", 9)
   tab.press("up")
-
-  // The chart is 0.64 high for each meter, and has 0 m at 39.
-  points = tab.attribute(css("#sea-chart polyline"), "points") else ""
-  expect points.contains(" 70,39.0 ") and points.contains(" 170,64.6 ")
+  expect curve(tab).contains(" 70,39.0 ") and curve(tab).contains(" 170,64.6 ")  // 0 m and -40 m
   expect tab.texts(css("#sea-level")) == ["0 m"]
 }
 

@@ -4,7 +4,7 @@ import test_tabs { BrowserTab, css, wait }
 import ./grid { Cell }
 import ./picture/gauge { Gauge }
 import ./rules/column { Column }
-import ./testing/gestures { drag_on_map, point_on_map }
+import ./testing/gestures { click_on_map, drag_on_map }
 import ./testing/pictures { Hue, across_map, down_slice, is_hue, look, map_color }
 import ./testing/twin { open_with_twin }
 import ./world { World }
@@ -171,9 +171,7 @@ fn expect_a_current_in_the_pass(tab: BrowserTab, world: World) {
 fn slice_through(tab: BrowserTab, cell: Cell) -> F64 {
   (east, south) = corner_of(cell)
   tab.click("Slice")
-  point_on_map(tab, (0, south))
-  tab.pointer_down()
-  tab.pointer_up()
+  click_on_map(tab, (0, south))
   look(tab)
   F64(east + 74) / 148.0
 }

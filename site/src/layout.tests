@@ -5,7 +5,7 @@ import ./nature/coral { first_cold_century }
 import ./page/hand { Tool }
 import ./page/opening { Late, Opening, Start }
 import ./rules/climate { Century, last_century }
-import ./testing/readings { status }
+import ./testing/readings { timeline_status }
 
 with test_tabs, Opening = Late {}
 
@@ -129,7 +129,7 @@ fn expect_to_look_back_at(tab: BrowserTab, start: Start) {
 }
 
 fn expect_the_timeline_to_fit(tab: BrowserTab) {
-  expect status(tab) == "Looking back from year 1,200,000"
+  expect timeline_status(tab) == "Looking back from year 1,200,000"
   boxes = tab.bounding_boxes(css("#timeline, #timeline :is(p, button)"))
   (whole, parts) = (boxes[0], boxes[1..])
   expect parts.size == 30 and not tab.overflows_horizontally(css("html"))

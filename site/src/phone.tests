@@ -1,12 +1,12 @@
 // The map's opening view on an upright phone.
 import shading { Vec2, vec2 }
-import test_tabs { BoundingBox, BrowserTab, TestColor, css, wait }
+import test_tabs { BoundingBox, BrowserTab, css, wait }
 import ./grid
 import ./picture/viewpoint { Viewpoint }
 import ./rules/climate { Climate }
 import ./section { Cut }
 import ./testing/controls { open_world }
-import ./testing/pictures { is_line_plain, look }
+import ./testing/pictures { is_line_plain, look, purple_dot, yellow_dot }
 import ./world { World }
 
 with test_tabs
@@ -63,7 +63,7 @@ test "the whole rim and both ends of the slice's line are in view, and clear of 
   look(tab)
   map = tab.bounding_box(css("#map"))
   (start, end) = (point_of(map, ends[0]), point_of(map, ends[1]))
-  expect tab.color_at(css("#map"), start.0, start.1) == TestColor { r: 255, g: 200, b: 60, a: 255 }
-  expect tab.color_at(css("#map"), end.0, end.1) == TestColor { r: 197, g: 140, b: 255, a: 255 }
+  expect tab.color_at(css("#map"), start.0, start.1) == yellow_dot
+  expect tab.color_at(css("#map"), end.0, end.1) == purple_dot
   expect is_line_plain(tab, start, end)
 }

@@ -4,15 +4,15 @@ import ./page/hand { Tool }
 import ./page/opening { Late, Opening, Start }
 import ./rules/climate { last_century }
 import ./testing/controls { asks_to_replace, is_asking, is_work, open_world }
-import ./testing/gestures { point_on_map }
+import ./testing/gestures { hold_on_map }
 import ./testing/pictures { is_hue, look, map_color }
+import ./testing/readings { curve }
 
 with test_tabs, Opening = Late {}
 
 // The year, the mineral, the pace, the forecast and the sea's curve.
 fn state(tab: BrowserTab) -> List<Text> {
-  tab.texts(css("#year, #taken, aside [aria-pressed=true]"))
-    + [tab.attribute(css("#sea-chart polyline"), "points") else panic("the chart has no curve")]
+  tab.texts(css("#year, #taken, aside [aria-pressed=true]")) + [curve(tab)]
 }
 
 test "the ages wait for the answer, and go on after Escape, or start again after Replace" {
@@ -92,10 +92,7 @@ test "Keep leaves lava where it was poured" {
   set_time_limit(20m)
   tab = open_world()
   tab.click("Pause")
-  point_on_map(tab, (42, 40))
-  tab.pointer_down()
-  wait(2s)
-  tab.pointer_up()
+  hold_on_map(tab, (42, 40), 2s)
   tab.click("New volcano")
   tab.click("Keep")
   wait(4s)
@@ -109,13 +106,10 @@ test "it asks after any tool that works on the island, however soon, and not aft
   tab = open_world()
   tab.click("Pause")
   for tool in Tool.all {
-    for pause in [0ms, 100ms] {
+    for afterward in [0ms, 100ms] {
       tab.click(tool.label)
-      point_on_map(tab, (20, 20))
-      tab.pointer_down()
-      wait(100ms)
-      tab.pointer_up()
-      wait(pause)
+      hold_on_map(tab, (20, 20), 100ms)
+      wait(afterward)
       expect asks_to_replace(tab) == is_work(tool)
       wait(200ms)
       expect not asks_to_replace(tab)

@@ -1,9 +1,9 @@
 // The Sand tool, on the page.
-import test_tabs { BrowserTab, TestColor, css, open_blank_tab, wait }
-import ./testing/controls { go_on_from, open_world, pause, run_to, stop }
-import ./testing/gestures { hold_on_map, map_pixel, point_on_map }
+import test_tabs { BrowserTab, TestColor, css, wait }
+import ./testing/controls { go_on_from, is_asking, open_world, pause, run_to, stop }
+import ./testing/gestures { hold_on_map, point_on_map, press_on_map, touch }
 import ./testing/pictures { Hue, is_hue, look, map_color }
-import ./testing/readings { figures }
+import ./testing/readings { Mineral, chapter_and_counts, figures, mineral }
 
 with test_tabs
 
@@ -18,13 +18,6 @@ fn paused_at(year: Int) -> BrowserTab {
   run_to(tab, year)
   pause(tab)
   tab
-}
-
-fn counts(tab: BrowserTab) -> Text { figures(tab)[2] }
-
-// What's been taken from the sea, and then the reef, the rubble, the sand and the deep.
-fn mineral(tab: BrowserTab) -> List<Int> {
-  tab.texts(css(".budget b")).filter_map(figure => figure.replace(",", "").to_int())
 }
 
 // Looks with the tool's ring out of the way.
@@ -71,15 +64,16 @@ fn sand_in_slice(tab: BrowserTab, fifths: [Int], east: Int = 0) -> List<Bool> {
 }
 
 fn expect_to_raise_an_islet(tab: BrowserTab) {
-  expect counts(tab) == "14 islets · 3 passes" and mineral(tab) == [2517, 920, 218, 1270, 109]
+  before = Mineral { taken: 2517, reef: 920, rubble: 218, sand: 1270, deep: 109 }
+  expect figures(tab).counts == "14 islets · 3 passes" and mineral(tab) == before
   tab.click("Sand")
   hold_on_map(tab, mid_lagoon, 3s)
-  expect shows_islet(tab, mid_lagoon) and counts(tab) == "15 islets · 3 passes"
+  expect shows_islet(tab, mid_lagoon) and figures(tab).counts == "15 islets · 3 passes"
 
   // It's some 38 m of sand over 187,000 square meters.
-  expect mineral(tab) == [2517, 920, 218, 1277, 102]
+  expect mineral(tab) == Mineral { ..before, sand: 1277, deep: 102 }
   hold_on_map(tab, mid_lagoon, 5s)
-  expect mineral(tab) == [2517, 920, 218, 1277, 102]
+  expect mineral(tab) == Mineral { ..before, sand: 1277, deep: 102 }
 
   tab.click("Slice")
   hold_on_map(tab, mid_lagoon, 0ms)
@@ -93,12 +87,14 @@ fn expect_no_heap_in_the_past(tab: BrowserTab) {
   tab.press("6")
   expect tab.texts(css(".tools [aria-pressed=true]")) == ["Look"] and tab.is_disabled("Sand")
   look(tab)
-  expect counts(tab) == "14 islets · 3 passes" and sand_in_slice(tab, [0, 1]) == [false, false]
+  expect figures(tab).counts == "14 islets · 3 passes"
+    and sand_in_slice(tab, [0, 1]) == [false, false]
   expect count_of(colors_around(tab, mid_lagoon, 3), :sand) == 0
 
   tab.click("Latest")
   look(tab)
-  expect counts(tab) == "15 islets · 3 passes" and sand_in_slice(tab, [0, 1]) == [true, true]
+  expect figures(tab).counts == "15 islets · 3 passes"
+    and sand_in_slice(tab, [0, 1]) == [true, true]
 }
 
 test "a heap in the lagoon is an islet, which wears down to a bank, and can be forgotten" {
@@ -116,7 +112,7 @@ test "a heap in the lagoon is an islet, which wears down to a bank, and can be f
   go_on_from(tab, "100,000")
   run_to(tab, 150_000)
   tab.click(stop("150,000"))
-  expect counts(tab) == "14 islets · 4 passes" and figures(tab)[4] == "3,272"
+  expect figures(tab).counts == "14 islets · 4 passes" and figures(tab).taken == "3,272"
 }
 
 test "Sand does nothing to the summit or the open sea, and dragged across a pass it closes it" {
@@ -131,10 +127,9 @@ test "Sand does nothing to the summit or the open sea, and dragged across a pass
   }
 
   crossing = List.filled_by(13, k => (-53, -3 - k))
-  expect counts(tab) == "14 islets · 3 passes"
+  expect figures(tab).counts == "14 islets · 3 passes"
   expect crossing.count(place => is_hue(map_color(tab, place), :sand)) < 4
-  point_on_map(tab, crossing[0])
-  tab.pointer_down()
+  press_on_map(tab, crossing[0])
   for place in crossing {
     point_on_map(tab, place)
     wait(200ms)
@@ -143,7 +138,7 @@ test "Sand does nothing to the summit or the open sea, and dragged across a pass
   tab.pointer_up()
   look_past_the_ring(tab)
   expect crossing.all(place => is_hue(map_color(tab, place), :sand))
-  expect counts(tab) == "13 islets · 2 passes"
+  expect figures(tab).counts == "13 islets · 2 passes"
 }
 
 test "the keyboard alone can raise an islet in the middle of an atoll, which the sea can cover" {
@@ -151,14 +146,14 @@ test "the keyboard alone can raise an islet in the middle of an atoll, which the
   tab = open_world()
   run_to(tab, 350_000)
   go_on_from(tab, "350,000")
-  expect counts(tab) == "12 islets · 6 passes"
+  expect figures(tab).counts == "12 islets · 6 passes"
   tab.press("6")
   while not tab.is_focused(css("#map")) { tab.press("shift+tab") }
   tab.key_down("space")
   wait(3s)
   tab.key_up("space")
   look(tab)
-  expect figures(tab)[1..3] == ["Atoll", "13 islets · 6 passes"]
+  expect chapter_and_counts(tab) == ["Atoll", "13 islets · 6 passes"]
   expect sand_in_slice(tab, [0, 1]) == [true, true]
   expect count_of(colors_around(tab, (0, 0), 2), :sand) >= 6  // The slice's line covers two.
 
@@ -175,28 +170,20 @@ test "a moment's sand behind a young reef makes New volcano ask" {
   tab.click("Sand")
   hold_on_map(tab, shallows, 200ms)
   wait(500ms)
-  expect figures(tab)[0] == "Year 9,000" and mineral(tab)[3] > before[3]
+  expect figures(tab).year == "Year 9,000" and mineral(tab).sand > before.sand
   tab.click("New volcano")
-  expect tab.is_visible("Replace this island?")
+  expect is_asking(tab)
 }
 
 test "a finger heaps sand too, and the ring shows its reach" {
   set_time_limit(10m)
-  tab = open_blank_tab()
-  tab.add_gpu()
-  tab.add_touch_screen()
-  tab.resize(960, 640)
-  tab.set_frame_rate(10)
-  tab.visit("/")
-  tab.set_gpu_drawing(false)
-  wait(300ms)
+  tab = open_world(has_touch_screen: true)
   run_to(tab, 9000)
   pause(tab)
   tab.tap("Sand")
-  (x, y) = map_pixel(tab, shallows)
   look(tab)
   expect count_of(colors_around(tab, shallows, 2), :sand) <= 1  // The beach is close by.
-  tab.finger_down(css("#map"), x, y)
+  touch(tab, 1, shallows)
   wait(1s)
   tab.finger_up()
   look(tab)
@@ -215,11 +202,10 @@ test "while the deep is empty, Sand heaps nothing, and its hint says why as long
   tab.click("New volcano")
   tab.click("Sand")
   hint = tab.texts(css("#hint"))
-  point_on_map(tab, (0, 0))
-  tab.pointer_down()
+  press_on_map(tab, (0, 0))
   wait(1s)
   expect tab.texts(css("#hint")) == ["The deep has no sand to bring up just now."]
-  expect mineral(tab) == [0, 0, 0, 0, 0]
+  expect mineral(tab) == Mineral { taken: 0, reef: 0, rubble: 0, sand: 0, deep: 0 }
   tab.pointer_up()
   wait(200ms)
   expect tab.texts(css("#hint")) == hint
@@ -240,15 +226,15 @@ test "while the deep is empty, Sand heaps nothing, and its hint says why as long
 test "a young reef's sand runs out, with every figure still adding up" {
   set_time_limit(10m)
   tab = paused_at(4200)
-  [taken, reef, rubble, sand, deep] = mineral(tab) else panic("expected five figures")
+  before = mineral(tab)
   tab.click("Sand")
-  point_on_map(tab, shallows)
-  tab.pointer_down()
+  press_on_map(tab, shallows)
   for south in [-12, -6, 0] {
     point_on_map(tab, (-55, south))
     wait(1s)
   }
 
-  expect deep > 0 and mineral(tab) == [taken, reef, rubble, sand + deep, 0]
+  expect before.deep > 0
+  expect mineral(tab) == Mineral { ..before, sand: before.sand + before.deep, deep: 0 }
   expect tab.has_text(css("#hint"), "The deep has no sand")
 }

@@ -1,47 +1,68 @@
 // The timeline: looking back, and going on from a stop.
 import test_tabs { BrowserTab, css, open_tab, wait }
-import ./testing/controls { go_on_from, open_world, pause, run_to, stop }
+import ./testing/controls { go_on_from, is_asking, open_world, pause, run_to, stop }
 import ./testing/gestures { drag_on_map, hold_on_map }
 import ./testing/pictures { down_slice, is_hue, map_color }
-import ./testing/readings { figures, status, stop_names }
+import ./testing/readings {
+  Figures, chapter_and_counts, curve, figures, lit_buttons, stop_names, timeline_status,
+  unavailable_buttons,
+}
 
 with test_tabs
 
-fn pressed(tab: BrowserTab) -> List<Text> { tab.texts(css("[aria-pressed=true]")) }
+const first_stops: List<Figures> = [
+  Figures {
+    year: "Year 0",
+    chapter: "Volcanic island",
+    counts: "0 islets · 0 passes",
+    sea: "0 m",
+    taken: "0",
+  },
+  Figures {
+    year: "Year 10,000",
+    chapter: "Fringing reef",
+    counts: "6 islets · 0 passes",
+    sea: "0 m",
+    taken: "208",
+  },
+  Figures {
+    year: "Year 50,000",
+    chapter: "Barrier reef",
+    counts: "13 islets · 0 passes",
+    sea: "-9 m",
+    taken: "803",
+  },
+  Figures {
+    year: "Year 100,000",
+    chapter: "Barrier reef",
+    counts: "14 islets · 3 passes",
+    sea: "2 m",
+    taken: "1,942",
+  },
+]
 
-fn curve(tab: BrowserTab) -> Text {
-  tab.attribute(css("#sea-chart polyline"), "points") else panic("the chart has no curve")
+const year_120_000 = Figures {
+  year: "Year 120,000",
+  chapter: "Barrier reef",
+  counts: "14 islets · 3 passes",
+  sea: "-1 m",
+  taken: "2,517",
 }
 
-const first_stops: List<List<Text>> = [
-  ["Year 0", "Volcanic island", "0 islets · 0 passes", "0 m", "0"],
-  ["Year 10,000", "Fringing reef", "6 islets · 0 passes", "0 m", "208"],
-  ["Year 50,000", "Barrier reef", "13 islets · 0 passes", "-9 m", "803"],
-  ["Year 100,000", "Barrier reef", "14 islets · 3 passes", "2 m", "1,942"],
-]
-
-const year_120_000: List<Text> = [
-  "Year 120,000",
-  "Barrier reef",
-  "14 islets · 3 passes",
-  "-1 m",
-  "2,517",
-]
-
 fn expect_the_first_stops(tab: BrowserTab, count: Int) {
-  expect stop_names(tab) == first_stops[..count].map(row => "{row[0]} · {row[1]}")
+  expect stop_names(tab) == first_stops[..count].map(row => "{row.year} · {row.chapter}")
   for row in first_stops[..count] {
-    tab.click("{row[0]} · {row[1]}")
+    tab.click("{row.year} · {row.chapter}")
     expect figures(tab) == row
     wait(500ms)
-    expect figures(tab) == row and tab.texts(css("#stop-name")) == ["{row[0]} · {row[1]}"]
+    expect figures(tab) == row and tab.texts(css("#stop-name")) == ["{row.year} · {row.chapter}"]
   }
 }
 
 // Tries whatever could change the island, its sea or its pace, by pointer and by key.
 fn expect_the_controls_to_do_nothing(tab: BrowserTab) {
   before = (tab.screen(), curve(tab))
-  expect tab.texts(css("[aria-pressed]:disabled"))
+  expect unavailable_buttons(tab)
     == ["Lava", "Dig", "Sand", "Storm", "Play", "Fast", "Steady", "Gentle", "Ice ages"]
   expect tab.count(css("aside input:disabled")) == 3
     and tab.count(css("svg[aria-disabled=true]")) == 2
@@ -72,25 +93,26 @@ test "the stops show the island as it was, and it lives on as if nobody had look
   expect_the_first_stops(tab, 4)
   tab.click("Latest")
   wait(1s)
-  expect figures(tab) == year_120_000 and pressed(tab) == ["Look", "Pause", "Gentle"]
+  expect figures(tab) == year_120_000 and lit_buttons(tab) == ["Look", "Pause", "Gentle"]
 
   tab.click("Lava")
   tab.click("Fast")
   tab.click(stop("50,000"))
-  expect status(tab) == "Looking back from year 120,000"
-  expect pressed(tab) == ["Look", "Pause", "Gentle"]
+  expect timeline_status(tab) == "Looking back from year 120,000"
+  expect lit_buttons(tab) == ["Look", "Pause", "Gentle"]
   expect_the_controls_to_do_nothing(tab)
   expect figures(tab) == first_stops[2]
 
   tab.click("Slice")
   drag_on_map(tab, (70, 30), (0, 30))
   tab.click("Latest")
-  expect figures(tab) == year_120_000 and pressed(tab) == ["Slice", "Fast", "Gentle"]
-  expect status(tab) == "Choose a stop to look back" and tab.has_text(css(".span"), "4.2 km across")
+  expect figures(tab) == year_120_000 and lit_buttons(tab) == ["Slice", "Fast", "Gentle"]
+  expect timeline_status(tab) == "Choose a stop to look back"
+    and tab.has_text(css(".span"), "4.2 km across")
   wait(5s)
   tab.click(stop("150,000"))
-  expect status(tab) == "Looking back from year 150,000" and pressed(tab)[0] == "Slice"
-  expect figures(tab)[2] == "14 islets · 4 passes" and figures(tab)[4] == "3,272"
+  expect timeline_status(tab) == "Looking back from year 150,000" and lit_buttons(tab)[0] == "Slice"
+  expect figures(tab).counts == "14 islets · 4 passes" and figures(tab).taken == "3,272"
 }
 
 test "the stops are the same at another pace and frame rate" {
@@ -132,10 +154,12 @@ test "each stop has its own lava, swell and forecast, and nothing lingers from a
   tab.click(stop("10,000"))
   expect shows_lava(tab) == (true, true)
   tab.click(stop("50,000"))
-  expect tab.texts(css("#swell-from")) == ["NE"] and pressed(tab) == ["Slice", "Pause", "Gentle"]
+  expect tab.texts(css("#swell-from")) == ["NE"]
+    and lit_buttons(tab) == ["Slice", "Pause", "Gentle"]
   expect curve(tab).contains(" 132,37.8 ")  // Gentle has 1.9 m in year 99,600.
   tab.click("Latest")
-  expect tab.texts(css("#swell-from")) == ["W"] and pressed(tab) == ["Slice", "Pause", "Ice ages"]
+  expect tab.texts(css("#swell-from")) == ["W"]
+    and lit_buttons(tab) == ["Slice", "Pause", "Ice ages"]
   expect curve(tab) == latest
 }
 
@@ -156,7 +180,8 @@ test "the ages can be tried another way from a stop, and then as they first went
     expect tab.texts(css("dialog button")) == ["Keep", "Forget"]
     tab.press(answer)
     wait(500ms)
-    expect status(tab) == "Looking back from year 120,000" and figures(tab) == first_stops[3]
+    expect timeline_status(tab) == "Looking back from year 120,000"
+      and figures(tab) == first_stops[3]
   }
 
   tab.click("Latest")
@@ -165,26 +190,26 @@ test "the ages can be tried another way from a stop, and then as they first went
   tab.click("Play")
   go_on_from(tab, "100,000")
   wait(1s)
-  expect figures(tab) == first_stops[3] and pressed(tab) == ["Look", "Pause", "Gentle"]
-  expect status(tab) == "Choose a stop to look back"
+  expect figures(tab) == first_stops[3] and lit_buttons(tab) == ["Look", "Pause", "Gentle"]
+  expect timeline_status(tab) == "Choose a stop to look back"
   expect tab.texts(css("main :disabled:not(.zoom *)")) == ["Go on from here", "Latest"]
 
   tab.type("Sea level", "50")
   wait(200ms)
-  expect figures(tab)[1] == "Sunken reef"
+  expect figures(tab).chapter == "Sunken reef"
   run_to(tab, 150_000)
   tab.click(stop("150,000"))
-  expect figures(tab)[1..3] == ["Barrier reef", "6 islets · 3 passes"]
-    and figures(tab)[4] == "3,065"
+  expect chapter_and_counts(tab) == ["Barrier reef", "6 islets · 3 passes"]
+    and figures(tab).taken == "3,065"
   expect highest_past_sea(tab) > 49.0
   tab.click(stop("100,000"))
-  expect figures(tab) == first_stops[3] and pressed(tab) == ["Look", "Pause", "Gentle"]
+  expect figures(tab) == first_stops[3] and lit_buttons(tab) == ["Look", "Pause", "Gentle"]
 
   go_on_from(tab, "100,000")
   expect stop_names(tab).size == 4
   run_to(tab, 150_000)
   tab.click(stop("150,000"))
-  expect figures(tab)[2] == "14 islets · 4 passes" and figures(tab)[4] == "3,272"
+  expect figures(tab).counts == "14 islets · 4 passes" and figures(tab).taken == "3,272"
   expect highest_past_sea(tab) < 3.0
 }
 
@@ -201,12 +226,13 @@ test "New volcano asks about the latest moment's lava, and not once that's been 
   tab.click(stop("0"))
   tab.click("New volcano")
   tab.click("Keep")
-  expect status(tab).starts_with("Looking back from year") and figures(tab) == first_stops[0]
+  expect timeline_status(tab).starts_with("Looking back from year")
+    and figures(tab) == first_stops[0]
 
   go_on_from(tab, "0")
   expect shows_lava(tab) == (false, false)
   tab.click("New volcano")
-  expect not tab.is_visible("Replace this island?")
+  expect not is_asking(tab)
   expect stop_names(tab) == ["Year 0 · Volcanic island"]
 }
 
@@ -222,7 +248,7 @@ test "a storm that was sent just before looking back is kept or forgotten with t
     if is_forgotten { go_on_from(tab, "0") } else { tab.click("Latest") }
     wait(200ms)
     tab.click("New volcano")
-    expect tab.is_visible("Replace this island?") != is_forgotten
+    expect is_asking(tab) != is_forgotten
     if not is_forgotten { tab.click("Replace") }
     wait(200ms)
   }
@@ -235,10 +261,10 @@ test "looking back isn't work, and a new island takes the latest settings, which
   tab.click("Fast")
   tab.type("Swell from", "270")
   tab.click(stop("0"))
-  expect pressed(tab) + tab.texts(css("#swell-from")) == ["Look", "Pause", "Gentle", "NE"]
+  expect lit_buttons(tab) + tab.texts(css("#swell-from")) == ["Look", "Pause", "Gentle", "NE"]
   tab.click("New volcano")
-  expect pressed(tab) + tab.texts(css("#swell-from")) == ["Look", "Fast", "Ice ages", "W"]
-  expect status(tab) == "Choose a stop to look back"
+  expect lit_buttons(tab) + tab.texts(css("#swell-from")) == ["Look", "Fast", "Ice ages", "W"]
+  expect timeline_status(tab) == "Choose a stop to look back"
   tab.click(stop("0"))
-  expect pressed(tab) + tab.texts(css("#swell-from")) == ["Look", "Pause", "Ice ages", "W"]
+  expect lit_buttons(tab) + tab.texts(css("#swell-from")) == ["Look", "Pause", "Ice ages", "W"]
 }

@@ -1,9 +1,9 @@
 // The wheel and the pinch. The two dots at the ends of a cut serve as landmarks, since they're
 // fixed to the map and don't depend on the island.
-import test_tabs { BrowserTab, TestColor, css, open_tab, wait }
+import test_tabs { BrowserTab, css, open_tab, wait }
 import ./testing/controls { open_world }
 import ./testing/gestures { drag_on_map, slide, touch }
-import ./testing/pictures { across_map, is_hue, look, map_color }
+import ./testing/pictures { across_map, is_hue, look, map_color, purple_dot, yellow_dot }
 
 with test_tabs
 
@@ -18,8 +18,7 @@ fn open_with_landmarks(yellow: (Int, Int), purple: (Int, Int)) -> BrowserTab {
 // The places are those that an unzoomed map would have there.
 fn has_dots_at(tab: BrowserTab, yellow: (Int, Int), purple: (Int, Int)) -> Bool {
   look(tab)
-  map_color(tab, yellow) == TestColor { r: 255, g: 200, b: 60, a: 255 }
-    and map_color(tab, purple) == TestColor { r: 197, g: 140, b: 255, a: 255 }
+  map_color(tab, yellow) == yellow_dot and map_color(tab, purple) == purple_dot
 }
 
 // Turns the wheel toward the screen by this many notches. A test can only do so in the map's

@@ -1,10 +1,12 @@
 // Helpers that open the page, and work the controls beside the map.
 import test_tabs { BrowserTab, css, open_blank_tab, wait }
 import ../page/hand { Tool }
+import ./readings { figures }
 
-pub fn open_world() -> BrowserTab {
+pub fn open_world(has_touch_screen: Bool = false) -> BrowserTab {
   tab = open_blank_tab()
   tab.add_gpu()
+  if has_touch_screen { tab.add_touch_screen() }
   tab.resize(960, 640)
   tab.set_frame_rate(10)
   tab.visit("/")
@@ -17,8 +19,7 @@ pub fn open_world() -> BrowserTab {
 pub fn run_to(tab: BrowserTab, year: Int) {
   tab.click("Fast")
   loop {
-    now = tab.texts(css("#year"))[0].replace("Year ", "").replace(",", "").to_int()
-      else panic("no year")
+    now = figures(tab).year.replace("Year ", "").replace(",", "").to_int() else panic("no year")
     if now >= year { return }
     wait(100ms * max((year - now) / 600, 1))
   }

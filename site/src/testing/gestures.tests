@@ -13,16 +13,25 @@ pub fn point_on_map(tab: BrowserTab, place: (Int, Int)) {
   tab.point_at(css("#map"), x, y)
 }
 
-pub fn hold_on_map(tab: BrowserTab, place: (Int, Int), time: Duration) {
+// The button stays down until `tab.pointer_up()`.
+pub fn press_on_map(tab: BrowserTab, place: (Int, Int)) {
   point_on_map(tab, place)
   tab.pointer_down()
+}
+
+pub fn click_on_map(tab: BrowserTab, place: (Int, Int)) {
+  press_on_map(tab, place)
+  tab.pointer_up()
+}
+
+pub fn hold_on_map(tab: BrowserTab, place: (Int, Int), time: Duration) {
+  press_on_map(tab, place)
   wait(time)
   tab.pointer_up()
 }
 
 pub fn drag_on_map(tab: BrowserTab, from: (Int, Int), to: (Int, Int)) {
-  point_on_map(tab, from)
-  tab.pointer_down()
+  press_on_map(tab, from)
   point_on_map(tab, to)
   tab.pointer_up()
 }

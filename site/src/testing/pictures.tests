@@ -40,6 +40,10 @@ pub fn is_hue(color: TestColor, hue: Hue) -> Bool {
   }
 }
 
+// The dots at the start and the end of the slice's line.
+pub const yellow_dot = TestColor { r: 255, g: 200, b: 60, a: 255 }
+pub const purple_dot = TestColor { r: 197, g: 140, b: 255, a: 255 }
+
 // A line of a canvas's pixels.
 pub data Line { tab: BrowserTab, canvas: Text, from: (F64, F64), to: (F64, F64) }
 

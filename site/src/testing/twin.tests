@@ -4,6 +4,7 @@ import test_tabs { BrowserTab, css, wait }
 import ../rules/climate { Climate }
 import ../world { World }
 import ./controls { open_world }
+import ./readings { mineral }
 
 // On Fast, this many centuries pass in a second.
 const pace = 60
@@ -41,8 +42,11 @@ pub fn Twin.expect_on(self, tab: BrowserTab) {
     == ["Year {(century * 100).with_commas()}", census.chapter.title, counts, "{level} m"]
 
   // A cell is 3,600 square meters, and the page rounds each figure by less than one.
-  amounts = [budget.taken, budget.reef, budget.rubble, budget.sand, budget.deep]
-  figures = tab.texts(css(".budget b")).filter_map(figure => figure.replace(",", "").to_int())
-  expect figures.size == amounts.size
-  for k, amount in amounts { expect (F64(figures[k]) - F64(amount) * 3.6e-6).abs() < 1.0 }
+  shown = mineral(tab)
+  for (figure, amount) in [
+    (shown.taken, budget.taken), (shown.reef, budget.reef), (shown.rubble, budget.rubble),
+    (shown.sand, budget.sand), (shown.deep, budget.deep),
+  ] {
+    expect (F64(figure) - F64(amount) * 3.6e-6).abs() < 1.0
+  }
 }
