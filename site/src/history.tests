@@ -1,25 +1,7 @@
 import random
-import shading { vec2 }
 import ./rules/climate { last_century }
 import ./rules/pile
-
-// The latest world with its history, run as the page runs them.
-data Life { history: History, world: World }
-
-fn first_life(seed: u16 = 1) -> Life {
-  history = History(World(seed), Census {}, Choices {})
-  Life { world: history.last_stop().world, history }
-}
-
-fn Life.live_until(edit self, century: Century) {
-  while @history.century < century { @history.pass_century(edit @world) }
-}
-
-fn Life.go_on_from(edit self, stop: Size) {
-  @history.visit(stop)
-  @history.forget_later()
-  @world = @history.last_stop().world
-}
+import ./testing/life { Life, first_life }
 
 // A stop's year, census and mineral, in millions of cubic meters.
 fn figures(stop: Stop) -> (Int, Census, F64) {
@@ -46,16 +28,11 @@ test "a whole life has 26 stops, and its ages can run again from one of them" {
   expect life.history.stops[9] == first_time
 }
 
-// Does any one of the things that a viewer can do at the latest moment.
-fn Life.meddle(edit self, edit dice: random.Rng) {
-  place = vec2(F32(dice.below(160)), F32(dice.below(160)))
-  match dice.below(10) {
-    0 => @history.pull_sea(@history.century + dice.below(300), dice.below(100_001) - 50_000)
-    1 => @history.set_forecast(Forecast.all[dice.below(3)])
-    2 => @history.set_swell_bearing(dice.below(360))
-    3 => @world.send_storm(place)
-    4..=7 => @world.dig(place, 0.25)
-    else => @world.erupt(place, 0.25)
+// The tools stay on the map, where the beds are.
+fn meddle_until(edit life: Life, edit dice: random.Rng, last: Century) {
+  for century in life.history.century + 1..=last {
+    for _ in 0..2 { life.meddle(edit dice, beyond_edge: 0) }
+    life.live_until(century)
   }
 }
 
@@ -67,18 +44,12 @@ test "whatever the viewer does later, a stop keeps every bed, and lives on as it
   set_time_limit(10m)
   seed = each(2, 3)
   var life = first_life(u16(seed)), dice = random.new(seed)
-  for century in 1..=100 {
-    life.meddle(edit dice)
-    life.live_until(century)
-  }
+  meddle_until(edit life, edit dice, 100)
 
   (beds, choices) = (every_bed(life.world), copy life.history.choices)
   var left_alone = copy life
   left_alone.live_until(500)
-  for century in 101..=520 {
-    life.meddle(edit dice)
-    life.live_until(century)
-  }
+  meddle_until(edit life, edit dice, 520)
 
   expect life.history.stops[2] != left_alone.history.stops[2]
   expect every_bed(life.history.stops[1].world) == beds and life.history.stops[1].choices == choices

@@ -1,6 +1,7 @@
 import random
 import shading { vec2 }
 import ./rules/climate { Forecast, Level }
+import ./testing/life { first_life }
 
 fn live_until(edit world: World, century: Century, forecast: Forecast = :gentle) {
   chart = Climate(forecast)
@@ -95,24 +96,13 @@ test "a reef keeps up with a slow rise of the sea, and is drowned by a sudden on
 test "the mineral is all in the ground or the deep, whatever the viewer does" {
   set_time_limit(5m)
   seed = each(2, 3, 4)
-  var world = World(u16(seed)), dice = random.new(seed), chart = Climate(:steady), level = 0
-  for _ in 0..750 {
-    place = vec2(F32(dice.below(240) - 40), F32(dice.below(240) - 40))
-    match dice.below(18) {
-      0 => level = dice.below(150_001) - 100_000
-      1 => world.swell = Swell {
-        from: F32(dice.below(360)),
-        strength: F32(dice.below(111) + 50) / 100,
-      }
-      2 => world.start_storm(place)
-      3..=6 => world.dig(place, 0.25)
-      12..=17 => world.heap_sand(place, 0.25)
-      else => world.erupt(place, 0.25)
-    }
-
-    step_at(edit world, edit chart, level)
+  var life = first_life(u16(seed)), dice = random.new(seed)
+  for century in 1..=1000 {
+    life.meddle(edit dice)
+    life.live_until(century)
   }
 
+  world = life.world
   in_the_ground = world.seabed.columns.sum(
     column => column.rubble
       + column.sand
@@ -135,45 +125,30 @@ test "a faster screen, which has frames in which no century passes, makes the sa
   expect fast.seabed.budget == slow.seabed.budget
 }
 
-// Does any one of the things that a viewer can do, on the map or off it.
-fn meddle(edit world: World, edit chart: Climate, edit dice: random.Rng) {
-  place = vec2(F32(dice.below(240) - 40), F32(dice.below(240) - 40))
-  match dice.below(15) {
-    0 => chart.pull(world.century(), world.century(), dice.below(150_001) - 100_000)
-    1 => world.swell = Swell {
-      from: F32(dice.below(360)),
-      strength: F32(dice.below(111) + 50) / 100,
-    }
-    2 => world.start_storm(place)
-    3..=6 => world.dig(place, 0.25)
-    12..=14 => world.heap_sand(place, 0.25)
-    else => world.erupt(place, 0.25)
-  }
-}
-
 test "whatever the viewer does, the frames between centuries make no difference" {
   set_time_limit(3m)
   seed = each(2, 3, 4)
-  var slow = World(u16(seed)), slow_chart = Climate(:gentle), slow_dice = random.new(seed)
-  var fast = copy slow, fast_chart = copy slow_chart, fast_dice = random.new(seed)
+  var slow = first_life(u16(seed)), slow_dice = random.new(seed)
+  var fast = copy slow, fast_dice = random.new(seed)
   var frames = random.new(seed + 100)
-  for _ in 0..250 {
+  for century in 1..=340 {
     if frames.below(2) == 0 {
-      meddle(edit slow, edit slow_chart, edit slow_dice)
-      meddle(edit fast, edit fast_chart, edit fast_dice)
+      slow.meddle(edit slow_dice)
+      fast.meddle(edit fast_dice)
     }
 
     for _ in 0..frames.below(8) {
-      fast.cool(0.01)
-      fast.settle_water(fast_chart)
+      fast.world.cool(0.01)
+      fast.history.settle_water(edit fast.world)
     }
 
-    slow.step(slow_chart)
-    fast.step(fast_chart)
-    expect fast.seabed.budget == slow.seabed.budget
+    slow.live_until(century)
+    fast.live_until(century)
+    expect fast.world.seabed.budget == slow.world.seabed.budget
   }
 
-  expect fast.seabed == slow.seabed and fast.sea == slow.sea and fast.coral == slow.coral
+  expect fast.world.seabed == slow.world.seabed
+  expect fast.world.sea == slow.world.sea and fast.world.coral == slow.world.coral
 }
 
 test "no reef dates from a century in which the chart says that its place was dry" {
