@@ -17,8 +17,17 @@ fn pause_at(tab: BrowserTab, year: Int) {
   wait(500ms)
 }
 
-fn expect_a_dug_pass_to_count(tab: BrowserTab) {
-  go_on_from(tab, "100,000")
+// The page at one of the timeline's stops, paused.
+fn open_at_stop(year: Int) -> BrowserTab {
+  tab = open_world()
+  run_to(tab, year)
+  go_on_from(tab, year.with_commas())
+  tab
+}
+
+test "a pass that's dug through the barrier reef is counted in the caption" {
+  set_time_limit(30m)
+  tab = open_at_stop(100_000)
   tab.click("Dig")
   (from, to) = (map_pixel(tab, (-59, -26)), map_pixel(tab, (-47, -21)))
   for tenth in 0..10 {
@@ -33,38 +42,16 @@ fn expect_a_dug_pass_to_count(tab: BrowserTab) {
   expect figures(tab).counts.ends_with("· 4 passes")
 }
 
-fn expect_a_heap_to_be_an_islet(tab: BrowserTab) {
+test "a heap on the sunken summit is counted as an islet, and is in no stop once it's forgotten" {
+  set_time_limit(80m)
+  tab = open_world()
   pause_at(tab, 310_000)
   expect chapter_and_counts(tab) == ["Atoll", "10 islets · 6 passes"]
   tab.click("Sand")
   hold_on_map(tab, (0, 6), 3s)
   wait(500ms)
   expect chapter_and_counts(tab) == ["Atoll", "11 islets · 6 passes"]
-}
 
-fn expect_a_pinch_only_to_zoom(tab: BrowserTab) {
-  tab.click("Lava")
-  pinch(tab, (-6, -56), 40ms)
-  wait(500ms)
-  expect tab.is_enabled("Zoom out") and chapter_and_counts(tab) == ["Atoll", "12 islets · 6 passes"]
-  tab.click("Show all")
-  look(tab)
-  expect across_map(tab, (-12, -56), (0, -56)).lacks([:lava]) == [:lava]
-}
-
-fn expect_a_sunken_bank_to_have_no_passes(tab: BrowserTab) {
-  tab.type("Sea level", "10")
-  wait(100ms)
-  expect chapter_and_counts(tab) == ["Sunken bank", "0 islets · 0 passes"]
-  tab.type("Sea level", "-10")
-  wait(100ms)
-  expect figures(tab).chapter == "Atoll" and figures(tab).counts.ends_with("· 6 passes")
-}
-
-test "the caption counts every pass and islet, and a pinch leaves it as it was" {
-  set_time_limit(80m)
-  tab = open_world()
-  expect_a_heap_to_be_an_islet(tab)
   go_on_from(tab, "300,000")
   run_to(tab, 400_000)
   pause(tab)
@@ -76,9 +63,27 @@ test "the caption counts every pass and islet, and a pinch leaves it as it was" 
     tab.click(stop(year))
     expect figures(tab).counts == counts and figures(tab).taken == taken
   }
+}
 
-  go_on_from(tab, "350,000")
-  expect_a_pinch_only_to_zoom(tab)
-  expect_a_sunken_bank_to_have_no_passes(tab)
-  expect_a_dug_pass_to_count(tab)
+test "a pinch over the atoll's rim only zooms, and leaves the caption as it was" {
+  set_time_limit(80m)
+  tab = open_at_stop(350_000)
+  tab.click("Lava")
+  pinch(tab, (-6, -56), 40ms)
+  wait(500ms)
+  expect tab.is_enabled("Zoom out") and chapter_and_counts(tab) == ["Atoll", "12 islets · 6 passes"]
+  tab.click("Show all")
+  look(tab)
+  expect across_map(tab, (-12, -56), (0, -56)).lacks([:lava]) == [:lava]
+}
+
+test "a flooded atoll is a sunken bank with no passes, and has them again when the sea falls" {
+  set_time_limit(80m)
+  tab = open_at_stop(350_000)
+  tab.type("Sea level", "10")
+  wait(100ms)
+  expect chapter_and_counts(tab) == ["Sunken bank", "0 islets · 0 passes"]
+  tab.type("Sea level", "-10")
+  wait(100ms)
+  expect figures(tab).chapter == "Atoll" and figures(tab).counts.ends_with("· 6 passes")
 }

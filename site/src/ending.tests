@@ -127,7 +127,7 @@ test "a whole life has 26 stops, and can go on from one of them" {
 }
 
 // This takes about ten minutes, so it's left to `stet test --browser`.
-test "the same goes for the first island, when it has lived through every century" {
+test "an island that has lived every century ends with a notice, which stays through lava and sand" {
   browser_only()
   set_time_limit(160m)
   Opening.first = Start {}

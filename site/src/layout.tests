@@ -107,14 +107,14 @@ test "every chapter's caption and the buttons fit the map and keep apart, in any
   expect_to_fit_any_window(["Year 799,900", chapter.title, long_counts])
 }
 
-test "they also fit with the line about colder seas" {
+test "every caption and the buttons fit the map with the line about colder seas" {
   set_time_limit(20m)
   chapter = each(Chapter.all)
   Opening.first = with_long_counts(last_century - 1, chapter)
   expect_to_fit_any_window(["Year 1,199,900", chapter.title, colder_seas, long_counts])
 }
 
-test "and with the notice that the ages have ended" {
+test "every caption and the buttons fit the map with the notice that the ages have ended" {
   set_time_limit(20m)
   chapter = each(Chapter.all)
   Opening.first = with_long_counts(last_century, chapter)

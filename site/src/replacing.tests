@@ -38,7 +38,7 @@ test "the ages wait for the answer, and go on after Escape, or start again after
   expect tab.texts(css("#year")) == ["Year 6,000"]
 }
 
-test "a stray key or click while it asks changes nothing, and Enter keeps the island" {
+test "a stray key or click while New volcano asks changes nothing, and Enter keeps the island" {
   Opening.first = Start { century: 500 }
   tab = open_tab("/")
   tab.type("Sea level", "-30")
@@ -75,7 +75,7 @@ fn coast(tab: BrowserTab) -> List<Bool> {
   List.filled_by(40, k => is_hue(map_color(tab, (k % 8 * 14 - 49, k / 8 * 22 - 44)), :green))
 }
 
-test "each click gives a new island at once, while there's nothing to lose" {
+test "each click on New volcano gives a new island at once, while there's nothing to lose" {
   set_time_limit(20m)
   tab = open_world()
   tab.click("Pause")
@@ -101,7 +101,7 @@ test "Keep leaves lava where it was poured" {
   expect asks_to_replace(tab) and not asks_to_replace(tab)
 }
 
-test "it asks after any tool that works on the island, however soon, and not after the others" {
+test "New volcano asks after any tool that works on the island, however soon, and after no other" {
   set_time_limit(20m)
   tab = open_world()
   tab.click("Pause")
@@ -120,7 +120,7 @@ test "it asks after any tool that works on the island, however soon, and not aft
 
 type Bending = slider | pointer | key
 
-test "it asks after the sea has been bent by hand, even if a forecast was then chosen" {
+test "New volcano asks after the sea has been bent by hand, even if a forecast was then chosen" {
   set_time_limit(3m)
   tab = open_tab("/")
   for bending in Bending.all {
@@ -135,7 +135,7 @@ test "it asks after the sea has been bent by hand, even if a forecast was then c
   }
 }
 
-test "a forecast, the swell and the pace are kept for the next island, so it doesn't ask" {
+test "a forecast, the swell and the pace are kept for the next island, so New volcano doesn't ask" {
   tab = open_tab("/")
   tab.click("Ice ages")
   tab.click("Fast")

@@ -83,12 +83,12 @@ fn expect_a_thriving_atoll(life: [Visit]) {
   expect prime_of(life).any(visit => visit.census.passes > 0)
 }
 
-test "the second island has the same story as the first" {
+test "the second island becomes an atoll and drowns, as the first does" {
   set_time_limit(40m)
   expect_a_thriving_atoll(life_of(2, :gentle, Swell {}))
 }
 
-test "so has the third, under a steady sea and with the swell turned round" {
+test "the third island becomes an atoll and drowns, under a steady sea with the swell turned round" {
   set_time_limit(40m)
   expect_a_thriving_atoll(life_of(3, :steady, Swell { from: 240 }))
 }

@@ -67,7 +67,7 @@ test "a pinch keeps what's under each finger under it, and doesn't move the cut"
   expect has_dots_at(tab, (40, 10), (60, 10))
 }
 
-test "a second finger puts the tool down" {
+test "two fingers that land together pour no lava, and only one alone sends a storm" {
   set_time_limit(5m)
   tab = open_world()
   tab.click("Pause")

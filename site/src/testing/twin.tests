@@ -1,5 +1,6 @@
 // A world that's run in the test beside the page's. It tells a test what the page should say and
-// where on the map things are, so that no test has to pin numbers that retuning would change.
+// where on the map things are, so the tests that use it survive retuning. Many others do pin the
+// first island's figures and places.
 import test_tabs { BrowserTab, css, wait }
 import ../rules/climate { Climate }
 import ../world { World }
