@@ -1,4 +1,4 @@
-import test_tabs { css, open_tab, wait }
+import test_tabs { BrowserTab, css, open_tab, wait }
 import ./nature/waves { Swell }
 import ./testing/controls { open_world }
 import ./testing/gestures { click_on_map, drag_on_map, press_on_map }
@@ -35,6 +35,16 @@ test "the slice shows sky, trees, volcano and sea, and follows the cut" {
   expect down_slice(tab, 0.05).lacks([:sky, :ocean]) == []
   expect down_slice(tab, 0.95).lacks([:sky, :green, :basalt]) == []
   expect map_color(tab, (70, 30)) == yellow_dot
+}
+
+test "a drag of 300 m is too short to be a slice, and one of 420 m isn't" {
+  tab = open_tab("/")
+  tab.resize(960, 640)
+  tab.click("Slice")
+  drag_on_map(tab, (0, 20), (5, 20))
+  expect tab.has_text(css(".span"), "8.9 km across")
+  drag_on_map(tab, (0, 20), (7, 20))
+  expect tab.has_text(css(".span"), "0.4 km across")
 }
 
 test "a browser with no GPU is told so" {
@@ -142,6 +152,26 @@ test "a storm whirls where it's sent, and blows itself out" {
   wait(2s)
   look(tab)
   expect across_map(tab, (18, 20), (32, 20)).lacks([:foam]) == [:foam]
+}
+
+test "a fifth storm takes the place of the first" {
+  set_time_limit(10m)
+  tab = open_world()
+  tab.click("Pause")
+  tab.click("Storm")
+  places = [(-50, -40), (50, -40), (-50, 40), (50, 40), (0, 0)]
+  for place in places { click_on_map(tab, place) }
+  tab.click("Fast")
+  look(tab)  // It takes half a second.
+  expect places.map(place => cloudy_corners(tab, place)) == [0, 4, 4, 4, 4]
+}
+
+// How many of four points round a place are under cloud. A cyclone's eye is clear.
+fn cloudy_corners(tab: BrowserTab, place: (Int, Int)) -> Int {
+  [(4, 4), (4, -4), (-4, 4), (-4, -4)].count(((east, south)) => {
+    color = map_color(tab, (place.0 + east, place.1 + south))
+    min(color.r, color.b) > 140
+  })
 }
 
 test "the page tells the year, the island's chapter and a budget that adds up" {

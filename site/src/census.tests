@@ -43,6 +43,23 @@ test "an atoll is stranded by a low sea, and drowned by a high one" {
   expect census_at(island(20), 30_000) == Census { chapter: :flooded }
 }
 
+// The atoll's islets, once these cells of its lagoon have been raised to 2 m above the sea.
+fn islets_with(raised: [Cell]) -> Size {
+  var bed = island(0)
+  for cell in raised {
+    _ = bed.grow(cell, 27_000)
+    expect bed.columns[cell].top() == 2000
+  }
+
+  census_at(bed, 0).islets
+}
+
+test "an islet is at least five cells of land that touch by their sides" {
+  expect islets_with(List.filled_by(4, k => from_middle(F32(k), 0))) == 3
+  expect islets_with(List.filled_by(5, k => from_middle(F32(k), 0))) == 4
+  expect islets_with(List.filled_by(5, k => from_middle(F32(k), F32(k)))) == 3
+}
+
 type Topping = lava | loose_sand | set_sand
 type Thickness = Int where 1 <= it <= 15
 

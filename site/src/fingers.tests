@@ -4,7 +4,7 @@ import ./page/hand { Tool }
 import ./testing/controls { asks_to_replace, go_on_from, is_work, open_world, pause, run_to }
 import ./testing/gestures { pinch, point_on_map, slide, touch }
 import ./testing/pictures { across_map, look }
-import ./testing/readings { Mineral, mineral }
+import ./testing/readings { Mineral, figures, mineral }
 
 with test_tabs
 
@@ -130,5 +130,43 @@ test "a finger digs as much as the mouse does along the same way, in a flick or 
     }
 
     expect dug[1] == dug[0]
+  }
+}
+
+test "a second finger that lands later puts the tool down, and what's been dug stays dug" {
+  set_time_limit(10m)
+  tab = open_world()
+  run_to(tab, 10_000)
+  go_on_from(tab, "10,000")
+  wait(500ms)
+  expect mineral(tab).deep == 13
+  tab.click("Dig")
+  touch(tab, 1, (-54, -12))
+  wait(1s)
+  touch(tab, 2, (-20, 20))
+  wait(1s)
+  dug = (figures(tab), mineral(tab))
+  expect mineral(tab).deep > 13 and mineral(tab).taken == 208
+
+  slide(tab, 1, (-54, 0))
+  wait(2s)
+  expect (figures(tab), mineral(tab)) == dug
+  tab.finger_up(2)
+  slide(tab, 1, (-54, 12))
+  wait(2s)
+  expect (figures(tab), mineral(tab)) == dug
+}
+
+test "a touch that the browser cancels is only work once it has outlasted the wait for a pinch" {
+  set_time_limit(10m)
+  tab = open_world()
+  pause(tab)
+  for (held, asks) in [(100ms, false), (1s, true)] {
+    touch(tab, 1, (20, 10))
+    wait(held)
+    tab.cancel_touch()
+    wait(500ms)
+    expect asks_to_replace(tab) == asks
+    wait(200ms)
   }
 }

@@ -1,6 +1,7 @@
 // Holding the sea where it is, while the ages run.
 import test_tabs { BrowserTab, css, wait }
 import ./testing/controls { go_on_from, open_world, run_to }
+import ./testing/readings { curve, figures }
 
 with test_tabs
 
@@ -132,4 +133,41 @@ test "however the slider's thumb is let go, the sea is free again, and its keys 
   tab.press_in("Sea level", "home")
   expect reading(tab) == -100
   expect_the_sea_to_ease_back(tab)
+}
+
+test "an age to come stays where it's held on the chart, and the present sea is left alone" {
+  set_time_limit(20m)
+  tab = open_world()
+  tab.resize(960, 760)
+  for button in ["Pause", "New volcano", "Steady", "Fast"] { tab.click(button) }
+
+  // That's 80,000 years ahead, and -40 m.
+  tab.point_at(css("#sea-chart"), 170.0, 64.6)
+  tab.pointer_down()
+  for _ in 0..40 {
+    wait(100ms)
+    expect curve(tab).contains(" 170,64.6 ") and reading(tab) == 0
+  }
+
+  tab.pointer_up()
+  for year in [84_000, 96_000] {
+    run_to(tab, year)
+    expect figures(tab).year == "Year {year.with_commas()}" and reading(tab) == -40
+  }
+}
+
+test "one finger can hold an age to come, while another holds the present sea and then lets go" {
+  set_time_limit(20m)
+  tab = open_on_fast()
+  slider = Grip { tab, is_finger: true }
+  slider.press()
+  slider.drag_to(-90)
+  tab.finger_down(css("#sea-chart"), 170.0, 64.6, finger: 2)
+  expect reading(tab) < -85
+  expect_the_sea_to_stay(tab, reading(tab), 1s)
+  expect curve(tab).contains(" 170,64.6 ")
+
+  slider.let_go()
+  expect_the_sea_to_ease_back(tab)
+  expect curve(tab).contains(" 170,64.6 ")
 }

@@ -131,6 +131,31 @@ test "ice ages and the weakest swell together sink the reef while the sea is sti
   expect last_afloat.century < first_cold_century
 }
 
+// The year in which each of some chapters first comes, when the island is counted in every century.
+fn first_years_of(wanted: [Chapter], strength: F32) -> List<Int> {
+  chart = Climate(:gentle)
+  var world = World(1), first_years = Map<Chapter, Int>()
+  world.swell = Swell { strength }
+  while not wanted.all(chapter => first_years.has(chapter)) {
+    expect world.century() < 4000
+    world.step(chart)
+    _ = first_years.get_or_insert(world.census().chapter, world.century() * 100)
+  }
+
+  wanted.filter_map(chapter => first_years.get(chapter))
+}
+
+test "the first island's chapters each begin in their year" {
+  set_time_limit(20m)
+  expect first_years_of([:fringing, :barrier, :almost_atoll, :atoll], 1)
+    == [1800, 26_000, 235_600, 306_100]
+}
+
+test "the stronger the swell, the later the first island is a barrier reef" {
+  set_time_limit(10m)
+  expect first_years_of([:barrier], 0.5) == [15_800] and first_years_of([:barrier], 1.6) == [67_900]
+}
+
 // How many cells of thick reef or sand are near the surface after eighty thousand years.
 fn rim_under(strength: F32) -> Int {
   chart = Climate(:steady)
