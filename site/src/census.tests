@@ -1,6 +1,6 @@
 import math { tau }
 import shading { direction, vec2 }
-import ./grid { millimeters }
+import ./grid { Cell, millimeters }
 import ./nature/waves { Swell, Waves }
 import ./testing/seabeds { bare_seabed, from_middle, round_field }
 
@@ -38,9 +38,9 @@ test "an island is named for how much of its volcano is left, which isn't counte
 
 test "an atoll is stranded by a low sea, and drowned by a high one" {
   expect census_at(island(0), -20_000).chapter == :stranded
-  expect census_at(island(0), 30_000) == Census { chapter: :drowning }
+  expect census_at(island(0), 30_000) == Census { chapter: :sunken_bank }
   expect census_at(island(0), 70_000) == Census { chapter: :drowned }
-  expect census_at(island(20), 30_000) == Census { chapter: :flooded }
+  expect census_at(island(20), 30_000) == Census { chapter: :sunken_reef }
 }
 
 // The atoll's islets, once these cells of its lagoon have been raised to 2 m above the sea.

@@ -1,6 +1,7 @@
 // The page once the ages have ended.
 import test_tabs { BrowserTab, browser_only, css, open_tab, wait }
-import ./census { Census, Chapter }
+import ./census { Census }
+import ./census/chapters { Chapter }
 import ./page/opening { Late, Opening, Start }
 import ./rules/climate { last_century }
 import ./testing/controls { go_on_from, open_world, run_to, stop }
@@ -152,7 +153,7 @@ test "an island that has lived every century ends with a notice, which stays thr
 test "whatever the island has become, the last caption tells no story of coral" {
   set_time_limit(3m)
   chapter = each(Chapter.all)
-  Opening.first.tally = Census { chapter, islets: 1, passes: 2 }
+  Opening.first.census = Census { chapter, islets: 1, passes: 2 }
   tab = open_tab("/")
   expect tab.texts(css(".caption > *")) == last_caption(chapter.title) + ["1 islet · 2 passes"]
 }

@@ -32,7 +32,7 @@ pub fn Choices.for_next_island(self) -> Choices {
 
 // The island as it arrived in a year, before the viewer did anything there.
 pub type Stop {
-  pub readonly tally: Census,
+  pub readonly census: Census,
   pub readonly choices: Choices,
   pub readonly world: World,
 }
@@ -82,23 +82,23 @@ pub type History {
     old @visiting is none or identical(self, History { ..old self, visiting: @visiting })
   }
 
-fn Stop.new(take world: World, tally: Census, choices: Choices) -> Stop {
+fn Stop.new(take world: World, census: Census, choices: Choices) -> Stop {
   choices.settle_water(edit world)
-  Stop { tally, choices, world }
+  Stop { census, choices, world }
 }
 
-pub fn History.new(take world: World, tally: Census, choices: Choices) -> History {
+pub fn History.new(take world: World, census: Census, choices: Choices) -> History {
   claim result.stops.size == 1 and result.visiting is none and result.choices == choices
 
-  History { century: world.century(), choices, stops: [Frozen.of(Stop(world, tally, choices))] }
+  History { century: world.century(), choices, stops: [Frozen.of(Stop(world, census, choices))] }
 }
 
 // Makes a later world the latest, with a stop of its own. It's for page/opening.stet.
-pub fn History.skip_to(edit self, take world: World, tally: Census) {
+pub fn History.skip_to(edit self, take world: World, census: Census) {
   require @visiting is none and world.century() >= @century
 
   @century = world.century()
-  @stops.push(Frozen.of(Stop(world, tally, @choices)))
+  @stops.push(Frozen.of(Stop(world, census, @choices)))
 }
 
 // Lets a century pass for the latest world, and keeps a copy if it arrives at a stop.
@@ -122,7 +122,7 @@ pub fn History.pass_century(edit self, edit world: World) {
   world.swell = @choices.swell()
   world.step(@choices.sea_levels)
   if world.century() > @century and has_stop(world.century()) {
-    @stops.push(Frozen.of(Stop { tally: world.census(), choices: @choices, world }))
+    @stops.push(Frozen.of(Stop { census: world.census(), choices: @choices, world }))
   }
 
   @century = world.century()

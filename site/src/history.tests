@@ -5,7 +5,7 @@ import ./testing/life { Life, first_life }
 
 // A stop's year, census and mineral, in millions of cubic meters.
 fn figures(stop: Stop) -> (Int, Census, F64) {
-  (stop.world.century() * 100, stop.tally, (F64(stop.world.seabed.budget.taken) * 3.6e-6).round())
+  (stop.world.century() * 100, stop.census, (F64(stop.world.seabed.budget.taken) * 3.6e-6).round())
 }
 
 test "a whole life has 26 stops, and its ages can run again from one of them" {

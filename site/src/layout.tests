@@ -1,6 +1,7 @@
 // What floats over the map has to fit it, and the timeline its panel, whatever the window's size.
 import test_tabs { BoundingBox, BrowserTab, css, open_blank_tab, open_tab }
-import ./census { Census, Chapter }
+import ./census { Census }
+import ./census/chapters { Chapter }
 import ./nature/coral { first_cold_century }
 import ./page/hand { Tool }
 import ./page/opening { Late, Opening, Start }
@@ -97,7 +98,7 @@ const ending = "The ages have ended."
 const colder_seas = "It has drifted into colder seas."
 
 fn with_long_counts(century: Century, chapter: Chapter) -> Start {
-  Start { century, tally: Census { chapter, islets: 100, passes: 100 } }
+  Start { century, census: Census { chapter, islets: 100, passes: 100 } }
 }
 
 test "every chapter's caption and the buttons fit the map and keep apart, in any window" {
@@ -122,7 +123,7 @@ test "every caption and the buttons fit the map with the notice that the ages ha
 }
 
 fn expect_to_look_back_at(tab: BrowserTab, start: Start) {
-  (year, title) = ("Year {(start.century * 100).with_commas()}", start.tally.chapter.title)
+  (year, title) = ("Year {(start.century * 100).with_commas()}", start.census.chapter.title)
   expect tab.texts(css("#year, h2, #stop-name")) == [year, title, "{year} · {title}"]
   expect tab.name_of(css(".stops [aria-current=true]")) == "{year} · {title}"
   expect not tab.overflows_horizontally(css("#stop-name"))
@@ -150,7 +151,7 @@ test "each of 26 stops can be chosen by finger and by keyboard, and the timeline
   (width, height) = each((360, 380), (390, 844), (1280, 800))
   starts = ([0, 100] + List.filled_by(24, k => (k + 1) * 500)).map(century => Start {
     century,
-    tally: Census { chapter: Chapter.all[century / 500 % Chapter.all.size] },
+    census: Census { chapter: Chapter.all[century / 500 % Chapter.all.size] },
   })
 
   (Opening.first, Opening.later) = (starts[0], starts[1..])
@@ -183,7 +184,7 @@ test "each of 26 stops can be chosen by finger and by keyboard, and the timeline
 
 test "each chapter's stops have a color of their own" {
   set_time_limit(5m)
-  Opening.later = Chapter.all.map(chapter => Start { tally: Census { chapter } })
+  Opening.later = Chapter.all.map(chapter => Start { census: Census { chapter } })
   tab = open_tab("/")
   colors =
     List.filled_by(Chapter.all.size + 1, k => tab.attribute(css("#stop-{k}"), "style") else "")

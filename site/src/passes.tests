@@ -70,7 +70,7 @@ test "a reef that's flooded by 50 m has no passes in any century while it's sunk
   chart.pull(flooded_in, flooded_in, 50_000)
   world.settle_water(chart)
   while world.century() <= until {
-    expect world.census() == Census { chapter: :flooded, islets: 0, passes: 0 }
+    expect world.census() == Census { chapter: :sunken_reef, islets: 0, passes: 0 }
     world.step(chart)
   }
 }

@@ -1,6 +1,7 @@
 // Follows other islands, seas and swells through their whole lives. These tests say what kind of
 // thing has to happen and in what order, so retuning only fails them if it changes the story.
-import ./census { Census, Chapter }
+import ./census { Census }
+import ./census/chapters { Chapter }
 import ./grid { Field }
 import ./nature/coral { first_cold_century }
 import ./nature/waves { Swell }
@@ -66,7 +67,7 @@ fn chapters(life: [Visit]) -> List<Chapter> {
 }
 
 const darwins_story: List<Chapter> = [
-  :volcano, :fringing, :barrier, :almost_atoll, :atoll, :drowning, :drowned,
+  :volcano, :fringing, :barrier, :almost_atoll, :atoll, :sunken_bank, :drowned,
 ]
 
 // From when the volcano has long gone, until the sea begins to cool.
@@ -115,8 +116,8 @@ test "ice ages strand the reef and then outrun it, and it recovers until the sea
   stranded = prime.filter(visit => visit.census.chapter == :stranded)
   expect stranded.size > 0 and stranded.all(visit => visit.level < -20_000)
 
-  outrun =
-    prime.find_where(visit => visit.census.chapter == :drowning) else panic("it was never outrun")
+  outrun = prime.find_where(visit => visit.census.chapter == :sunken_bank)
+    else panic("it was never outrun")
   expect prime[outrun].level > -30_000
   expect prime[outrun..].any(visit => visit.census.chapter == :atoll and visit.census.islets > 0)
   expect prime.all(visit => visit.census.chapter != :drowned) and ends_drowned(life)

@@ -170,7 +170,7 @@ test "a barrier reef that the melting ice has flooded isn't called a young volca
   live_until(edit world, 850, :ice_ages)
   expect world.census().chapter == :barrier
   live_until(edit world, 950, :ice_ages)
-  expect world.census().chapter == :flooded
+  expect world.census().chapter == :sunken_reef
 }
 
 test "coral doesn't live on through lava, digging or sand" {

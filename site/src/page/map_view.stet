@@ -44,18 +44,18 @@ pub view MapView() {
 view Caption() {
   <div class="caption">
     <p id="year">"Year {(shown.century * 100).with_commas()}"</p>
-    <h2>{shown.tally.chapter.title}</h2>
+    <h2>{shown.census.chapter.title}</h2>
     // The stories tell of coral that grows, or may recover, which it no longer can.
     if shown.has_ended {
       <p id="ending" role="status">"The ages have ended."</p>
     } else {
-      <p class="wide-only">{shown.tally.chapter.story}</p>
+      <p class="wide-only">{shown.census.chapter.story}</p>
     }
     if shown.century >= coral.first_cold_century {
       <p>"It has drifted into colder seas."</p>
     }
     <p id="counts">
-      "{shown.tally.islets.with_noun("islet", "islets")} · {shown.tally.passes.with_noun("pass", "passes")}"
+      "{shown.census.islets.with_noun("islet", "islets")} · {shown.census.passes.with_noun("pass", "passes")}"
     </p>
   </div>
 }

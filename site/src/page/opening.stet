@@ -4,8 +4,8 @@
 import ../census { Census }
 import ../rules/climate { Century }
 
-// `tally` stands until the island is first counted, which needs a GPU.
-pub data Start { century: Century = 0, tally: Census = Census {} }
+// `census` stands until the island is first counted, which needs a GPU.
+pub data Start { century: Century = 0, census: Census = Census {} }
 
 pub port Opening {
   start(island: u16) pure -> Start

@@ -31,8 +31,8 @@ pub live can_time_pass = not @is_looking_back and @history.century < last_centur
 
 fn first_history(seed: u16, choices: Choices) -> History {
   start = Opening.start(seed)
-  var opened = History(World(seed, start.century), start.tally, choices)
-  for later in Opening.skips(seed) { opened.skip_to(World(seed, later.century), later.tally) }
+  var opened = History(World(seed, start.century), start.census, choices)
+  for later in Opening.skips(seed) { opened.skip_to(World(seed, later.century), later.census) }
   opened
 }
 

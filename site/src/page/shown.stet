@@ -6,6 +6,6 @@ import ./stage
 pub live stop = settings.history.visiting.map(index => settings.history.stops[index])
 pub live century = @stop?.world.century() else settings.history.century
 pub live choices = @stop?.choices else settings.history.choices
-pub live tally = @stop?.tally else stage.tally
+pub live census = @stop?.census else stage.census
 pub live budget = @stop?.world.seabed.budget else stage.budget
 pub live has_ended = @century == last_century

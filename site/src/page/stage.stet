@@ -23,7 +23,7 @@ var gpus_lost = 0
 
 // These three are the latest world's, whichever moment is shown.
 pub var is_worked_on = false
-pub var tally = Census {}
+pub var census = Census {}
 pub var budget = Budget {}
 
 // Whether Sand is being held with none left in the deep.
@@ -57,7 +57,7 @@ task play {
   start = settings.history.last_stop()
   var world = copy start.world
   var painter: Painter? = none, losses_seen = @gpus_lost, stop_seen: Size? = none
-  (@tally, @budget, @is_worked_on) = (start.tally, world.seabed.budget, world.is_worked_on)
+  (@census, @budget, @is_worked_on) = (start.census, world.seabed.budget, world.is_worked_on)
   hand.forget_strokes()  // They were meant for the last world.
   var last_frame = await Window.next_frame(), centuries_due = 0.0, counted_at = 0.0
   loop {
@@ -87,7 +87,7 @@ task play {
     advance(edit world, edit centuries_due)
     paint(edit painter, world, seconds)
     if is_sea_dragged or now - counted_at >= milliseconds_between_counts {
-      (@tally, @budget) = (world.census(), world.seabed.budget)
+      (@census, @budget) = (world.census(), world.seabed.budget)
       counted_at = now
     }
   }

@@ -1,6 +1,6 @@
 // The stops of the island's life, and the two ways on from the one that's shown.
 import widgets/list_keys
-import ../census { Chapter }
+import ../census/chapters { Chapter }
 import ../history { Stop }
 import ./settings
 import ./shown
@@ -12,13 +12,13 @@ table color_of(chapter: Chapter) -> Literal {
   :almost_atoll => "#f2c14e"
   :atoll        => "#5fe0dc"
   :stranded     => "#f6efd8"
-  :flooded      => "#b59cf0"
-  :drowning     => "#5d9cf0"
+  :sunken_reef  => "#b59cf0"
+  :sunken_bank  => "#5d9cf0"
   :drowned      => "#8793a8"
 }
 
 fn name_of(stop: Stop) -> Text {
-  "Year {(stop.world.century() * 100).with_commas()} · {stop.tally.chapter.title}"
+  "Year {(stop.world.century() * 100).with_commas()} · {stop.census.chapter.title}"
 }
 
 fn press(event: KeyEvent, from: Size) {
@@ -48,7 +48,7 @@ pub view Timeline() {
         <button
           id="stop-{index}"
           class="plain"
-          style.background-color={color_of(stop.tally.chapter)}
+          style.background-color={color_of(stop.census.chapter)}
           aria-label={name_of(stop.value)}
           aria-current={@visiting == index}
           data-tip={name_of(stop.value)}
