@@ -5,8 +5,8 @@ import ../grid
 import ../nature/shaping
 import ../nature/storm
 import ../picture/marks { Brush }
-import ../picture/viewpoint { Viewpoint }
 import ../section { Cut }
+import ./navigation { move_map, place_of, size_of }
 import ./settings
 
 // A cut has to be at least this many cells long.
@@ -25,7 +25,6 @@ pub table Tool | label: Str | hint: Str {
 pub data Stroke { tool: Tool, at: Vec2, seconds: F32 = 0 }
 
 pub var tool = Tool.lava
-pub var viewpoint = Viewpoint {}
 pub var cut = Cut {}
 
 // The work that the world has yet to be given.
@@ -66,14 +65,6 @@ task fall_back_to_looking {
   run while not is_available(@tool)
 
   @tool = :look
-}
-
-fn size_of(event: PointerEvent) -> Vec2 {
-  vec2(F32(event.width), F32(event.height)).max(vec2(1, 1))
-}
-
-fn place_of(event: PointerEvent) -> Vec2 {
-  @viewpoint.place_under(vec2(F32(event.x), F32(event.y)), size_of(event))
 }
 
 // A second finger puts the tool down, and moves the map instead.
@@ -144,33 +135,6 @@ pub fn cancel(event: PointerEvent) {
   call_off()
 }
 
-pub fn scroll(event: PointerEvent) {
-  event.prevent_default()
-  @viewpoint = after_wheel(@viewpoint, event)
-}
-
-fn after_wheel(from: Viewpoint, event: PointerEvent) -> Viewpoint {
-  after_motion(from, gestures.wheel(event, always_zooms: true), size_of(event))
-}
-
-// A scale of 0 goes back to the whole island.
-pub fn zoom_by(scale: F64) {
-  if scale == 0.0 {
-    @viewpoint = Viewpoint {}
-  } else {
-    move_map(gestures.Motion { x: 0.5, y: 0.5, scale }, vec2(1, 1))
-  }
-}
-
-fn move_map(motion: gestures.Motion, size: Vec2) {
-  @viewpoint = after_motion(@viewpoint, motion, size)
-}
-
-fn after_motion(from: Viewpoint, motion: gestures.Motion, size: Vec2) -> Viewpoint {
-  (point, shift) = (vec2(F32(motion.x), F32(motion.y)), vec2(F32(motion.dx), F32(motion.dy)))
-  from.moved(point, shift, F32(motion.scale), size)
-}
-
 // ## A finger, which may turn out to be the first of a pinch
 
 // Two fingers that land this close together are a pinch, and use no tool.
@@ -230,7 +194,7 @@ table way_of(key: Str) -> Vec2? {
 
 fn is_button(event: KeyEvent) -> Bool { event.key == " " or event.key == "Enter" }
 
-fn aim() -> Vec2 { @pointing_at else @viewpoint.center }
+fn aim() -> Vec2 { @pointing_at else navigation.viewpoint.center }
 
 pub fn press_key(event: KeyEvent) {
   if event.ctrl or event.alt or event.meta { return }
@@ -249,8 +213,11 @@ pub fn press_key(event: KeyEvent) {
 }
 
 fn move_aim(way: Vec2) {
-  to = (aim() + way * (aiming_step / @viewpoint.zoom)).map(axis => clamp(axis, 0, grid.side))
-  (@pointing_at, @viewpoint, @is_key_tapping) = (to, @viewpoint.showing(to), false)
+  to = (aim() + way * (aiming_step / navigation.viewpoint.zoom)).map(
+    axis => clamp(axis, 0, grid.side)
+  )
+  (@pointing_at, @is_key_tapping) = (to, false)
+  navigation.bring_into_view(to)
   drag_to(to)
 }
 

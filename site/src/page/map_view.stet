@@ -5,6 +5,7 @@ import extra/zoomable/buttons
 import ../nature/coral
 import ../picture/viewpoint { closest_zoom }
 import ./hand { Tool }
+import ./navigation
 import ./shown
 import ./stage
 
@@ -21,7 +22,7 @@ pub view MapView() {
       on.pointerup={hand.lift(event)}
       on.pointercancel={hand.cancel(event)}
       on.pointerleave={hand.leave()}
-      on.wheel={hand.scroll(event)}
+      on.wheel={navigation.scroll(event)}
       on.keydown={hand.press_key(event)}
       on.keyup={hand.lift_key(event)}
       on.blur={hand.put_down()}
@@ -30,9 +31,9 @@ pub view MapView() {
     <Toolbar/>
     <div class="zoom">
       <buttons.Buttons
-        can_zoom_in={hand.viewpoint.zoom < closest_zoom}
-        can_zoom_out={hand.viewpoint != viewpoint.Viewpoint {}}
-        on.zoom={hand.zoom_by(value)}
+        can_zoom_in={navigation.viewpoint.zoom < closest_zoom}
+        can_zoom_out={navigation.viewpoint != viewpoint.Viewpoint {}}
+        on.zoom={navigation.zoom_by(value)}
       />
     </div>
     if stage.has_gpu == false {

@@ -8,6 +8,7 @@ import ../picture/painter { Painter }
 import ../rules/seabed { Budget }
 import ../world { World, waterline_in }
 import ./hand
+import ./navigation
 import ./settings
 import ./shown
 
@@ -147,7 +148,7 @@ fn advance(edit world: World, edit centuries_due: F64) {
 }
 
 fn paint(edit kept: Painter?, world: World, seconds: F64) {
-  framing = Framing { viewpoint: hand.viewpoint, cut: hand.cut, brush: hand.brush() }
+  framing = Framing { viewpoint: navigation.viewpoint, cut: hand.cut, brush: hand.brush() }
   if kept is none { kept = Painter(world, framing) }
   if edit kept is some(painter) {
     painter.follow(world, framing, seconds)
