@@ -5,8 +5,8 @@ import widgets/tooltips
 import ./history { History }
 import ./nature/shaping
 import ./nature/slopes
-import ./page/hand
 import ./page/help { Help }
+import ./page/map_pointer
 import ./page/map_view { MapView }
 import ./page/opening { Afresh, Opening }
 import ./page/panel { Panel }
@@ -58,8 +58,8 @@ view Page() {
   <main
     class="dark"
     on.keydown={help.press(event)}
-    on.pointerdown={hand.press_anywhere(event)}
-    on.pointerup={hand.lift_anywhere()}
+    on.pointerdown={map_pointer.land_anywhere(event)}
+    on.pointerup={map_pointer.lift_anywhere()}
   >
     <div class="pictures">
       <Panes panes={pictures} is_stacked={true}>

@@ -5,6 +5,8 @@ import extra/zoomable/buttons
 import ../nature/coral
 import ../picture/viewpoint { closest_zoom }
 import ./hand { Tool }
+import ./map_keys
+import ./map_pointer
 import ./navigation
 import ./shown
 import ./stage
@@ -17,15 +19,15 @@ pub view MapView() {
       tabindex="0"
       aria-label="The island and its reef from above. The arrow keys aim, and Space uses the tool."
       on.mount={stage.show_map_on(element)}
-      on.pointerdown={hand.press(event)}
-      on.pointermove={hand.move(event)}
-      on.pointerup={hand.lift(event)}
-      on.pointercancel={hand.cancel(event)}
-      on.pointerleave={hand.leave()}
+      on.pointerdown={map_pointer.land(event)}
+      on.pointermove={map_pointer.move(event)}
+      on.pointerup={map_pointer.lift(event)}
+      on.pointercancel={map_pointer.cancel(event)}
+      on.pointerleave={map_pointer.leave()}
       on.wheel={navigation.scroll(event)}
-      on.keydown={hand.press_key(event)}
-      on.keyup={hand.lift_key(event)}
-      on.blur={hand.put_down()}
+      on.keydown={map_keys.key_down(event)}
+      on.keyup={map_keys.key_up(event)}
+      on.blur={map_keys.leave()}
     ></canvas>
     <Caption/>
     <Toolbar/>

@@ -4,8 +4,8 @@ import ../history { Choices, History }
 import ../rules/climate { Century, Forecast, Level, last_century }
 import ../rules/seabed { grows_fairly }
 import ../world { World, waterline_in }
-import ./hand
 import ./opening { Opening }
+import ./press
 import ./stage
 
 pub table Pace | label: Str | centuries_a_second: F64 {
@@ -76,8 +76,7 @@ pub action go_on_from_here() {
 const first_century_worth_keeping = 100
 
 fn has_something_to_lose() -> Bool {
-  is_touched =
-    stage.is_worked_on or not hand.strokes_due.is_empty() or @history.choices.was_sea_bent
+  is_touched = stage.is_worked_on or press.has_strokes_due() or @history.choices.was_sea_bent
   is_touched or @history.century >= first_century_worth_keeping
 }
 

@@ -9,6 +9,7 @@ import ../rules/seabed { Budget }
 import ../world { World, waterline_in }
 import ./hand
 import ./navigation
+import ./press
 import ./settings
 import ./shown
 
@@ -59,7 +60,7 @@ task play {
   var world = copy start.world
   var painter: Painter? = none, losses_seen = @gpus_lost, stop_seen: Size? = none
   (@census, @budget, @is_worked_on) = (start.census, world.seabed.budget, world.is_worked_on)
-  hand.forget_strokes()  // They were meant for the last world.
+  press.forget_strokes()  // They were meant for the last world.
   var last_frame = await Window.next_frame(), centuries_due = 0.0, counted_at = 0.0
   loop {
     now = await Window.next_frame()
@@ -108,16 +109,15 @@ fn centuries_a_second() -> F64 {
 fn use_tool(edit world: World, seconds: F32) {
   world.cool(seconds)
   @is_out_of_sand = false
-  for stroke in hand.take_strokes(seconds) {
-    match stroke.tool {
-      :lava => world.erupt(stroke.at, stroke.seconds)
-      :dig => world.dig(stroke.at, stroke.seconds)
-      :sand => {
-        world.heap_sand(stroke.at, stroke.seconds)
+  for stroke in press.take_strokes(seconds) {
+    match stroke {
+      :earthwork(:lava, at, time) => world.erupt(at, time)
+      :earthwork(:dig, at, time) => world.dig(at, time)
+      :earthwork(:sand, at, time) => {
+        world.heap_sand(at, time)
         @is_out_of_sand = world.seabed.budget.deep == 0
       }
-      :storm => world.send_storm(stroke.at)
-      :slice | :look => {}
+      :storm(at) => world.send_storm(at)
     }
   }
 }
