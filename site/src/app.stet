@@ -45,8 +45,10 @@ claim before settings.raise_new_island() {
 // Nor is what came after a stop.
 claim before History.forget_later(_) { dialog.confirm returned true }
 
-// No tool touches the latest world while a stop is shown.
-claim before stage.use_tool(_, _) { settings.history.visiting is none }
+// No lava cools and no tool touches the latest world while a stop is shown.
+claim before stage.run_world(_, _, _) { settings.history.visiting is none }
+claim never uses World.cool except [stage.run_world]
+claim never uses stage.use_tool except [stage.run_world]
 claim never uses World.erupt except [stage.use_tool]
 claim never uses World.dig except [stage.use_tool]
 claim never uses World.heap_sand except [stage.use_tool]

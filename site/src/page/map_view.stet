@@ -8,6 +8,7 @@ import ./hand { Tool }
 import ./map_keys
 import ./map_pointer
 import ./navigation
+import ./painting
 import ./shown
 import ./stage
 
@@ -18,7 +19,7 @@ pub view MapView() {
       role="application"
       tabindex="0"
       aria-label="The island and its reef from above. The arrow keys aim, and Space uses the tool."
-      on.mount={stage.show_map_on(element)}
+      on.mount={painting.show_map_on(element)}
       on.pointerdown={map_pointer.land(event)}
       on.pointermove={map_pointer.move(event)}
       on.pointerup={map_pointer.lift(event)}
@@ -38,7 +39,7 @@ pub view MapView() {
         on.zoom={navigation.zoom_by(value)}
       />
     </div>
-    if stage.has_gpu == false {
+    if painting.has_gpu == false {
       <p class="alert no-gpu">"This page needs a browser that has WebGPU."</p>
     }
   </section>

@@ -5,7 +5,6 @@ import ../rules/climate { Century, Forecast, Level, last_century }
 import ../rules/seabed { grows_fairly }
 import ../world { World, waterline_in }
 import ./opening { Opening }
-import ./press
 import ./stage
 
 pub table Pace | label: Str | centuries_a_second: F64 {
@@ -76,7 +75,7 @@ pub action go_on_from_here() {
 const first_century_worth_keeping = 100
 
 fn has_something_to_lose() -> Bool {
-  is_touched = stage.is_worked_on or press.has_strokes_due() or @history.choices.was_sea_bent
+  is_touched = stage.has_any_work() or @history.choices.was_sea_bent
   is_touched or @history.century >= first_century_worth_keeping
 }
 

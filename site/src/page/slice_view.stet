@@ -2,7 +2,7 @@
 import browser
 import ../grid
 import ./hand
-import ./stage
+import ./painting
 
 const marked_heights = [200, 100, 0, -60, -200, -400, -800]
 
@@ -14,10 +14,10 @@ pub view SliceView() {
       id="slice"
       role="img"
       aria-label="The beds of basalt, reef, rubble and sand under the map's dashed line"
-      on.mount={stage.show_slice_on(element)}
+      on.mount={painting.show_slice_on(element)}
     ></canvas>
     for height in marked_heights {
-      percent = F64(stage.gauge.place_of(F32(height)) * 100)
+      percent = F64(painting.gauge.place_of(F32(height)) * 100)
       if 4.0 < percent < 87.0 {
         <span class="height" style.top="{percent}%">"{height} m"</span>
       }

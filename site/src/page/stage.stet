@@ -1,14 +1,9 @@
-// Runs the world and draws it. The world is too large to be a var, so it lives in the task here.
-import browser
-import gpu
+// Runs the world, a frame at a time. It's too large to be a var, so it lives in the task here.
 import ../census { Census }
-import ../picture/gauge { Gauge }
-import ../picture/map { Framing }
-import ../picture/painter { Painter }
 import ../rules/seabed { Budget }
 import ../world { World, waterline_in }
-import ./hand
-import ./navigation
+import ./hand { Stroke }
+import ./painting { Easel, paint }
 import ./press
 import ./settings
 import ./shown
@@ -16,12 +11,12 @@ import ./shown
 // A slow machine lets the ages pass more slowly, so that the page still answers.
 const most_centuries_a_frame = 6.0
 
+// A hidden tab gets no frames, and doesn't make up for them.
+const most_milliseconds_a_frame = 250.0
+
 // The figures on the page would be a blur if they changed with every frame. They only do that while
 // the sea is being dragged.
 const milliseconds_between_counts = 400.0
-
-pub var has_gpu: Bool? = none
-var gpus_lost = 0
 
 // These three are the latest world's, whichever moment is shown.
 pub var is_worked_on = false
@@ -31,68 +26,62 @@ pub var budget = Budget {}
 // Whether Sand is being held with none left in the deep.
 pub var is_out_of_sand = false
 
-pub var gauge = Gauge {}
-var slice_canvas: HTMLCanvasElement? = none
-var map_canvas: HTMLCanvasElement? = none
+// Whether the viewer has worked on the latest island, even if that has yet to reach it.
+pub fn has_any_work() -> Bool { @is_worked_on or press.has_strokes_due() }
 
-pub fn show_map_on(canvas: HTMLCanvasElement) { @map_canvas = canvas }
-pub fn show_slice_on(canvas: HTMLCanvasElement) { @slice_canvas = canvas }
+task play {
+  restart on settings.island, settings.retries
 
-// A browser may take its GPU away, as after a long sleep, and then have none for a while.
-task find_gpu {
+  var world = take_up_last_stop(), easel = Easel()
+  var frame = Frame { at: await Window.next_frame() }, centuries_due = 0.0, counted_at = 0.0
   loop {
-    @has_gpu = await gpu.start()
-    if @has_gpu == true {
-      await gpu.lost()
-      @gpus_lost += 1
-      @has_gpu = none
+    frame = frame.followed_at(await Window.next_frame())
+    if painting.has_gpu != true { continue }  // The world waits for a lost GPU.
+    if shown.stop is some(stop) {
+      paint(edit easel, stop.world, frame.seconds)
+      continue
     }
 
-    await sleep(2s)
+    is_count_due = is_sea_dragged(world) or frame.at - counted_at >= milliseconds_between_counts
+    run_world(edit world, edit centuries_due, frame.seconds)
+    paint(edit easel, world, frame.seconds)
+    if is_count_due {
+      (@census, @budget, counted_at) = (world.census(), world.seabed.budget, frame.at)
+    }
   }
 }
 
 // A new island starts from its last stop, and so does one whose later history has been forgotten.
-task play {
-  restart on settings.island, settings.retries
+fn take_up_last_stop() -> World {
+  stop = settings.history.last_stop()
+  (@census, @budget, @is_worked_on) =
+    (stop.census, stop.world.seabed.budget, stop.world.is_worked_on)
+  press.forget_strokes()
+  stop.world
+}
 
-  start = settings.history.last_stop()
-  var world = copy start.world
-  var painter: Painter? = none, losses_seen = @gpus_lost, stop_seen: Size? = none
-  (@census, @budget, @is_worked_on) = (start.census, world.seabed.budget, world.is_worked_on)
-  press.forget_strokes()  // They were meant for the last world.
-  var last_frame = await Window.next_frame(), centuries_due = 0.0, counted_at = 0.0
-  loop {
-    now = await Window.next_frame()
-    seconds = min(now - last_frame, 250.0) / 1000.0
-    last_frame = now
+// When a frame came, in milliseconds, and how much time it stands for.
+data Frame { at: F64, seconds: F64 = 0.0 }
 
-    // The world waits for a lost GPU, and is painted again when there's a new one.
-    // A hidden tab gets no frames, so it may only learn of the loss by the count.
-    if replace(edit losses_seen, @gpus_lost) != @gpus_lost { painter = none }
-    if @has_gpu != true { continue }
+fn Frame.followed_at(self, now: F64) -> Frame {
+  Frame { at: now, seconds: min(now - @at, most_milliseconds_a_frame) / 1000.0 }
+}
 
-    // A painter eases from one frame to the next, so another moment needs a new one.
-    if replace(edit stop_seen, settings.history.visiting) != settings.history.visiting {
-      painter = none
-    }
+// Whether the chart has a sea that the world has yet to be given.
+fn is_sea_dragged(world: World) -> Bool {
+  world.seabed.waterline != world.charted_waterline(settings.history.choices.sea_levels)
+}
 
-    if shown.stop is some(stop) {
-      paint(edit painter, stop.world, seconds)
-      continue
-    }
-
-    centuries_due += min(seconds * centuries_a_second(), most_centuries_a_frame)
-    is_sea_dragged =
-      world.seabed.waterline != world.charted_waterline(settings.history.choices.sea_levels)
-    use_tool(edit world, F32(seconds))
-    advance(edit world, edit centuries_due)
-    paint(edit painter, world, seconds)
-    if is_sea_dragged or now - counted_at >= milliseconds_between_counts {
-      (@census, @budget) = (world.census(), world.seabed.budget)
-      counted_at = now
-    }
+fn run_world(edit world: World, edit centuries_due: F64, seconds: F64) {
+  centuries_due += min(seconds * centuries_a_second(), most_centuries_a_frame)
+  world.cool(F32(seconds))
+  @is_out_of_sand = false
+  for stroke in press.take_strokes(F32(seconds)) {
+    use_tool(edit world, stroke)
+    if stroke is :earthwork(:sand, _, _) { @is_out_of_sand = world.seabed.budget.deep == 0 }
   }
+
+  advance(edit world, edit centuries_due)
 }
 
 // The first centuries go slowly, so that there's time to see the reef take hold.
@@ -106,19 +95,12 @@ fn centuries_a_second() -> F64 {
   }
 }
 
-fn use_tool(edit world: World, seconds: F32) {
-  world.cool(seconds)
-  @is_out_of_sand = false
-  for stroke in press.take_strokes(seconds) {
-    match stroke {
-      :earthwork(:lava, at, time) => world.erupt(at, time)
-      :earthwork(:dig, at, time) => world.dig(at, time)
-      :earthwork(:sand, at, time) => {
-        world.heap_sand(at, time)
-        @is_out_of_sand = world.seabed.budget.deep == 0
-      }
-      :storm(at) => world.send_storm(at)
-    }
+fn use_tool(edit world: World, stroke: Stroke) {
+  match stroke {
+    :earthwork(:lava, at, seconds) => world.erupt(at, seconds)
+    :earthwork(:dig, at, seconds) => world.dig(at, seconds)
+    :earthwork(:sand, at, seconds) => world.heap_sand(at, seconds)
+    :storm(at) => world.send_storm(at)
   }
 }
 
@@ -145,16 +127,4 @@ fn advance(edit world: World, edit centuries_due: F64) {
   if world.century() == started_in { settings.history.settle_water(edit world) }
 
   @is_worked_on = world.is_worked_on
-}
-
-fn paint(edit kept: Painter?, world: World, seconds: F64) {
-  framing = Framing { viewpoint: navigation.viewpoint, cut: hand.cut, brush: hand.brush() }
-  if kept is none { kept = Painter(world, framing) }
-  if edit kept is some(painter) {
-    painter.follow(world, framing, seconds)
-    if @map_canvas is some(canvas) { painter.draw_map(canvas, world, framing) }
-    if @slice_canvas is some(canvas) { painter.draw_slice(canvas, world) }
-  }
-
-  @gauge = Gauge.of(world)
 }
