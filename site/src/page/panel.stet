@@ -2,7 +2,7 @@
 import icons { Icon }
 import ./budget_view { BudgetView }
 import ./help
-import ./sea_chart { SeaChart }
+import ./sea_controls { SeaControls }
 import ./settings { Pace }
 import ./swell_dial { SwellDial }
 import ./timeline { Timeline }
@@ -12,7 +12,7 @@ pub view Panel() {
     <h1>"Keeping Up With the Sea"</h1>
     <TimeControls/>
     <Timeline/>
-    <SeaChart/>
+    <SeaControls/>
     <SwellDial/>
     <BudgetView/>
     <footer>
