@@ -139,13 +139,13 @@ pub fn World.settle_water(edit self, chart: Climate) {
 // ## What the viewer does, which goes by seconds and not by centuries
 
 pub fn World.erupt(edit self, place: Vec2, seconds: F32) {
-  shaping.erupt(edit @seabed, edit @land, edit @coral, place, seconds * 75)
+  shaping.erupt(edit @seabed, edit @land, edit @coral, place, seconds * shaping.lava_rate)
   @sea.refresh(@seabed, @swell)
   @is_worked_on = true
 }
 
 pub fn World.dig(edit self, place: Vec2, seconds: F32) {
-  shaping.dig(edit @seabed, edit @land, edit @coral, place, seconds * 130)
+  shaping.dig(edit @seabed, edit @land, edit @coral, place, seconds * shaping.digging_rate)
   @sea.refresh(@seabed, @swell)
   @is_worked_on = true
 }
@@ -153,8 +153,7 @@ pub fn World.dig(edit self, place: Vec2, seconds: F32) {
 pub fn World.heap_sand(edit self, place: Vec2, seconds: F32) {
   claim shaping.only_heaps(old @seabed, @seabed, place) and @is_worked_on
 
-  // This has to outrun the surf, which on Fast can wash away nearly fifty meters in a second.
-  (rise, stock) = (seconds * 100, @seabed.budget.deep)
+  (rise, stock) = (seconds * shaping.heaping_rate, @seabed.budget.deep)
   shaping.heap(edit @seabed, edit @land, edit @coral, place, rise)
 
   // Working the waves out afresh shifts them a little, which could change the counts for nothing.

@@ -9,6 +9,12 @@ pub const lava_radius = 20
 pub const digging_radius = 6
 pub const heaping_radius = 4
 
+// These are in meters for each second that a tool is held. Sand has to outrun the surf, which on
+// Fast can wash away nearly fifty meters in a second.
+pub const lava_rate = 75
+pub const digging_rate = 130
+pub const heaping_rate = 100
+
 // These are in meters from the sea's surface.
 const highest_vent = 400
 const deepest_dig = 40

@@ -4,6 +4,7 @@ import icons { Icon }
 import extra/zoomable/buttons
 import ../nature/coral
 import ../picture/viewpoint { closest_zoom }
+import ../rules/climate { year_text }
 import ./hand { Tool }
 import ./map_keys
 import ./map_pointer
@@ -47,7 +48,7 @@ pub view MapView() {
 
 view Caption() {
   <div class="caption">
-    <p id="year">"Year {(shown.century * 100).with_commas()}"</p>
+    <p id="year">"Year {year_text(shown.century)}"</p>
     <h2>{shown.census.chapter.title}</h2>
     // The stories tell of coral that grows, or may recover, which it no longer can.
     if shown.has_ended {

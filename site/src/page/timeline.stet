@@ -2,6 +2,7 @@
 import widgets/list_keys
 import ../census/chapters { Chapter }
 import ../history { Stop }
+import ../rules/climate { year_text }
 import ./settings
 import ./shown
 
@@ -18,7 +19,7 @@ table color_of(chapter: Chapter) -> Literal {
 }
 
 fn name_of(stop: Stop) -> Text {
-  "Year {(stop.world.century() * 100).with_commas()} · {stop.census.chapter.title}"
+  "Year {year_text(stop.world.century())} · {stop.census.chapter.title}"
 }
 
 fn press(event: KeyEvent, from: Size) {
@@ -37,7 +38,7 @@ pub view Timeline() {
   <section id="timeline" aria-label="Timeline">
     <p id="looking-back" role="status">
       if settings.is_looking_back {
-        "Looking back from year {(settings.history.century * 100).with_commas()}"
+        "Looking back from year {year_text(settings.history.century)}"
       } else {
         "Choose a stop to look back"
       }

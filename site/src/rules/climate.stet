@@ -6,6 +6,9 @@ pub const highest_meters = 50
 
 pub type Century = Int where 0 <= it <= last_century
 
+// The year in which a century begins, such as "50,000".
+pub fn year_text(century: Century) -> Text { (century * 100).with_commas() }
+
 // Millimeters above where the sea stood at first.
 pub type Level = Int where lowest_meters * 1000 <= it <= highest_meters * 1000
 
