@@ -1,12 +1,12 @@
 // Counts the passes, which join a lagoon to the open sea.
-import ../grid { Field, meters }
+import ../grid { Cell, Field, meters }
 import ../rules/seabed { Seabed }
 import ./patches { borders, patches_of }
 
 // A current is wherever the ebb's scour is over this.
 const weakest_current = 0.4
 
-// Part of a pass is over this many meters deep.
+// A current's channel is the part of it that's over this many meters deep.
 const shallowest_channel = 6
 
 // Sheltered water gets less than `shelter` of the swell, and a mouth gets at least `exposure`.
@@ -25,8 +25,7 @@ pub fn count_passes(bed: Seabed, energy: Field, scour: Field) -> Size {
   swell = energy.max() else panic("the map has no cells")
   waters = waters_of(bed, energy, scour, swell)
   currents = patches_of(smallest_channel, cell => waters[cell] == :current).filter(
-    current => current.count(cell => meters(bed.depth(cell)) > shallowest_channel)
-        >= smallest_channel
+    current => has_channel(bed, current)
       and borders(current, cell => waters[cell] == :lagoon)
       and borders(current, cell => waters[cell] == :open_sea)
   )
@@ -38,6 +37,10 @@ pub fn count_passes(bed: Seabed, energy: Field, scour: Field) -> Size {
     cell => waters[cell] == :current and energy[cell] >= exposure * swell,
   ).filter(mouth => borders(mouth, cell => waters[cell] == :open_sea))
   currents.sum(current => max(mouths.count(mouth => current.has(mouth[0])), 1))
+}
+
+fn has_channel(bed: Seabed, current: [Cell]) -> Bool {
+  current.count(cell => meters(bed.depth(cell)) > shallowest_channel) >= smallest_channel
 }
 
 // A `lagoon` is sheltered water of any depth, and `sheltered` water is too small to be one. `rough`
