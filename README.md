@@ -6,7 +6,7 @@ This is a toy world that shows how an atoll is made. A volcanic island sinks whi
 
     stet run      # serves it at http://127.0.0.1:8080
     stet prove    # proves the rules
-    stet test     # takes about forty minutes, and needs Chromium
+    stet test     # takes twenty to forty minutes, and needs Chromium
 
 Type `stet run`, open that address in a browser that has WebGPU, and click **Fast**. After about twenty seconds, the timeline has a stop marked **100**. Click it, and the caption says:
 
